@@ -1,0 +1,123 @@
+// A range of nights: those from one date to another that fall on certain weekdays.
+import arrays
+import time
+
+pub type Night = time.DayNumber
+
+// Which days of the week are included, from Monday to Sunday.
+pub type Weekdays = [Bool; 7]
+
+// Each set of nights can be written in only one way. A range is never empty, its first and last
+// nights are among its own, and each of its weekdays occurs in it.
+pub type Nights {
+  pub readonly first: Night,
+  pub readonly last: Night,
+  pub readonly weekdays: Weekdays,
+} where first <= last
+
+pub Nights is Equal
+
+// Night 0 is a Thursday.
+pub spec fn falls_on(weekdays: Weekdays, night: Int) -> Bool { weekdays[(night + 3).floor_mod(7)] }
+
+pub spec fn Nights.has(self, night: Int) -> Bool {
+  @first <= night <= @last and falls_on(@weekdays, night)
+}
+
+pub spec fn is_in(nights: Nights?, night: Int) -> Bool {
+  nights is some(range) and range.has(night)
+}
+
+pub spec fn is_in_any(ranges: [Nights], night: Int) -> Bool {
+  any range in ranges { range.has(night) }
+}
+
+fn weekday_of(night: Int) -> Int { (night + 3).floor_mod(7) }
+
+// Returns none if no night from `first` to `last` falls on one of the weekdays.
+pub fn Nights.of(first: Int, last: Int, weekdays: Weekdays) -> Nights? {
+  claim every night: Int {
+    is_in(result, night) == (first <= night <= last and falls_on(weekdays, night))
+  }
+
+  if not weekdays.has(true) { return none }
+
+  var start = first, end = last
+  while start <= last and not weekdays[weekday_of(start)] {
+    invariant start >= first and every night in first..start { not falls_on(weekdays, night) }
+
+    start += 1
+  }
+
+  if start > last { return none }
+  while not weekdays[weekday_of(end)] {
+    invariant start <= end <= last
+      and every night in end + 1..=last { not falls_on(weekdays, night) }
+
+    end -= 1
+  }
+
+  occurring =
+    weekdays_where(day => weekdays[day] and (day - weekday_of(start)).floor_mod(7) <= end - start)
+  Nights { first: start, last: end, weekdays: occurring }
+}
+
+fn weekdays_where(is_included: fn(Int) -> Bool) -> Weekdays {
+  arrays.map([0, 1, 2, 3, 4, 5, 6], is_included)
+}
+
+// Returns the part of this range from `first` to `last`.
+pub fn Nights.between(self, first: Int, last: Int) -> Nights? {
+  claim every night: Int {
+    is_in(result, night) == (@has(night) and first <= night <= last)
+  }
+
+  Nights.of(max(@first, first), min(@last, last), @weekdays)
+}
+
+pub fn Nights.overlaps(self, other: Nights) -> Bool {
+  claim if not result {
+    every night: Int { not (@has(night) and other.has(night)) }
+  }
+
+  if @last < other.first or other.last < @first { return false }
+  shared = weekdays_where(day => @weekdays[day] and other.weekdays[day])
+  Nights.of(max(@first, other.first), min(@last, other.last), shared) is not none
+}
+
+// Returns what's left of this range once `hole` is cut out of it, as up to three ranges.
+pub fn Nights.without(self, hole: Nights) -> List<Nights> {
+  claim every night: Int {
+    is_in_any(result, night) == (@has(night) and not hole.has(night))
+  }
+
+  if not @overlaps(hole) { return [self] }
+
+  spared = weekdays_where(day => @weekdays[day] and not hole.weekdays[day])
+  var left = List<Nights>()
+  if @between(@first, hole.first - 1) is some(before) { left.push(before) }
+  if Nights.of(max(@first, hole.first), min(@last, hole.last), spared) is some(during) {
+    left.push(during)
+  }
+
+  if @between(hole.last + 1, @last) is some(after) { left.push(after) }
+  left
+}
+
+// Returns the one range that has just the nights of these two, if there is one.
+pub fn Nights.joined(self, other: Nights) -> Nights? {
+  claim if result is some(both) {
+    every night: Int { both.has(night) == (@has(night) or other.has(night)) }
+  }
+
+  // No range has a gap of a whole week.
+  if other.first - @last > 7 or @first - other.last > 7 { return none }
+
+  both = Nights {
+    first: min(@first, other.first),
+    last: max(@last, other.last),
+    weekdays: weekdays_where(day => @weekdays[day] or other.weekdays[day]),
+  }
+
+  if both.without(self).all(rest => rest.without(other).is_empty()) { both } else { none }
+}
