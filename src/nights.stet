@@ -1,6 +1,7 @@
 // A range of nights: those from one date to another that fall on certain weekdays.
 import arrays
 import time
+import server/store
 
 pub type Night = time.DayNumber
 
@@ -15,7 +16,7 @@ pub type Nights {
   pub readonly weekdays: Weekdays,
 } where first <= last
 
-pub Nights is Equal
+pub Nights is Equal, store.Row
 
 // Night 0 is a Thursday.
 pub spec fn falls_on(weekdays: Weekdays, night: Int) -> Bool { weekdays[(night + 3).floor_mod(7)] }

@@ -1,0 +1,71 @@
+import ./nights { Weekdays }
+
+const every_day: Weekdays = [true; 7]
+const weekends: Weekdays = [false, false, false, false, false, true, true]
+const workdays: Weekdays = [true, true, true, true, true, false, false]
+
+// Night 4 is a Monday.
+fn change(first: Int, last: Int, value: Value, weekdays: Weekdays = every_day) -> Change {
+  Change { nights: Nights.of(first, last, weekdays) else panic("the range is empty"), value }
+}
+
+fn backlog_of(changes: [Change]) -> Backlog {
+  var backlog = Backlog()
+  for next in changes { backlog.set(next) }
+  backlog
+}
+
+fn Backlog.changes(self) -> List<Change> {
+  @entries
+    .map(entry => Change { nights: entry.nights, value: entry.value })
+    .sorted_by(it => (it.nights.first, Int(it.value.field())))
+}
+
+test "a newer price is cut out of the middle of an older one" {
+  expect backlog_of([change(0, 30, :price(100)), change(10, 12, :price(120))]).changes()
+    == [change(0, 9, :price(100)), change(10, 12, :price(120)), change(13, 30, :price(100))]
+}
+
+test "a weekend price leaves the other weekdays alone" {
+  expect backlog_of([change(4, 31, :price(100)), change(0, 99, :price(120), weekends)]).changes()
+    == [change(0, 99, :price(120), weekends), change(4, 31, :price(100), workdays)]
+}
+
+test "a change leaves other fields alone, and a closure and a reopening share one" {
+  backlog = backlog_of([
+    change(0, 9, :price(100)),
+    change(0, 9, :open),
+    change(0, 9, :min_stay(2)),
+    change(0, 9, :closed),
+  ])
+  expect backlog.changes()
+    == [change(0, 9, :closed), change(0, 9, :price(100)), change(0, 9, :min_stay(2))]
+}
+
+test "equal values are joined across dates and across weekdays" {
+  expect backlog_of([change(0, 9, :closed), change(20, 29, :closed), change(10, 19, :closed)])
+      .changes()
+    == [change(0, 29, :closed)]
+  expect backlog_of([change(4, 31, :closed, weekends), change(4, 31, :closed, workdays)]).changes()
+    == [change(4, 31, :closed)]
+}
+
+// Few nights and values, so that generated changes often meet.
+type Day = Int where 0 <= it <= 24
+type Small = Int where 1 <= it <= 2
+
+data Draft { first: Day, last: Day, weekdays: Weekdays?, price: Small }
+
+test "no two entries overlap or could be joined" (drafts: List<Draft>) {
+  var backlog = Backlog()
+  for draft in drafts {
+    range = Nights.of(draft.first, draft.last, draft.weekdays else every_day) else continue
+    backlog.set(Change { nights: range, value: :price(draft.price) })
+    for index, one in backlog.entries {
+      for other in backlog.entries[..index] {
+        expect not one.nights.overlaps(other.nights)
+        expect one.value != other.value or one.nights.joined(other.nights) is none
+      }
+    }
+  }
+}

@@ -1,0 +1,20 @@
+// What the team can set for a room on a night.
+import ./nights { Nights }
+
+pub type Price = Int where it >= 0    // In the currency's smallest unit, such as cents.
+pub type MinStay = Int where it >= 1  // In nights.
+
+pub type Value = price(Price) | min_stay(MinStay) | closed | open
+
+// A night has one value for each field, and a new value overwrites only its own field.
+pub type Field = availability | price | min_stay
+
+pub fn Value.field(self) -> Field {
+  match self {
+    :closed | :open => :availability
+    :price(_) => :price
+    :min_stay(_) => :min_stay
+  }
+}
+
+pub data Change { nights: Nights, value: Value }
