@@ -1,5 +1,5 @@
 // These tests run the real main on a simulated network, disk and clock.
-import server/scenarios { checkpoint, send_sigterm, start, stored_rows, write_bytes }
+import server/scenarios { checkpoint, power_loss, send_sigterm, start, stored_rows, write_bytes }
 
 with scenarios
 
@@ -18,6 +18,12 @@ fn with_server(scenario: fn()) {
 // there wasn't one.
 fn send(connection: Str, request: Str) -> Text {
   write_bytes(connection, "{request}\n", 10s).bytes().utf8_lossy().trim_end()
+}
+
+// Opens a connection with this name, for ann of the team or for a partner.
+fn sign_in(connection: Str, name: Str) {
+  role = if name == "ann" { "team" } else { "partner" }
+  expect send(connection, "AUTH {role} {name}-0123456789abcdef") == "OK"
 }
 
 test "a token signs in only in its own role" {
@@ -59,5 +65,16 @@ test "the saved partners are those that have a token" {
     send_sigterm()
     start(["PARTNER_TOKENS=sea:sea-0123456789abcdef"])
     expect stored_rows("partners").size == 1
+  })
+}
+
+test "an update survives a power failure, and reaches a partner who is added later" {
+  with_server(() => {
+    sign_in("before", "ann")
+    expect send("before", "SET a 2027-03-01 2027-03-31 MTWTFSS closed") == "OK"
+    power_loss()
+    start(["PARTNER_TOKENS=sun:sun-0123456789abcdef,sea:sea-0123456789abcdef"])
+    sign_in("after", "ann")
+    expect send("after", "STATUS") == "OK 2\nsea 1 0 0\nsun 1 0 0"
   })
 }

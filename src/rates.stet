@@ -1,6 +1,9 @@
 // What the team can set for a room on a night.
 import ./nights { Nights }
 
+// A room type of one hotel, such as "alpina/double".
+pub type Room = Text where 1 <= it.size <= 128 and it.bytes.all(byte => byte is '!'..='~')
+
 pub type Price = Int where it >= 0    // In the currency's smallest unit, such as cents.
 pub type MinStay = Int where it >= 1  // In nights.
 

@@ -3,3 +3,6 @@ pub type Refusal =
   | unknown  // There's no such command.
   | denied   // The token is wrong, or this caller may not use this command.
   | later    // Too many wrong tokens have come from this address.
+  | args     // The command has the wrong number of arguments.
+  | bad      // An argument is malformed or out of range.
+  | empty    // No night is between those dates and on those weekdays.

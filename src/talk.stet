@@ -1,8 +1,13 @@
-// Handles one connection.
+// Handles one connection. A command gets its reply only once its edits are on disk.
+import error
 import net
 import server/listener
+import server/rules
 import ./access { Accounts, Caller }
+import ./commands
 import ./protocol
+import ./refusal { Refusal }
+import ./state { database }
 
 const max_line_size = 1_024
 
@@ -14,11 +19,29 @@ pub const options: listener.Options = listener.Options {
 
 pub fn handle_connection(edit connection: listener.Connection, accounts: Accounts) {
   line = next_line(edit connection)
-  _ = sign_in(line, accounts, connection.socket) catch refusal {
+  caller = sign_in(line, accounts, connection.socket) catch refusal {
     return connection.send("ERR {refusal.name}\n")
   }
 
   connection.send("OK\n")
+  loop {
+    request = next_line(edit connection)
+    reply = respond(request, caller) catch e {
+      match e {
+        // The client may be out of step, so its later lines mustn't run as commands.
+        Refusal(:unknown) => return connection.send("ERR unknown\n")
+        Refusal(refusal) => "ERR {refusal.name}"
+
+        // Its later lines mustn't run either, or a reopening could get ahead of its price.
+        error.Error(failure) => {
+          Log.line("can't save a change: {failure}")
+          return connection.send("ERR down\n")
+        }
+      }
+    }
+
+    connection.send("{reply}\n")
+  }
 }
 
 fn next_line(edit connection: listener.Connection) -> List<u8> {
@@ -29,6 +52,14 @@ fn next_line(edit connection: listener.Connection) -> List<u8> {
 fn sign_in(line: [u8], accounts: Accounts, socket: net.Conn) -> Caller {
   (role, token) = protocol.parse_sign_in(line)
   accounts.sign_in(socket, role, token)
+}
+
+fn respond(line: [u8], caller: Caller) -> Text {
+  match protocol.parse(line) {
+    :status => commands.status(database.state(), caller)
+    :command(command) =>
+      database.change(rules.no_caller(), (state, _) => commands.run(edit state, caller, command))
+  }
 }
 
 // The listener calls this whenever a connection ends, unless handle_connection returned normally.
