@@ -38,6 +38,8 @@ pub spec fn is_written(after: [Entry], before: [Entry], entry: Entry) -> Bool {
   }
 }
 
+// ## Changes
+
 // Queues a change from the team.
 pub fn Backlog.set(edit self, change: Change) {
   // The change replaces whatever its nights had in that field, and nothing else is touched.
@@ -45,6 +47,160 @@ pub fn Backlog.set(edit self, change: Change) {
 
   @entries = written_over(@entries, Entry { nights: change.nights, value: change.value })
 }
+
+// ## Sending
+
+pub spec fn has_pending_price(entries: [Entry], night: Int) -> Bool {
+  any entry in entries { entry.value is :price(_) and entry.nights.has(night) }
+}
+
+pub spec fn is_ready(entries: [Entry], night: Int, value: Value) -> Bool {
+  holds(entries, night, value, :waiting)
+    and not (value is :open and has_pending_price(entries, night))
+}
+
+// Returns all that may be sent now. A reopening is held back for just those nights whose price
+// hasn't been confirmed.
+pub fn Backlog.ready(self) -> List<Change> {
+  claim every night: Int, value: Value {
+    rates.sets(result, night, value) == is_ready(@entries, night, value)
+  }
+
+  var ready = List<Change>()
+  for done, entry in @entries {
+    invariant every night: Int, value: Value {
+      rates.sets(ready, night, value)
+        == (holds(@entries[..done], night, value, :waiting)
+          and not (value is :open and has_pending_price(@entries, night)))
+    }
+
+    if entry.status is not :waiting { continue }
+    if entry.value is :open {
+      ready.append(reopenings(@entries, entry.nights))
+    } else {
+      ready.push(Change { nights: entry.nights, value: entry.value })
+    }
+  }
+
+  ready
+}
+
+fn reopenings(entries: [Entry], wanted: Nights) -> List<Change> {
+  claim every night: Int, value: Value {
+    rates.sets(result, night, value)
+      == (value is :open and wanted.has(night) and not has_pending_price(entries, night))
+  }
+
+  var left: List<Nights> = [wanted]
+  for done, entry in entries {
+    invariant every night: Int {
+      nights.is_in_any(left, night)
+        == (wanted.has(night) and not has_pending_price(entries[..done], night))
+    }
+
+    if entry.value is :price(_) and entry.nights.overlaps(wanted) {
+      nights.cut(edit left, entry.nights)
+    }
+  }
+
+  left.map(range => Change { nights: range, value: :open })
+}
+
+// `send` checks each range with this, so the code that picks a batch can't send a wrong one.
+pub fn Backlog.can_send(self, change: Change) -> Bool {
+  claim if result {
+    every night: Int {
+      if change.nights.has(night) { is_ready(@entries, night, change.value) }
+    }
+  }
+
+  var unmatched: List<Nights> = [change.nights]
+  for done, entry in @entries {
+    invariant every night: Int {
+      if change.nights.has(night) {
+        (nights.is_in_any(unmatched, night)
+            or holds(@entries[..done], night, change.value, :waiting))
+          and not (change.value is :open and has_pending_price(@entries[..done], night))
+      }
+    }
+
+    if not entry.nights.overlaps(change.nights) { continue }
+    if change.value is :open and entry.value is :price(_) { return false }
+    if entry.status is :waiting and entry.value == change.value {
+      nights.cut(edit unmatched, entry.nights)
+    }
+  }
+
+  unmatched.is_empty()
+}
+
+// Marks a range as sent. It stays in the backlog until it's confirmed.
+pub fn Backlog.send(edit self, change: Change, number: Int) {
+  require @can_send(change)
+
+  spec sent = Entry { nights: change.nights, value: change.value, status: :sent(number) }
+  claim is_written(@entries, old @entries, sent)
+
+  @entries = written_over(@entries, Entry {
+    nights: change.nights,
+    value: change.value,
+    status: :sent(number),
+  })
+}
+
+// ## Answers
+
+// Removes the nights that were sent under this number, apart from any that have changed since.
+pub fn Backlog.confirm(edit self, number: Int) {
+  claim every night: Int, value: Value, status: Status {
+    holds(@entries, night, value, status)
+      == (holds(old @entries, night, value, status) and status != :sent(number))
+  }
+
+  @entries.retain(entry => entry.status != :sent(number))
+}
+
+// Sets aside the nights that were sent under this number, apart from any that have changed since.
+pub fn Backlog.reject(edit self, number: Int, until: Moment) {
+  claim every night: Int, value: Value, status: Status {
+    holds(@entries, night, value, status)
+      == ((holds(old @entries, night, value, status) and status != :sent(number))
+        or (holds(old @entries, night, value, :sent(number)) and status == :rejected(until)))
+  }
+
+  rejected = @entries.filter(entry => entry.status == :sent(number))
+  @entries.retain(entry => entry.status != :sent(number))
+  add_all_joined(edit @entries, with_status(rejected, :rejected(until)))
+}
+
+pub fn Status.is_due(self, now: Moment) -> Bool {
+  match self {
+    :waiting => false
+    :sent(_) => true
+    :rejected(until) => until <= now
+  }
+}
+
+// Puts back in line whatever wasn't answered, and whatever was rejected and has waited long enough.
+pub fn Backlog.release(edit self, now: Moment) {
+  claim every night: Int, value: Value, status: Status {
+    holds(@entries, night, value, status)
+      == ((holds(old @entries, night, value, status) and not status.is_due(now))
+        or (status is :waiting and any entry in old @entries {
+          entry.status.is_due(now) and entry.nights.has(night) and entry.value == value
+        }))
+  }
+
+  due = @entries.filter(entry => entry.status.is_due(now))
+  @entries.retain(entry => not entry.status.is_due(now))
+  add_all_joined(edit @entries, with_status(due, :waiting))
+}
+
+fn with_status(entries: [Entry], status: Status) -> List<Entry> {
+  entries.map(entry => Entry { ..entry, status })
+}
+
+// ## Cutting and joining
 
 fn written_over(entries: [Entry], newer: Entry) -> List<Entry> {
   claim is_written(result, entries, newer)
@@ -73,7 +229,7 @@ fn Entry.without(self, hole: Nights) -> List<Entry> {
     holds(result, night, value, status) == (@is_for(night, value, status) and not hole.has(night))
   }
 
-  @nights.without(hole).map(nights => Entry { ..self, nights })
+  @nights.without(hole).map(range => Entry { ..self, nights: range })
 }
 
 fn add_all_joined(edit entries: List<Entry>, added: [Entry]) {

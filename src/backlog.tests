@@ -50,6 +50,46 @@ test "equal values are joined across dates and across weekdays" {
     == [change(4, 31, :closed)]
 }
 
+const now = Moment.epoch()
+
+test "a confirmation clears only the nights that haven't changed since they were sent" {
+  var backlog = backlog_of([change(0, 30, :price(100))])
+  backlog.send(change(0, 19, :price(100)), 1)
+  backlog.set(change(10, 12, :price(120)))
+  backlog.confirm(1)
+  expect backlog.changes() == [change(10, 12, :price(120)), change(20, 30, :price(100))]
+}
+
+test "a rejected range comes back after its wait, without the nights that have changed" {
+  var backlog = backlog_of([change(0, 30, :price(100))])
+  backlog.send(change(0, 19, :price(100)), 1)
+  backlog.set(change(0, 9, :price(120)))
+  backlog.reject(1, now + 1m)
+  backlog.release(now + 59s)
+  expect not backlog.can_send(change(10, 19, :price(100)))
+
+  backlog.release(now + 1m)
+  expect backlog.changes() == [change(0, 9, :price(120)), change(10, 30, :price(100))]
+  expect backlog.can_send(change(10, 30, :price(100)))
+  expect not backlog.can_send(change(0, 19, :price(100)))
+}
+
+test "a reopening is held for just the nights whose price is waiting, sent or rejected" {
+  var backlog = backlog_of([change(10, 19, :price(100)), change(0, 19, :open)])
+  expect backlog.ready() == [change(10, 19, :price(100)), change(0, 9, :open)]
+
+  backlog.send(change(10, 19, :price(100)), 1)
+  expect backlog.ready() == [change(0, 9, :open)]
+  backlog.reject(1, now + 1m)
+  expect backlog.ready() == [change(0, 9, :open)]
+  expect not backlog.can_send(change(0, 10, :open))
+
+  backlog.release(now + 1m)
+  backlog.send(change(10, 19, :price(100)), 2)
+  backlog.confirm(2)
+  expect backlog.ready() == [change(0, 19, :open)]
+}
+
 // Few nights and values, so that generated changes often meet.
 type Day = Int where 0 <= it <= 24
 type Small = Int where 1 <= it <= 2

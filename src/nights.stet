@@ -54,6 +54,7 @@ pub fn Nights.of(first: Int, last: Int, weekdays: Weekdays) -> Nights? {
   while not weekdays[weekday_of(end)] {
     invariant start <= end <= last
       and every night in end + 1..=last { not falls_on(weekdays, night) }
+    decreases end - start
 
     end -= 1
   }
@@ -103,6 +104,24 @@ pub fn Nights.without(self, hole: Nights) -> List<Nights> {
 
   if @between(hole.last + 1, @last) is some(after) { left.push(after) }
   left
+}
+
+// Cuts `hole` out of each of the ranges.
+pub fn cut(edit ranges: List<Nights>, hole: Nights) {
+  claim every night: Int {
+    is_in_any(ranges, night) == (is_in_any(old ranges, night) and not hole.has(night))
+  }
+
+  var left = List<Nights>()
+  for done, range in ranges {
+    invariant every night: Int {
+      is_in_any(left, night) == (is_in_any(ranges[..done], night) and not hole.has(night))
+    }
+
+    if range.overlaps(hole) { left.append(range.without(hole)) } else { left.push(range) }
+  }
+
+  ranges = left
 }
 
 // Returns the one range that has just the nights of these two, if there is one.

@@ -21,3 +21,7 @@ pub fn Value.field(self) -> Field {
 }
 
 pub data Change { nights: Nights, value: Value }
+
+pub spec fn sets(changes: [Change], night: Int, value: Value) -> Bool {
+  any change in changes { change.nights.has(night) and change.value == value }
+}
