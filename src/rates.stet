@@ -22,6 +22,13 @@ pub fn Value.field(self) -> Field {
 
 pub data Change { nights: Nights, value: Value }
 
+// Returns the parts of a change that are before this night, and from it on.
+pub fn Change.split_at(self, night: Int) -> (Change?, Change?) {
+  before = @nights.between(@nights.first, night - 1)
+  after = @nights.between(night, @nights.last)
+  (before.map(range => Change { ..self, nights: range }), after.map(range => Change { ..self, nights: range }))
+}
+
 pub spec fn sets(changes: [Change], night: Int, value: Value) -> Bool {
   any change in changes { change.nights.has(night) and change.value == value }
 }
