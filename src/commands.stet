@@ -6,13 +6,25 @@ import ./refusal { Refusal }
 import ./state { State }
 
 // Returns the reply.
-pub fn run(edit state: State, caller: Caller, command: Command) -> Text {
+pub fn run(edit state: State, caller: Caller, command: Command, now: Moment) -> Text {
   match (caller, command) {
     (:team, :set(room, change)) => {
       state.set(room, change)
       "OK"
     }
-    (:partner(_), :set(_, _)) => fail Refusal.denied
+    (:partner(name), :fetch(limits)) => listing(
+      state.fetch(name, limits, now).map(sent => protocol.range_line(sent.number, sent.offer))
+    )
+    (:partner(name), :confirm(number, room)) => {
+      state.confirm(name, number, room)
+      "OK"
+    }
+    (:partner(name), :reject(number, room, delay)) => {
+      state.reject(name, number, room, now + delay)
+      "OK"
+    }
+    (:team, :fetch(_) | :confirm(_, _) | :reject(_, _, _)) | (:partner(_), :set(_, _)) =>
+      fail Refusal.denied
   }
 }
 
@@ -29,7 +41,7 @@ pub fn status(state: State, caller: Caller) -> Text {
 fn status_line(state: State, partner: Str) -> Text {
   var waiting = 0, sent = 0, rejected = 0
   for row in state.backlogs_of(partner) {
-    for entry in row.value().entries {
+    for entry in row.value().backlog.entries {
       match entry.status {
         :waiting => waiting += 1
         :sent(_) => sent += 1

@@ -1,18 +1,21 @@
+import time
 import ./protocol
 
+const start = time.Date { year: 2027, month: 1, day: 6 }.start_of_day()
+
 // Handles a request as talk.stet does, but without a disk. `name` is "team" or a partner's.
-fn State.ask(edit self, name: Str, line: Str) -> Text {
+fn State.ask(edit self, name: Str, line: Str, now: Moment = start) -> Text {
   caller: Caller = if name == "team" { :team } else { :partner(name) }
   var draft = copy self
-  reply = respond(edit draft, caller, line) catch refusal { return "ERR {refusal.name}" }
+  reply = respond(edit draft, caller, line, now) catch refusal { return "ERR {refusal.name}" }
   self = draft
   reply
 }
 
-fn respond(edit state: State, caller: Caller, line: Str) -> Text {
+fn respond(edit state: State, caller: Caller, line: Str, now: Moment) -> Text {
   match protocol.parse(line) {
     :status => status(state, caller)
-    :command(command) => run(edit state, caller, command)
+    :command(command) => run(edit state, caller, command, now)
   }
 }
 
@@ -71,4 +74,91 @@ test "a partner who joins later, or comes back, starts with all the latest value
   state.update("b 2027-03-01 2027-03-31 MTWTFSS closed")
   for partner in ["sea", "sun"] { state.add_partner(partner) }
   expect state.ask("team", "STATUS") == "OK 3\nsea 2 0 0\nsky 2 0 0\nsun 2 0 0"
+}
+
+test "a refused FETCH or answer is told why, and leaves the batch alone" {
+  var state = state_after(["a 2027-03-01 2027-03-31 MTWTFSS closed"])
+  expect state.ask("sun", "FETCH 9") == "OK 1\n1 a 2027-03-01 2027-03-31 MTWTFSS closed"
+  for (name, line, refusal) in [
+    ("team", "FETCH 9", "denied"),
+    ("team", "CONFIRM 1 a", "denied"),
+    ("team", "REJECT 1 a", "denied"),
+    ("sun", "FETCH", "args"),
+    ("sun", "CONFIRM 1", "args"),
+    ("sun", "FETCH 0", "bad"),
+    ("sun", "FETCH 9 0", "bad"),
+    ("sun", "REJECT 1 a 86401", "bad"),
+    ("sun", "REJECT 1 a 9223372036854775807", "bad"),
+    ("sun", "CONFIRM 2 a", "missing"),
+    ("sun", "CONFIRM 1 b", "missing"),
+    ("sun", "REJECT 9223372036854775807 a", "missing"),
+    ("sky", "CONFIRM 1 a", "missing"),
+  ] {
+    expect state.ask(name, line) == "ERR {refusal}"
+  }
+
+  expect state.ask("team", "STATUS") == "OK 2\nsky 1 0 0\nsun 0 1 0"
+}
+
+test "a partner collects within its limits, and a repeated answer does nothing" {
+  var state = state_after([
+    "a 2027-03-01 2027-03-31 ----FS- minstay 2",
+    "b 2027-08-02 2027-08-03 MTWTFSS closed",
+  ])
+  expect state.ask("sun", "FETCH 2 14")
+    == "OK 2\n1 b 2027-08-02 2027-08-03 MT----- closed\n2 a 2027-03-05 2027-03-13 ----FS- minstay 2"
+  for line in ["CONFIRM 2 a", "CONFIRM 2 a", "REJECT 2 a", "REJECT 1 b", "CONFIRM 1 b"] {
+    expect state.ask("sun", line) == "OK"
+  }
+
+  expect state.ask("team", "STATUS") == "OK 2\nsky 2 0 0\nsun 1 0 1"
+  expect state.ask("sun", "FETCH 9") == "OK 1\n3 a 2027-03-19 2027-03-27 ----FS- minstay 2"
+}
+
+test "a rejected range waits without holding up others, and returns with the latest values" {
+  var state = state_after([
+    "a 2027-03-01 2027-03-31 MTWTFSS price 100",
+    "b 2027-04-01 2027-04-30 MTWTFSS price 200",
+  ])
+  expect state.ask("sun", "FETCH 1") == "OK 1\n1 a 2027-03-01 2027-03-31 MTWTFSS price 100"
+  state.update("a 2027-03-15 2027-03-31 MTWTFSS price 120")
+  expect state.ask("sun", "REJECT 1 a") == "OK"
+  expect state.ask("sun", "FETCH 9")
+    == "OK 2\n2 a 2027-03-15 2027-03-31 MTWTFSS price 120\n3 b 2027-04-01 2027-04-30 MTWTFSS price 200"
+  for line in ["CONFIRM 2 a", "CONFIRM 3 b"] { expect state.ask("sun", line) == "OK" }
+
+  expect state.ask("sun", "FETCH 9", start + 59s) == "OK 0"
+  expect state.ask("sun", "FETCH 9", start + 1m)
+    == "OK 1\n4 a 2027-03-01 2027-03-14 MTWTFSS price 100"
+}
+
+test "a reopening that wasn't answered is held if the price has changed since" {
+  var state = state_after(["a 2027-03-01 2027-03-31 MTWTFSS open"])
+  expect state.ask("sun", "FETCH 9") == "OK 1\n1 a 2027-03-01 2027-03-31 MTWTFSS open"
+  state.update("a 2027-03-01 2027-03-31 MTWTFSS price 100")
+  expect state.ask("sun", "FETCH 9") == "OK 1\n2 a 2027-03-01 2027-03-31 MTWTFSS price 100"
+
+  // Confirming a price that has changed again doesn't release the reopening.
+  state.update("a 2027-03-01 2027-03-31 MTWTFSS price 120")
+  expect state.ask("sun", "CONFIRM 2 a") == "OK"
+  expect state.ask("sun", "FETCH 9") == "OK 1\n3 a 2027-03-01 2027-03-31 MTWTFSS price 120"
+  expect state.ask("sun", "CONFIRM 3 a") == "OK"
+  expect state.ask("sun", "FETCH 9") == "OK 1\n4 a 2027-03-01 2027-03-31 MTWTFSS open"
+}
+
+test "a room loses its place when its night passes" {
+  var state = state_after([
+    "a 2027-01-07 2027-01-07 MTWTFSS price 1",
+    "b 2027-03-01 2027-03-31 MTWTFSS price 2",
+    "c 2027-03-01 2027-03-31 MTWTFSS closed",
+  ])
+  expect state.ask("sun", "FETCH 1") == "OK 1\n1 c 2027-03-01 2027-03-31 MTWTFSS closed"
+  expect state.ask("sun", "CONFIRM 1 c") == "OK"
+  expect state.ask("sun", "FETCH 1", start + 72h)
+    == "OK 1\n2 b 2027-03-01 2027-03-31 MTWTFSS price 2"
+}
+
+test "a batch has 1,000 ranges at most" {
+  var state = state_after(["a 2027-03-01 2037-03-01 MTWTFSS closed"])
+  expect state.ask("sun", "FETCH 5000 1").starts_with("OK 1000\n")
 }

@@ -1,6 +1,7 @@
-// Reads requests. README.md lists them.
+// Reads requests, and writes the ranges of a batch. README.md describes both.
 import time
 import ./access { Role }
+import ./batch { Limit, Limits, Offer }
 import ./nights { Night, Nights, Weekdays }
 import ./rates { Change, MinStay, Price, Room, Value }
 import ./refusal { Refusal }
@@ -8,9 +9,18 @@ import ./refusal { Refusal }
 pub type Request = status | command(Command)
 
 // A request that changes the saved data.
-pub type Command = set(room: Room, change: Change)
+pub type Command =
+  | set(room: Room, change: Change)
+  | fetch(Limits)
+  | confirm(number: Int, room: Room)
+  | reject(number: Int, room: Room, delay: Duration)
 
 const weekday_letters = "MTWTFSS"
+const max_batch_size = 1_000
+const default_retry_delay = 1m
+const max_retry_delay = 24h
+
+// ## Requests
 
 // The first line of a connection gives a role and a token.
 pub fn parse_sign_in(line: [u8]) -> (Role, Text) {
@@ -31,8 +41,15 @@ pub fn parse(line: [u8]) -> Request {
 
       :command(:set(parse_room(room), change))
     }
+    ["FETCH", ranges] => :command(:fetch(limits(parse_limit(ranges), Int.max_value())))
+    ["FETCH", ranges, days] => :command(:fetch(limits(parse_limit(ranges), parse_limit(days))))
+    ["CONFIRM", number, room] => :command(:confirm(parse_number(number), parse_room(room)))
+    ["REJECT", number, room] =>
+      :command(:reject(parse_number(number), parse_room(room), default_retry_delay))
+    ["REJECT", number, room, seconds] =>
+      :command(:reject(parse_number(number), parse_room(room), parse_delay(seconds)))
     ["STATUS"] => :status
-    ["SET" | "STATUS", ..] => fail Refusal.args
+    ["SET" | "FETCH" | "CONFIRM" | "REJECT" | "STATUS", ..] => fail Refusal.args
     else => fail Refusal.unknown
   }
 }
@@ -71,4 +88,44 @@ fn parse_value(words: [Str]) -> Value {
   }
 }
 
+// A partner who could take more than the server's largest batch gets that much.
+fn limits(ranges: Limit, days: Limit) -> Limits {
+  Limits { ranges: min(ranges, max_batch_size), days }
+}
+
+fn parse_limit(word: Str) -> Limit { Limit.of(parse_number(word)) else fail Refusal.bad }
+
+fn parse_delay(seconds: Str) -> Duration {
+  delay = Duration.from_seconds(parse_number(seconds))
+  if delay > max_retry_delay { fail Refusal.bad }
+  delay
+}
+
 fn parse_number(word: Str) -> Int { word.parse_digits(10) else fail Refusal.bad }
+
+// ## Batches
+
+// After its number, a range is written just as SET's arguments are.
+pub fn range_line(number: Int, offer: Offer) -> Text {
+  range = offer.change.nights
+  dates = "{time.Date.from_day_number(range.first)} {time.Date.from_day_number(range.last)}"
+  "{number} {offer.room} {dates} {weekdays_text(range.weekdays)} {value_text(offer.change.value)}"
+}
+
+fn weekdays_text(weekdays: Weekdays) -> Text {
+  var text = ""
+  for day, is_included in weekdays {
+    text.add(if is_included { weekday_letters[day..day + 1] } else { "-" })
+  }
+
+  text
+}
+
+fn value_text(value: Value) -> Text {
+  match value {
+    :price(amount) => "price {amount}"
+    :min_stay(count) => "minstay {count}"
+    :closed => "closed"
+    :open => "open"
+  }
+}

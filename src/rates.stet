@@ -26,7 +26,10 @@ pub data Change { nights: Nights, value: Value }
 pub fn Change.split_at(self, night: Int) -> (Change?, Change?) {
   before = @nights.between(@nights.first, night - 1)
   after = @nights.between(night, @nights.last)
-  (before.map(range => Change { ..self, nights: range }), after.map(range => Change { ..self, nights: range }))
+  (
+    before.map(range => Change { ..self, nights: range }),
+    after.map(range => Change { ..self, nights: range }),
+  )
 }
 
 pub spec fn sets(changes: [Change], night: Int, value: Value) -> Bool {

@@ -2,9 +2,13 @@
 import server/saved_state
 import server/store
 import ./backlog { Backlog }
+import ./batch { Limits, Offer }
 import ./rates { Change, Room }
+import ./refusal { Refusal }
+import ./schedule { Scheduled }
 
-data Partner {}
+// A partner's latest batch. Its ranges are numbered in order, and `rooms` has the room of each.
+data Partner { first_number: Int, rooms: List<Room> = [] }
 
 pub type State {
   partners: store.Table<Text, Partner> = store.Table(),
@@ -13,7 +17,11 @@ pub type State {
   calendars: store.Table<Room, Backlog> = store.Table(),
 
   // By partner and room. An empty backlog has no row.
-  backlogs: store.Table<(Text, Room), Backlog> = store.Table(),
+  backlogs: store.Table<(Text, Room), Scheduled, store.InMemory, schedule.Indexes> = store.Table(),
+
+  // The number of the next range that's sent. It's shared by all partners, so that one who is
+  // removed and comes back still sees only rising numbers.
+  next_number: Int = 1,
 }
 
 pub State is store.Tables
@@ -33,8 +41,10 @@ pub fn State.partner_names(self) -> List<Text> { @partners.all().keys() }
 // A new partner has every room's latest values in its backlog. A known one is left alone.
 pub fn State.add_partner(edit self, partner: Str) {
   if @partners.has(partner) { return }
-  @partners.insert(partner, Partner {})
-  for (room, calendar) in @calendars.all().to_list() { @backlogs.put((partner, room), calendar) }
+  @partners.insert(partner, Partner { first_number: @next_number })
+  for (room, calendar) in @calendars.all().to_list() {
+    @backlogs.put((partner, room), Scheduled { backlog: calendar })
+  }
 }
 
 pub fn State.remove_partner(edit self, partner: Str) {
@@ -44,17 +54,21 @@ pub fn State.remove_partner(edit self, partner: Str) {
 
 // ## Backlogs
 
-pub fn State.backlogs_of(self, partner: Str) -> store.Iter<(Text, Room), Backlog> {
+pub fn State.backlogs_of(self, partner: Str) -> store.Iter<(Text, Room), Scheduled> {
   @backlogs.all().under(partner)
 }
 
+fn State.backlog(self, partner: Str, room: Room) -> Backlog {
+  @backlogs.get((partner, room))?.backlog else Backlog()
+}
+
 fn State.edit_backlog<E>(edit self, partner: Str, room: Room, make_edit: fn(edit Backlog) fails E) {
-  var pending = @backlogs.get((partner, room)) else Backlog()
+  var pending = @backlog(partner, room)
   make_edit(edit pending)
   if pending.entries.is_empty() {
     @backlogs.remove((partner, room))
   } else {
-    @backlogs.put((partner, room), pending)
+    @backlogs.put((partner, room), Scheduled { backlog: pending })
   }
 }
 
@@ -64,4 +78,51 @@ pub fn State.set(edit self, room: Room, change: Change) {
   calendar.set(change)
   @calendars.put(room, calendar)
   for partner in @partner_names() { @edit_backlog(partner, room, pending => pending.set(change)) }
+}
+
+// ## Batches
+
+pub data Numbered { number: Int, offer: Offer }
+
+// Returns the partner's next batch. It replaces the last one, whose unanswered ranges go back in
+// line.
+pub fn State.fetch(edit self, partner: Str, limits: Limits, now: Moment) -> List<Numbered> {
+  for key in @backlogs.all_by(it => it.review_at).under(partner).through((partner, now)).keys() {
+    _ = @backlogs.update(key, row => row.review(now))
+  }
+
+  // The n most urgent ranges are in the n most urgent rooms.
+  urgent = @backlogs.all_by(it => it.rank).under(partner).limit(limits.ranges).keys()
+  rooms = urgent.map(key => key.1).sorted().map(room => (room, @backlog(partner, room)))
+  offers = batch.pick(rooms, limits, now)
+  if offers.is_empty() { return [] }
+
+  @partners.put(partner, Partner { first_number: @next_number, rooms: offers.map(it => it.room) })
+  var sent = List<Numbered>()
+  for offer in offers {
+    number = @next_number
+    @next_number += 1
+    @edit_backlog(partner, offer.room, pending => pending.send(offer.change, number))
+    sent.push(Numbered { number, offer })
+  }
+
+  sent
+}
+
+fn State.check_in_batch(self, partner: Str, number: Int, room: Room) {
+  is_in_batch = @partners.read(
+    partner,
+    latest => latest.rooms.get(number - latest.first_number) == room,
+  ) else panic("every partner who can sign in was enrolled at startup")
+  if not is_in_batch { fail Refusal.missing }
+}
+
+pub fn State.confirm(edit self, partner: Str, number: Int, room: Room) {
+  @check_in_batch(partner, number, room)
+  @edit_backlog(partner, room, pending => pending.confirm(number))
+}
+
+pub fn State.reject(edit self, partner: Str, number: Int, room: Room, until: Moment) {
+  @check_in_batch(partner, number, room)
+  @edit_backlog(partner, room, pending => pending.reject(number, until))
 }

@@ -57,8 +57,10 @@ fn sign_in(line: [u8], accounts: Accounts, socket: net.Conn) -> Caller {
 fn respond(line: [u8], caller: Caller) -> Text {
   match protocol.parse(line) {
     :status => commands.status(database.state(), caller)
-    :command(command) =>
-      database.change(rules.no_caller(), (state, _) => commands.run(edit state, caller, command))
+    :command(command) => database.change(
+      rules.no_caller(),
+      (state, tx) => commands.run(edit state, caller, command, tx.now),
+    )
   }
 }
 
