@@ -3,7 +3,7 @@
 import ./access { Caller }
 import ./protocol { Command }
 import ./refusal { Refusal }
-import ./state { State }
+import ./state { State, Timing }
 
 // Returns the reply.
 pub fn run(edit state: State, caller: Caller, command: Command, now: Moment) -> Text {
@@ -15,17 +15,17 @@ pub fn run(edit state: State, caller: Caller, command: Command, now: Moment) -> 
     (:partner(name), :fetch(limits)) => listing(
       state.fetch(name, limits, now).map(sent => protocol.range_line(sent.number, sent.offer))
     )
-    (:partner(name), :confirm(number, room)) => {
-      state.confirm(name, number, room)
-      "OK"
-    }
-    (:partner(name), :reject(number, room, delay)) => {
-      state.reject(name, number, room, now + delay)
-      "OK"
-    }
+    (:partner(name), :confirm(number, room)) => answer_reply(state.confirm(name, number, room))
+    (:partner(name), :reject(number, room, delay)) =>
+      answer_reply(state.reject(name, number, room, now + delay))
     (:team, :fetch(_) | :confirm(_, _) | :reject(_, _, _)) | (:partner(_), :set(_, _)) =>
       fail Refusal.denied
   }
+}
+
+table answer_reply(timing: Timing) -> Str {
+  :in_time => "OK"
+  :late    => "OK late"
 }
 
 // The team sees every partner's backlog, and a partner sees only its own.

@@ -162,3 +162,18 @@ test "a batch has 1,000 ranges at most" {
   var state = state_after(["a 2027-03-01 2037-03-01 MTWTFSS closed"])
   expect state.ask("sun", "FETCH 5000 1").starts_with("OK 1000\n")
 }
+
+test "a range that's confirmed after a newer batch may have overwritten it, so its room is sent again" {
+  var state = state_after(["a 2027-03-01 2027-03-31 MTWTFSS price 100"])
+  expect state.ask("sun", "FETCH 9") == "OK 1\n1 a 2027-03-01 2027-03-31 MTWTFSS price 100"
+  state.update("a 2027-03-01 2027-03-31 MTWTFSS price 120")
+  expect state.ask("sun", "FETCH 9") == "OK 1\n2 a 2027-03-01 2027-03-31 MTWTFSS price 120"
+  expect state.ask("sun", "REJECT 1 a") == "OK late"
+  expect state.ask("sun", "CONFIRM 1 b") == "ERR missing"
+  expect state.ask("sun", "STATUS") == "OK 1\nsun 0 1 0"
+
+  // Range 2 may have been applied before range 1, so confirming it no longer clears its nights.
+  expect state.ask("sun", "CONFIRM 1 a") == "OK late"
+  expect state.ask("sun", "CONFIRM 2 a") == "OK"
+  expect state.ask("sun", "FETCH 9") == "OK 1\n3 a 2027-03-01 2027-03-31 MTWTFSS price 120"
+}

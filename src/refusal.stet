@@ -6,4 +6,4 @@ pub type Refusal =
   | args     // The command has the wrong number of arguments.
   | bad      // An argument is malformed or out of range.
   | empty    // No night is between those dates and on those weekdays.
-  | missing  // The partner's latest batch has no range with that number and room.
+  | missing  // The partner wasn't sent a range with that number and room.

@@ -109,20 +109,44 @@ pub fn State.fetch(edit self, partner: Str, limits: Limits, now: Moment) -> List
   sent
 }
 
-fn State.check_in_batch(self, partner: Str, number: Int, room: Room) {
-  is_in_batch = @partners.read(
-    partner,
-    latest => latest.rooms.get(number - latest.first_number) == room,
-  ) else panic("every partner who can sign in was enrolled at startup")
-  if not is_in_batch { fail Refusal.missing }
+// ## Answers
+
+// An answer is late if the partner has been given a newer batch since.
+pub type Timing = in_time | late
+
+fn Partner.timing(self, number: Int, room: Room) -> Timing? {
+  if 1 <= number < @first_number { return :late }
+  if @rooms.get(number - @first_number) == room { :in_time } else { none }
 }
 
-pub fn State.confirm(edit self, partner: Str, number: Int, room: Room) {
-  @check_in_batch(partner, number, room)
-  @edit_backlog(partner, room, pending => pending.confirm(number))
+fn State.timing(self, partner: Str, number: Int, room: Room) -> Timing {
+  if not @calendars.has(room) { fail Refusal.missing }
+  timing = @partners.read(partner, latest => latest.timing(number, room))
+    else panic("every partner who can sign in was enrolled at startup")
+  timing else fail Refusal.missing
 }
 
-pub fn State.reject(edit self, partner: Str, number: Int, room: Room, until: Moment) {
-  @check_in_batch(partner, number, room)
-  @edit_backlog(partner, room, pending => pending.reject(number, until))
+pub fn State.confirm(edit self, partner: Str, number: Int, room: Room) -> Timing {
+  timing = @timing(partner, number, room)
+  match timing {
+    :in_time => @edit_backlog(partner, room, pending => pending.confirm(number))
+
+    // The partner may have applied this range on top of a newer one, so it gets the room again.
+    :late => {
+      calendar = @calendars.get(room) else panic("`timing` found the room")
+      @backlogs.put((partner, room), Scheduled { backlog: calendar })
+    }
+  }
+
+  timing
+}
+
+pub fn State.reject(edit self, partner: Str, number: Int, room: Room, until: Moment) -> Timing {
+  timing = @timing(partner, number, room)
+  match timing {
+    :in_time => @edit_backlog(partner, room, pending => pending.reject(number, until))
+    :late => {}  // Its nights are already back in line.
+  }
+
+  timing
 }
