@@ -1,0 +1,180 @@
+// Plays the team and two partners at random, and compares the State with a model that keeps every
+// night by itself. The model has no ranges, and calls nothing of the server's.
+import sim
+import time
+import ./nights { Nights, Weekdays }
+import ./rates { Value }
+
+const partner_names: List<Text> = ["sky", "sun"]
+const room_names: List<Room> = ["a", "b"]
+const night_count = 24
+
+// A room, a night and the name of a field.
+type Cell = (Text, Int, Text)
+
+fn cell(room: Str, night: Int, value: Value) -> Cell {
+  field: Text = match value {
+    :price(_) => "price"
+    :min_stay(_) => "minimum stay"
+    :closed | :open => "availability"
+  }
+
+  (room, night, field)
+}
+
+fn listed(first: Int, last: Int, weekdays: Weekdays) -> List<Int> {
+  var found = List<Int>()
+  for night in first..=last {
+    if weekdays[time.Date.from_day_number(night).weekday() - 1] { found.push(night) }
+  }
+
+  found
+}
+
+fn Numbered.cells(self) -> List<Cell> {
+  range = @offer.change.nights
+  listed(range.first, range.last, range.weekdays)
+    .map(night => cell(@offer.room, night, @offer.change.value))
+}
+
+// Where an unconfirmed cell stands.
+data Pending { number: Int? = none, not_before: Moment = Moment.epoch() }
+
+type ModelPartner {
+  applied: Map<Cell, Value> = Map(),  // What the partner's own system has.
+  pending: Map<Cell, Pending> = Map(),
+  unanswered: List<Numbered> = [],
+  batch_start: Int = 0,
+  highest_number: Int = 0,
+}
+
+type World {
+  state: State = State {},
+  latest: Map<Cell, Value> = Map(),
+  partners: Map<Text, ModelPartner> = Map(),
+  now: Moment = Moment.epoch(),
+}
+
+fn World.join(edit self, name: Str) {
+  if @partners.has(name) { return }
+  @state.add_partner(name)
+  @partners[name] = ModelPartner { pending: Map.of(@latest.keys(), key => (key, Pending {})) }
+}
+
+fn World.update(edit self) {
+  values: List<Value> = [:price(1), :price(2), :min_stay(2), :closed, :open]
+  (room, value) = (sim.one_of(room_names), sim.one_of(values))
+  first = Sim.below(night_count)
+  last = first + Sim.below(night_count - first)
+  var weekdays: Weekdays = [true; 7]
+  for _ in 0..3 * Sim.below(3) { weekdays[Sim.below(7)] = false }
+
+  @state.set(room, Change { nights: Nights.of(first, last, weekdays) else return, value })
+  for night in listed(first, last, weekdays) {
+    @latest[cell(room, night, value)] = value
+    for name in @partners.keys() {
+      @partners[name].pending[cell(room, night, value)] = Pending {}
+    }
+  }
+}
+
+// Lower is more urgent.
+fn World.urgency(self, key: Cell) -> (Bool, Bool, Int) {
+  yesterday = time.date(@now).day_number() - 1
+  (key.1 < yesterday, @latest[key] != :closed, key.1)
+}
+
+fn World.may_send(self, name: Str, key: Cell) -> Bool {
+  pending = @partners[name].pending
+  is_held = @latest[key] == :open and pending.has((key.0, key.1, "price"))
+  pending.get(key) is some(it) and it.not_before <= @now and not is_held
+}
+
+fn World.fetch(edit self, name: Str, limits: Limits) {
+  var ready = Set.of(@latest.keys().filter(key => @may_send(name, key)))
+  sent = @state.fetch(name, limits, @now)
+  expect sent.size <= limits.ranges
+
+  for range in sent {
+    cells = range.cells()
+    expect cells[cells.size - 1].1 - cells[0].1 < limits.days
+    expect ready.all(key => @urgency(cells[0]) <= @urgency(key))
+    expect range.number > @partners[name].highest_number
+    @partners[name].highest_number = range.number
+    for key in cells {
+      // Only a latest value is sent, only once in a batch, and no reopening before its price.
+      expect ready.has(key) and @latest[key] == range.offer.change.value
+      ready.swap_remove(key)
+      @partners[name].pending[key] = Pending { number: range.number }
+    }
+  }
+
+  expect sent.size == limits.ranges or ready.is_empty()
+  if sent.first() is some(range) { @partners[name].batch_start = range.number }
+  @partners[name].unanswered.extend(sent)
+}
+
+// Applies and confirms a range, or rejects it. It may be from any earlier batch.
+fn World.answer(edit self, name: Str, index: Int, delay: Duration?) {
+  edit partner = @partners[name]
+  range = partner.unanswered.remove(index)
+  room = range.offer.room
+  is_late = range.number < partner.batch_start
+  unchanged = range.cells().filter(key => partner.pending.get(key)?.number == range.number)
+
+  if delay is some(wait) {
+    expect (@state.reject(name, range.number, room, @now + wait) is :late) == is_late
+    if is_late { return }
+    for key in unchanged { partner.pending[key] = Pending { not_before: @now + wait } }
+    return
+  }
+
+  for key in range.cells() { partner.applied[key] = range.offer.change.value }
+  expect (@state.confirm(name, range.number, room) is :late) == is_late
+  for key in unchanged { partner.pending.swap_remove(key) }
+  for key in @latest.keys() {
+    if is_late and key.0 == room { partner.pending[key] = Pending {} }
+  }
+}
+
+fn World.step(edit self) {
+  name = sim.one_of(@partners.keys())
+  unanswered = @partners[name].unanswered.size
+  match Sim.below(20) {
+    0..=5 => @update()
+    6..=9 => @fetch(name, Limits { ranges: 1 + Sim.below(5), days: 1 + Sim.below(night_count) })
+    10..=14 if unanswered > 0 => @answer(name, unanswered - 1, none)
+    15 if unanswered > 0 => @answer(name, Sim.below(unanswered), none)
+    16 | 17 if unanswered > 0 => @answer(name, Sim.below(unanswered), 12h * Sim.below(3))
+    18 => @now += 12h * Sim.below(4)
+    else => @join(sim.one_of(partner_names))
+  }
+
+  expect (@state.backlogs_of(name).count() == 0) == @partners[name].pending.is_empty()
+}
+
+// A partner who confirms everything has an empty backlog within two batches: prices, then
+// reopenings.
+fn World.drain(edit self, name: Str) {
+  @partners[name].unanswered.clear()
+  for _ in 0..2 {
+    @fetch(name, Limits { ranges: 1_000, days: night_count })
+    while not @partners[name].unanswered.is_empty() { @answer(name, 0, none) }
+  }
+
+  expect @state.backlogs_of(name).count() == 0
+}
+
+test "every batch is what the model allows, and an empty backlog means the latest values" {
+  simulate(() => {
+    var world = World {}
+    world.join("sun")
+    for _ in 0..120 { world.step() }
+
+    world.now += 24h
+    for name in world.partners.keys() {
+      world.drain(name)
+      expect world.partners[name].applied == world.latest
+    }
+  })
+}
