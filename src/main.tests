@@ -1,5 +1,8 @@
 // These tests run the real main on a simulated network, disk and clock.
-import server/scenarios { checkpoint, power_loss, send_sigterm, start, stored_rows, write_bytes }
+import tasks
+import server/scenarios {
+  checkpoint, power_loss, send_sigterm, set_disk_fault, wait, start, stored_rows, write_bytes,
+}
 
 with scenarios
 
@@ -76,5 +79,124 @@ test "an update survives a power failure, and reaches a partner who is added lat
     start(["PARTNER_TOKENS=sun:sun-0123456789abcdef,sea:sea-0123456789abcdef"])
     sign_in("after", "ann")
     expect send("after", "STATUS") == "OK 2\nsea 1 0 0\nsun 1 0 0"
+  })
+}
+
+// These nights are far ahead of any clock, and March 2100 begins on a Monday.
+const march = "a 2100-03-01 2100-03-31 MTWTFSS"
+
+test "a line that isn't a command closes the connection, and the lines after it aren't run" {
+  with_server(() => {
+    for connection in ["first", "second"] { sign_in(connection, "ann") }
+    reply = write_bytes("first", "STATUS now\nHELLO\nSET {march} open\n", 1s)
+    expect reply.bytes() == "ERR args\nERR unknown\n" and reply.is_closed()
+    expect send("second", "STATUS") == "OK 2\nsky 0 0 0\nsun 0 0 0"
+  })
+}
+
+test "if a price can't be saved, the reopening that was sent behind it isn't run" {
+  with_server(() => {
+    for connection in ["first", "second"] { sign_in(connection, "ann") }
+    set_disk_fault(:full)
+    reply = write_bytes("first", "SET {march} price 100\nSET {march} open\n", 10s)
+    expect reply.bytes() == "ERR down\n" and reply.is_closed()
+
+    set_disk_fault(:ok)
+    expect send("second", "STATUS") == "OK 2\nsky 0 0 0\nsun 0 0 0"
+  })
+}
+
+test "a batch can be answered after a restart, and a rejected range returns in its own time" {
+  with_server(() => {
+    for name in ["ann", "sun"] { sign_in(name, name) }
+    for value in ["price 100", "open"] { expect send("ann", "SET {march} {value}") == "OK" }
+    expect send("sun", "FETCH 9") == "OK 1\n1 {march} price 100"
+
+    power_loss()
+    start([])
+    sign_in("again", "sun")
+    expect send("again", "REJECT 1 a 30") == "OK"
+    wait(25s)
+    expect send("again", "FETCH 9") == "OK 0"
+    wait(5s)
+    expect send("again", "FETCH 9") == "OK 1\n2 {march} price 100"
+    expect send("again", "CONFIRM 2 a") == "OK"
+    expect send("again", "FETCH 9") == "OK 1\n3 {march} open"
+  })
+}
+
+test "a price that changes just as the old one is confirmed isn't lost" {
+  with_server(() => {
+    for name in ["ann", "sun", "sky"] { sign_in(name, name) }
+    expect send("ann", "SET {march} price 100") == "OK"
+    expect send("sun", "FETCH 9") == "OK 1\n1 {march} price 100"
+    expect send("sky", "FETCH 9") == "OK 1\n2 {march} price 100"
+
+    requests: List<(Text, Text)> = [
+      ("ann", "SET {march} price 120"),
+      ("sun", "CONFIRM 1 a"),
+      ("sky", "REJECT 2 a"),
+    ]
+    replies = simulate(only: [], () => tasks.map(requests, ((name, line)) => send(name, line)))
+    expect replies == ["OK", "OK", "OK"]
+    expect send("sun", "FETCH 9") == "OK 1\n3 {march} price 120"
+    expect send("sky", "FETCH 9") == "OK 1\n4 {march} price 120"
+  })
+}
+
+test "when a partner fetches on two connections at once, only the later batch counts" {
+  with_server(() => {
+    sign_in("ann", "ann")
+    expect send("ann", "SET {march} closed") == "OK"
+    for index in 0..2 { sign_in("sun-{index}", "sun") }
+    replies = simulate(only: [], () => tasks.map_index(2, index => send("sun-{index}", "FETCH 9")))
+    expect replies.sorted() == ["OK 1\n1 {march} closed", "OK 1\n2 {march} closed"]
+    expect send("sun-0", "CONFIRM 2 a") == "OK"
+    expect send("sun-1", "CONFIRM 1 a") == "OK late"
+    expect send("sun-0", "STATUS") == "OK 1\nsun 1 0 0"
+  })
+}
+
+// Each of these runs many times, with a crash, a power loss or a bad disk at each write in turn.
+
+test "whatever fails, an update reaches every partner or none, and one that got OK is kept" {
+  with_server(() => {
+    sign_in("writer", "ann")
+    reply = simulate(() => send("writer", "SET {march} closed"))
+
+    sign_in("reader", "ann")
+    status = send("reader", "STATUS")
+    was_saved = status == "OK 2\nsky 1 0 0\nsun 1 0 0"
+    was_dropped = status == "OK 2\nsky 0 0 0\nsun 0 0 0"
+    expect was_saved or (was_dropped and reply != "OK")
+  })
+}
+
+test "whatever fails, a range that isn't confirmed is sent again, under a higher number" {
+  with_server(() => {
+    for name in ["ann", "sun"] { sign_in(name, name) }
+    for value in ["price 100", "open"] { expect send("ann", "SET {march} {value}") == "OK" }
+    reply = simulate(() => send("sun", "FETCH 9"))
+
+    sign_in("again", "sun")
+    retry = send("again", "FETCH 9")
+    was_saved = retry == "OK 1\n2 {march} price 100"
+    was_dropped = retry == "OK 1\n1 {march} price 100"
+    expect was_saved or (was_dropped and not reply.starts_with("OK"))
+  })
+}
+
+test "whatever fails, a confirmation that got OK is kept" {
+  with_server(() => {
+    for name in ["ann", "sun"] { sign_in(name, name) }
+    for value in ["price 100", "open"] { expect send("ann", "SET {march} {value}") == "OK" }
+    expect send("sun", "FETCH 9") == "OK 1\n1 {march} price 100"
+    reply = simulate(() => send("sun", "CONFIRM 1 a"))
+
+    sign_in("again", "sun")
+    next = send("again", "FETCH 9")
+    was_saved = next == "OK 1\n2 {march} open"
+    was_dropped = next == "OK 1\n2 {march} price 100"
+    expect was_saved or (was_dropped and reply != "OK")
   })
 }
