@@ -48,7 +48,10 @@ fn main() {
   options = cli.read<Options>("outbox")
   accounts = Accounts.from_env()
   folder: Path = options.data?.path() else "data"
-  with saved_state.Store = database.open_in(folder, saved_state.Options {}) {
+
+  // The quotas in state.stet bound a change. A lower limit here could refuse a FETCH for good.
+  store_options = saved_state.Options { max_change_bytes: system.no_limit }
+  with saved_state.Store = database.open_in(folder, store_options) {
     enroll(accounts.partner_names())
     database.upkeep().run(() => listen(options.listen, accounts))
   }

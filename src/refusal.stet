@@ -7,3 +7,4 @@ pub type Refusal =
   | bad      // An argument is malformed or out of range.
   | empty    // No night is between those dates and on those weekdays.
   | missing  // The partner wasn't sent a range with that number and room.
+  | full     // A quota has been reached.

@@ -7,6 +7,14 @@ import ./rates { Change, Room }
 import ./refusal { Refusal }
 import ./schedule { Scheduled }
 
+// These quotas bound the work of one change.
+const max_rooms = 50_000
+const max_ranges = 1_000_000  // In all of the calendars together.
+const max_ranges_per_room = 5_000
+
+// A partner splits its own backlog by rejecting short ranges, so that has a quota too.
+const max_backlog_per_room = 2 * max_ranges_per_room
+
 // A partner's latest batch. Its ranges are numbered in order, and `rooms` has the room of each.
 data Partner { first_number: Int, rooms: List<Room> = [] }
 
@@ -15,6 +23,7 @@ pub type State {
 
   // Each room's latest values, kept as the backlog of a partner who has been sent nothing.
   calendars: store.Table<Room, Backlog> = store.Table(),
+  range_count: Size = 0,  // In all of the calendars together.
 
   // By partner and room. An empty backlog has no row.
   backlogs: store.Table<(Text, Room), Scheduled, store.InMemory, schedule.Indexes> = store.Table(),
@@ -75,8 +84,16 @@ fn State.edit_backlog<E>(edit self, partner: Str, room: Room, make_edit: fn(edit
 // Records a change from the team, and queues it for every partner.
 pub fn State.set(edit self, room: Room, change: Change) {
   var calendar = @calendars.get(room) else Backlog()
+  size_before = calendar.entries.size
   calendar.set(change)
   @calendars.put(room, calendar)
+  @range_count += calendar.entries.size - size_before
+  if @calendars.size() > max_rooms
+      or @range_count > max_ranges
+      or calendar.entries.size > max_ranges_per_room {
+    fail Refusal.full
+  }
+
   for partner in @partner_names() { @edit_backlog(partner, room, pending => pending.set(change)) }
 }
 
@@ -102,6 +119,8 @@ pub fn State.fetch(edit self, partner: Str, limits: Limits, now: Moment) -> List
   for offer in offers {
     number = @next_number
     @next_number += 1
+
+    // allow(slow-guard): it's the last check before a range goes out, and `send` loops anyway.
     @edit_backlog(partner, offer.room, pending => pending.send(offer.change, number))
     sent.push(Numbered { number, offer })
   }
@@ -144,7 +163,10 @@ pub fn State.confirm(edit self, partner: Str, number: Int, room: Room) -> Timing
 pub fn State.reject(edit self, partner: Str, number: Int, room: Room, until: Moment) -> Timing {
   timing = @timing(partner, number, room)
   match timing {
-    :in_time => @edit_backlog(partner, room, pending => pending.reject(number, until))
+    :in_time => @edit_backlog(partner, room, pending => {
+      if pending.entries.size > max_backlog_per_room { fail Refusal.full }
+      pending.reject(number, until)
+    })
     :late => {}  // Its nights are already back in line.
   }
 

@@ -178,3 +178,31 @@ test "every batch is what the model allows, and an empty backlog means the lates
     }
   })
 }
+
+// ## Quotas
+
+fn price_change(first: Int, last: Int, amount: rates.Price) -> Change {
+  range = Nights.of(first, last, [true; 7]) else panic("the range is empty")
+  Change { nights: range, value: :price(amount) }
+}
+
+test "the calendars' ranges are counted, and an update that adds one too many is refused" {
+  var state = State {}
+  state.set("a", price_change(0, 30, 1))
+  state.set("a", price_change(10, 20, 2))
+  state.set("b", price_change(0, 30, 1))
+  expect state.range_count == 4
+
+  state.range_count = max_ranges
+  state.set("a", price_change(0, 20, 3))
+  state.set("c", price_change(0, 30, 1))
+  expect state.set("d", price_change(0, 30, 1)) fails :full
+}
+
+test "a new room is refused once there are too many" {
+  var state = State {}
+  for index in 1..max_rooms { state.calendars.put("room-{index}", Backlog()) }
+  state.set("last", price_change(0, 30, 1))
+  state.set("last", price_change(0, 30, 2))
+  expect state.set("another", price_change(0, 30, 1)) fails :full
+}

@@ -57,10 +57,11 @@ fn sign_in(line: [u8], accounts: Accounts, socket: net.Conn) -> Caller {
 fn respond(line: [u8], caller: Caller) -> Text {
   match protocol.parse(line) {
     :status => commands.status(database.state(), caller)
-    :command(command) => database.change(
-      rules.no_caller(),
-      (state, tx) => commands.run(edit state, caller, command, tx.now),
-    )
+    :command(command) => database.change(rules.no_caller(), (state, tx) => {
+      // When memory runs short, it's the partners' collecting that frees it.
+      if caller is :partner(_) { tx.allow_when_full() }
+      commands.run(edit state, caller, command, tx.now)
+    })
   }
 }
 

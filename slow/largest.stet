@@ -1,0 +1,61 @@
+// Takes the built server to its other quotas, which needs a few minutes. Run it in an empty folder.
+import server/listener
+import ../test/driver { as_client, check, fetch, night, number_and_room, with_server }
+
+const max_rooms = 50_000
+const max_ranges = 1_000_000
+const max_backlog_per_room = 10_000
+
+// Rejects the widest range a night at a time, each for a different time, until the quota stops it.
+fn splinter(edit partner: listener.Connection) {
+  for round in 0..max_backlog_per_room / 1_000 - 1 {
+    for index, line in fetch(edit partner, "1000 1") {
+      check(edit partner, "REJECT {number_and_room(line)} {3_600 + round * 1_000 + index}", "OK")
+    }
+  }
+
+  lines = fetch(edit partner, "1000 1")
+  check(edit partner, "REJECT {number_and_room(lines[0])}", "ERR full")
+  check(edit partner, "CONFIRM {number_and_room(lines[0])}", "OK")
+}
+
+fn set_week(room: Int, week: Int) -> Text {
+  "SET room-{room} {night(7 * week)} {night(7 * week + 6)} MTWTFSS price {week}"
+}
+
+// room-0 already has one range, so it gets one fewer.
+fn fill_calendars(edit team: listener.Connection) {
+  weeks = max_ranges / max_rooms
+  for room in 0..max_rooms {
+    for week in 0..(if room == 0 { weeks - 1 } else { weeks }) {
+      check(edit team, set_week(room, week), "OK")
+    }
+  }
+
+  check(edit team, set_week(1, weeks), "ERR full")
+  check(edit team, set_week(max_rooms, 0), "ERR full")
+}
+
+fn collect(edit partner: listener.Connection) {
+  for _ in 0..3 {
+    began = Clock.monotonic()
+    lines = fetch(edit partner, "1000")
+    Console.print("a FETCH took {Clock.monotonic() - began}")
+    if lines.size != 1_000 { panic("the batch isn't full") }
+    for line in lines { check(edit partner, "CONFIRM {number_and_room(line)}", "OK") }
+  }
+
+  check(edit partner, "STATUS", "OK 1")
+}
+
+fn main() {
+  with_server(["sky"], () => {
+    widest = "SET room-0 0000-01-01 9999-12-31 MTWTFSS closed"
+    as_client("team", "ann", team => check(edit team, widest, "OK"))
+    as_client("partner", "sky", partner => splinter(edit partner))
+    as_client("team", "ann", team => fill_calendars(edit team))
+    as_client("partner", "sky", partner => collect(edit partner))
+  })
+
+  with_server(["sea", "sun"], () => as_client("partner", "sun", partner => collect(edit partner)))
+}

@@ -1,0 +1,58 @@
+// Starts the built server and talks to it, for the scripts here and in slow/. The program's path is
+// in PROGRAM, and a free port in PORT.
+import exec
+import net
+import settings
+import time
+import server/listener
+
+fn port() -> net.Port { settings.port("PORT") else panic("PORT isn't set") }
+
+// Runs the server on the data in the current folder. The team is ann.
+pub fn with_server<E>(partners: [Str], use: fn() fails E) {
+  program = Env.get("PROGRAM") else panic("PROGRAM isn't set")
+  tokens = partners.map(name => "{name}:{name}-0123456789abcdef").join(",")
+  command = exec.any_program("env", [
+    "TEAM_TOKENS=ann:ann-0123456789abcdef",
+    "PARTNER_TOKENS={tokens}",
+    copy Str(program),
+    "--listen",
+    "127.0.0.1:{port()}",
+  ])
+  :started(server) = exec.start(command, exec.Start { output: :pipe, error: :inherit })
+    else panic("the server didn't start")
+  if Exec.stream(server, :output)?.next() is none { panic("the server didn't start") }
+
+  use()
+  if exec.stop(server, :term, 10s) is not :exited(0) { panic("the server didn't stop cleanly") }
+}
+
+fn read_reply(edit client: listener.Connection) -> Text { client.read_line(1_024).utf8_lossy() }
+
+pub fn check(edit client: listener.Connection, request: Str, expected: Str) {
+  client.send("{request}\n")
+  reply = read_reply(edit client)
+  if reply != expected { panic("{request} got {reply}, and not {expected}") }
+}
+
+pub fn fetch(edit client: listener.Connection, limits: Str) -> List<Text> {
+  client.send("FETCH {limits}\n")
+  count = read_reply(edit client).trim_prefix("OK ").to_int() else panic("FETCH was refused")
+  var lines = List<Text>()
+  for _ in 0..count { lines.push(read_reply(edit client)) }
+  lines
+}
+
+// An answer repeats a range's first two words.
+pub fn number_and_room(line: Str) -> Text { line.words().list()[..2].join(" ") }
+
+pub fn as_client<E>(role: Str, name: Str, talk: fn(edit listener.Connection) fails E) {
+  socket = net.connect("127.0.0.1", port())
+  var client = listener.wrap_outgoing(socket.id(), 60s)
+  check(edit client, "AUTH {role} {name}-0123456789abcdef", "OK")
+  talk(edit client)
+}
+
+pub fn night(index: Int) -> time.Date {
+  time.Date { year: 2100, month: 1, day: 1 }.plus_days(index) else panic("the date is in range")
+}
