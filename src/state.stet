@@ -1,7 +1,7 @@
 // The saved data.
 import server/saved_state
 import server/store
-import ./backlog { Backlog }
+import ./backlog { Backlog, Entry }
 import ./batch { Limits, Offer }
 import ./rates { Change, Room }
 import ./refusal { Refusal }
@@ -71,6 +71,19 @@ fn State.backlog(self, partner: Str, room: Room) -> Backlog {
   @backlogs.get((partner, room))?.backlog else Backlog()
 }
 
+spec fn State.pending(self, partner: Text, room: Room) -> [Entry] {
+  if @backlogs.row((partner, room)) is some(row) { row.backlog.entries } else { [] }
+}
+
+// Whether only this partner's backlog and latest batch have changed.
+spec fn State.is_same_for_others(self, before: State, partner: Str) -> Bool {
+  identical(@calendars, before.calendars) and every other: Text, room: Room {
+    other == partner
+      or (identical(@backlogs.row((other, room)), before.backlogs.row((other, room)))
+        and identical(@partners.row(other), before.partners.row(other)))
+  }
+}
+
 fn State.edit_backlog<E>(edit self, partner: Str, room: Room, make_edit: fn(edit Backlog) fails E) {
   var pending = @backlog(partner, room)
   make_edit(edit pending)
@@ -83,6 +96,16 @@ fn State.edit_backlog<E>(edit self, partner: Str, room: Room, make_edit: fn(edit
 
 // Records a change from the team, and queues it for every partner.
 pub fn State.set(edit self, room: Room, change: Change) {
+  // No partner is left out.
+  spec entry = Entry { nights: change.nights, value: change.value }
+  claim if succeeds {
+    every partner: Text {
+      if @partners.has(partner) {
+        backlog.is_written(@pending(partner, room), (old self).pending(partner, room), entry)
+      }
+    }
+  }
+
   var calendar = @calendars.get(room) else Backlog()
   size_before = calendar.entries.size
   calendar.set(change)
@@ -94,7 +117,27 @@ pub fn State.set(edit self, room: Room, change: Change) {
     fail Refusal.full
   }
 
-  for partner in @partner_names() { @edit_backlog(partner, room, pending => pending.set(change)) }
+  partners = @partner_names()
+  for done, partner in partners {
+    invariant identical(@partners, old @partners)
+    invariant every name: Text {
+      if partners[..done].has(name) {
+        backlog.is_written(@pending(name, room), (old self).pending(name, room), entry)
+      } else {
+        identical(@backlogs.row((name, room)), (old @backlogs).row((name, room)))
+      }
+    }
+
+    @queue(partner, room, change)
+  }
+}
+
+fn State.queue(edit self, partner: Text, room: Room, change: Change) {
+  spec entry = Entry { nights: change.nights, value: change.value }
+  claim backlog.is_written(@pending(partner, room), (old self).pending(partner, room), entry)
+  claim @is_same_for_others(old self, partner)
+
+  @edit_backlog(partner, room, pending => pending.set(change))
 }
 
 // ## Batches
@@ -104,7 +147,11 @@ pub data Numbered { number: Int, offer: Offer }
 // Returns the partner's next batch. It replaces the last one, whose unanswered ranges go back in
 // line.
 pub fn State.fetch(edit self, partner: Str, limits: Limits, now: Moment) -> List<Numbered> {
+  claim @is_same_for_others(old self, partner)
+
   for key in @backlogs.all_by(it => it.review_at).under(partner).through((partner, now)).keys() {
+    invariant @is_same_for_others(old self, partner)
+
     _ = @backlogs.update(key, row => row.review(now))
   }
 
@@ -117,6 +164,8 @@ pub fn State.fetch(edit self, partner: Str, limits: Limits, now: Moment) -> List
   @partners.put(partner, Partner { first_number: @next_number, rooms: offers.map(it => it.room) })
   var sent = List<Numbered>()
   for offer in offers {
+    invariant @is_same_for_others(old self, partner)
+
     number = @next_number
     @next_number += 1
 
@@ -146,6 +195,8 @@ fn State.timing(self, partner: Str, number: Int, room: Room) -> Timing {
 }
 
 pub fn State.confirm(edit self, partner: Str, number: Int, room: Room) -> Timing {
+  claim @is_same_for_others(old self, partner)
+
   timing = @timing(partner, number, room)
   match timing {
     :in_time => @edit_backlog(partner, room, pending => pending.confirm(number))
@@ -161,6 +212,8 @@ pub fn State.confirm(edit self, partner: Str, number: Int, room: Room) -> Timing
 }
 
 pub fn State.reject(edit self, partner: Str, number: Int, room: Room, until: Moment) -> Timing {
+  claim @is_same_for_others(old self, partner)
+
   timing = @timing(partner, number, room)
   match timing {
     :in_time => @edit_backlog(partner, room, pending => {
