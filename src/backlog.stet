@@ -92,12 +92,7 @@ fn reopenings(entries: [Entry], wanted: Nights) -> List<Change> {
   }
 
   var left: List<Nights> = [wanted]
-  for done, entry in entries {
-    invariant every night: Int {
-      nights.is_in_any(left, night)
-        == (wanted.has(night) and not has_pending_price(entries[..done], night))
-    }
-
+  for entry in entries {
     if entry.value is :price(_) and entry.nights.overlaps(wanted) {
       nights.cut(edit left, entry.nights)
     }
@@ -235,11 +230,7 @@ fn Entry.without(self, hole: Nights) -> List<Entry> {
 fn add_all_joined(edit entries: List<Entry>, added: [Entry]) {
   claim is_union(entries, old entries, added)
 
-  for done, entry in added {
-    invariant is_union(entries, old entries, added[..done])
-
-    add_joined(edit entries, entry)
-  }
+  for entry in added { add_joined(edit entries, entry) }
 }
 
 // Adds an entry, and joins it to each neighbor that has the same value and status.

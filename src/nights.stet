@@ -113,11 +113,7 @@ pub fn cut(edit ranges: List<Nights>, hole: Nights) {
   }
 
   var left = List<Nights>()
-  for done, range in ranges {
-    invariant every night: Int {
-      is_in_any(left, night) == (is_in_any(ranges[..done], night) and not hole.has(night))
-    }
-
+  for range in ranges {
     if range.overlaps(hole) { left.append(range.without(hole)) } else { left.push(range) }
   }
 

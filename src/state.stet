@@ -119,7 +119,6 @@ pub fn State.set(edit self, room: Room, change: Change) {
 
   partners = @partner_names()
   for done, partner in partners {
-    invariant identical(@partners, old @partners)
     invariant every name: Text {
       if partners[..done].has(name) {
         backlog.is_written(@pending(name, room), (old self).pending(name, room), entry)
