@@ -1,5 +1,4 @@
 // A range of nights: those from one date to another that fall on certain weekdays.
-import arrays
 import time
 import server/store
 
@@ -65,7 +64,9 @@ pub fn Nights.of(first: Int, last: Int, weekdays: Weekdays) -> Nights? {
 }
 
 fn weekdays_where(is_included: fn(Int) -> Bool) -> Weekdays {
-  arrays.map([0, 1, 2, 3, 4, 5, 6], is_included)
+  var weekdays: Weekdays = [false; 7]
+  for day in 0..7 { weekdays[day] = is_included(day) }
+  weekdays
 }
 
 // Returns the part of this range from `first` to `last`.
