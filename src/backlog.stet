@@ -66,29 +66,34 @@ pub fn Backlog.ready(self) -> List<Change> {
     rates.sets(result, night, value) == is_ready(@entries, night, value)
   }
 
-  var ready = List<Change>()
+  var ready = List<Entry>()
   for done, entry in @entries {
-    invariant every night: Int, value: Value {
-      rates.sets(ready, night, value)
-        == (holds(@entries[..done], night, value, :waiting)
+    invariant every night: Int, value: Value, status: Status {
+      holds(ready, night, value, status)
+        == (status is :waiting
+          and holds(@entries[..done], night, value, :waiting)
           and not (value is :open and has_pending_price(@entries, night)))
     }
 
     if entry.status is not :waiting { continue }
     if entry.value is :open {
-      ready.append(reopenings(@entries, entry.nights))
+      add_all_joined(edit ready, reopenings(@entries, entry.nights))
     } else {
-      ready.push(Change { nights: entry.nights, value: entry.value })
+      ready.push(entry)
     }
   }
 
-  ready
+  ready.map(entry => Change { nights: entry.nights, value: entry.value })
 }
 
-fn reopenings(entries: [Entry], wanted: Nights) -> List<Change> {
-  claim every night: Int, value: Value {
-    rates.sets(result, night, value)
-      == (value is :open and wanted.has(night) and not has_pending_price(entries, night))
+// Returns the parts of a reopening that have no pending price.
+fn reopenings(entries: [Entry], wanted: Nights) -> List<Entry> {
+  claim every night: Int, value: Value, status: Status {
+    holds(result, night, value, status)
+      == (value is :open
+        and status is :waiting
+        and wanted.has(night)
+        and not has_pending_price(entries, night))
   }
 
   var left: List<Nights> = [wanted]
@@ -98,7 +103,7 @@ fn reopenings(entries: [Entry], wanted: Nights) -> List<Change> {
     }
   }
 
-  left.map(range => Change { nights: range, value: :open })
+  left.map(range => Entry { nights: range, value: :open })
 }
 
 // `send` checks each range with this, so the code that picks a batch can't send a wrong one.

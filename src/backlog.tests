@@ -90,6 +90,11 @@ test "a reopening is held for just the nights whose price is waiting, sent or re
   expect backlog.ready() == [change(0, 19, :open)]
 }
 
+test "what's left of a reopening is joined" {
+  backlog = backlog_of([change(4, 22, :open), change(4, 22, :price(100), weekends)])
+  expect backlog.ready().filter(it => it.value is :open) == [change(4, 22, :open, workdays)]
+}
+
 // Few nights and values, so that generated changes often meet.
 type Day = Int where 0 <= it <= 24
 type Small = Int where 1 <= it <= 2
