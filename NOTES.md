@@ -17,3 +17,22 @@
 4. I get closures first and then the nearest stays, and never more than I asked for.
 5. An update that got OK reaches every partner, even if the server crashes.
 6. Only the team changes rates, and no partner can see, clear or hold up another's backlog.
+
+## Other rules
+- A night's price, minimum stay and availability are separate, so closing a night keeps its price.
+- Every `open` counts as a reopening, even if the night wasn't closed. It waits for a pending price,
+  but not for a minimum stay.
+- Setting a value that a night already has sends it again.
+- A night counts as past once the following day has ended in UTC. Past nights get ranges of their
+  own, with closures first and then the earliest.
+- Ranges that tie go in the order of their rooms' names, and then availability, price, minimum stay.
+- A range is sent with its dates trimmed to its own nights, and only the weekdays that occur in it.
+- A batch has 1,000 ranges at most, whatever a partner asks for.
+- A rejected range is retried for as long as it's rejected. A newer value for its nights doesn't wait.
+- The first answer to a range is the one that counts. But any CONFIRM of a number from before the
+  partner's latest batch sends the room again, even if it's a repeat. An empty batch doesn't count as
+  the latest.
+- A SET gets `ERR full` if the latest values would take over 50,000 rooms, 5,000 ranges in one room or
+  1,000,000 in all. Past nights count too, and setting them all to one value frees their ranges.
+- A REJECT gets `ERR full` if the partner's backlog for that room has over 10,000 ranges.
+- A connection that's silent for 15 minutes is closed.
