@@ -91,7 +91,8 @@ count in the order that they arrive, so a SET that you send again is a new updat
 ## What's proved, and what's tested
 
 Proved for a room's backlog, over any order of updates, sends, answers and retries, and for a partner
-who follows the rules above (src/delivery.stet):
+who confirms only what it has applied (src/delivery.stet). If a partner applies an old range on top of
+a newer one, the first and third hold again from when it confirms that range.
 - Once the backlog is empty, the partner has the latest value for every night.
 - Every range that's sent, including a retry, has the latest value for each of its nights.
 - A reopening is sent only when the partner already has the latest price of each of its nights.
