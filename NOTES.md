@@ -32,6 +32,10 @@
 - The first answer to a range is the one that counts. But any CONFIRM of a number from before the
   partner's latest batch sends the room again, even if it's a repeat. An empty batch doesn't count as
   the latest.
+- Each partner's ranges are numbered 1, 2, 3 and so on, and one who is removed and comes back goes on
+  from its last number. In data from when partners shared a counter, a new partner starts where that
+  counter stopped, and a partner's numbers from before then all count as its own.
+- Only the latest batch's rooms are kept, so a late answer is accepted for any room that has rates.
 - A SET gets `ERR full` if the latest values would take over 50,000 rooms, 5,000 ranges in one room or
   1,000,000 in all. Past nights count too, and setting them all to one value frees their ranges.
 - A REJECT gets `ERR full` if the partner's backlog for that room has over 10,000 ranges.

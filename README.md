@@ -84,8 +84,8 @@ count in the order that they arrive, so a SET that you send again is a new updat
 - A FETCH gives up the last batch. Whatever wasn't answered goes back in line, and comes again with
   the latest values and new numbers. So after a crash or a lost reply, just fetch.
 - Don't apply a range once you've fetched a newer batch. If you do, confirm it anyway: you get
-  `OK late`, and the whole room is sent again. Numbers only rise, so you can also skip a range whose
-  number is lower than one that you've applied.
+  `OK late`, and the whole room is sent again. Your numbers are your own and only rise, so you can
+  also skip a range whose number is lower than one that you've applied.
 - An empty batch doesn't mean an empty backlog, since rejected ranges may still be waiting.
 
 ## What's proved, and what's tested

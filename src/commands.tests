@@ -1,3 +1,4 @@
+import sim
 import time
 import ./protocol
 
@@ -176,4 +177,76 @@ test "a range that's confirmed after a newer batch may have overwritten it, so i
   expect state.ask("sun", "CONFIRM 1 a") == "OK late"
   expect state.ask("sun", "CONFIRM 2 a") == "OK"
   expect state.ask("sun", "FETCH 9") == "OK 1\n3 a 2027-03-01 2027-03-31 MTWTFSS price 120"
+}
+
+// ## What a partner can learn of another
+
+test "each partner has its own numbers, and can't answer one that only another was sent" {
+  var state = state_after(["w 2027-03-01 2027-03-04 MTWTFSS closed"])
+  state.add_partner("sea")
+  expect state.ask("sun", "FETCH 4 1").starts_with("OK 4\n1 w ")
+  expect state.ask("sea", "FETCH 1") == "OK 1\n1 w 2027-03-01 2027-03-04 MTWT--- closed"
+  for line in ["CONFIRM 2 w", "REJECT 2 w", "CONFIRM 0 w"] {
+    expect state.ask("sea", line) == "ERR missing"
+  }
+
+  state.add_partner("sand")
+  expect state.ask("sand", "CONFIRM 2 w") == "ERR missing"
+}
+
+test "a partner who comes back goes on from its own last number" {
+  var state = state_after(["w 2027-03-01 2027-03-04 MTWTFSS closed"])
+  expect state.ask("sun", "FETCH 2 1").starts_with("OK 2\n1 w ")
+  expect state.ask("sky", "FETCH 4 1").starts_with("OK 4\n1 w ")
+  state.remove_partner("sun")
+  state.add_partner("sun")
+  expect state.ask("sun", "CONFIRM 2 w") == "OK late"
+  expect state.ask("sun", "CONFIRM 3 w") == "ERR missing"
+  expect state.ask("sun", "FETCH 1") == "OK 1\n3 w 2027-03-01 2027-03-04 MTWT--- closed"
+}
+
+fn any_room() -> Text { sim.one_of<Text>(["a", "b", "c"]) }
+
+fn any_update() -> Text {
+  first = 10 + Sim.below(10)
+  weekdays = sim.one_of<Text>(["MTWTFSS", "MTWTF--", "----FS-"])
+  value = sim.one_of<Text>(["price 1", "price 2", "minstay 2", "closed", "open"])
+  "SET {any_room()} 2027-01-{first} 2027-01-{first + Sim.below(10)} {weekdays} {value}"
+}
+
+// Answers name numbers on both sides of the highest that this partner has been sent.
+fn any_request(highest: Int) -> Text {
+  number = max(highest + 2 - Sim.below(8), 0)
+  match Sim.below(10) {
+    0..=2 => "FETCH {1 + Sim.below(4)} {1 + Sim.below(10)}"
+    3..=5 => "CONFIRM {number} {any_room()}"
+    6 | 7 => "REJECT {number} {any_room()} {43_200 * Sim.below(3)}"
+    8 => "STATUS"
+    else => any_update()
+  }
+}
+
+fn last_number(reply: Str) -> Int? { reply.lines().last()?.cut(' ').0.to_int() }
+
+// The rivals' names sort on both sides of sea's, and one begins with it.
+test "a partner gets the same replies with rivals as it would alone" {
+  simulate(() => {
+    var alone = State.new(), crowded = State.new(), highest = Map<Text, Int>(), now = start
+    alone.add_partner("sea")
+    for name in ["se", "sea", "seal"] { crowded.add_partner(name) }
+
+    for _ in 0..100 {
+      now += 6h * Sim.below(2)
+      name = sim.one_of<Text>(["team", "sea", "se", "seal"])
+      line = if name == "team" { any_update() } else { any_request(highest.get(name) else 0) }
+      reply = crowded.ask(name, line, now)
+      if last_number(reply) is some(number) { highest[name] = number }
+      if name is "team" | "sea" {
+        expect alone.ask(name, line, now) == reply
+      } else if Sim.below(10) == 0 {
+        crowded.remove_partner(name)
+        crowded.add_partner(name)
+      }
+    }
+  })
 }

@@ -125,22 +125,37 @@ test "a batch can be answered after a restart, and a rejected range returns in i
   })
 }
 
+test "a partner who is left out at one start and is back at the next goes on from its last number" {
+  with_server(() => {
+    for name in ["ann", "sun"] { sign_in(name, name) }
+    expect send("ann", "SET {march} closed") == "OK"
+    expect send("sun", "FETCH 9") == "OK 1\n1 {march} closed"
+    for tokens in ["PARTNER_TOKENS=sky:sky-0123456789abcdef", partner_tokens] {
+      power_loss()
+      start([tokens])
+    }
+
+    sign_in("again", "sun")
+    expect send("again", "FETCH 9") == "OK 1\n2 {march} closed"
+  })
+}
+
 test "a price that changes just as the old one is confirmed isn't lost" {
   with_server(() => {
     for name in ["ann", "sun", "sky"] { sign_in(name, name) }
     expect send("ann", "SET {march} price 100") == "OK"
     expect send("sun", "FETCH 9") == "OK 1\n1 {march} price 100"
-    expect send("sky", "FETCH 9") == "OK 1\n2 {march} price 100"
+    expect send("sky", "FETCH 9") == "OK 1\n1 {march} price 100"
 
     requests: List<(Text, Text)> = [
       ("ann", "SET {march} price 120"),
       ("sun", "CONFIRM 1 a"),
-      ("sky", "REJECT 2 a"),
+      ("sky", "REJECT 1 a"),
     ]
     replies = simulate(only: [], () => tasks.map(requests, ((name, line)) => send(name, line)))
     expect replies == ["OK", "OK", "OK"]
-    expect send("sun", "FETCH 9") == "OK 1\n3 {march} price 120"
-    expect send("sky", "FETCH 9") == "OK 1\n4 {march} price 120"
+    expect send("sun", "FETCH 9") == "OK 1\n2 {march} price 120"
+    expect send("sky", "FETCH 9") == "OK 1\n2 {march} price 120"
   })
 }
 

@@ -6,5 +6,5 @@ pub type Refusal =
   | args     // The command has the wrong number of arguments.
   | bad      // An argument is malformed or out of range.
   | empty    // No night is between those dates and on those weekdays.
-  | missing  // The partner wasn't sent a range with that number and room.
+  | missing  // The partner wasn't sent that number, or its latest batch has it for another room.
   | full     // A quota has been reached.

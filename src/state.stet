@@ -16,7 +16,10 @@ const max_ranges_per_room = 5_000
 const max_backlog_per_room = 2 * max_ranges_per_room
 
 // A partner's latest batch. Its ranges are numbered in order, and `rooms` has the room of each.
+// Each partner has its own numbers, since a gap in them would show what its rivals collect.
 data Partner { first_number: Int, rooms: List<Room> = [] }
+
+fn Partner.next_number(self) -> Int { @first_number + @rooms.size }
 
 pub type State {
   partners: store.Table<Text, Partner> = store.Table(),
@@ -28,12 +31,15 @@ pub type State {
   // By partner and room. An empty backlog has no row.
   backlogs: store.Table<(Text, Room), Scheduled, store.InMemory, schedule.Indexes> = store.Table(),
 
-  // The number of the next range that's sent. It's shared by all partners, so that one who is
-  // removed and comes back still sees only rising numbers.
-  next_number: Int = 1,
+  // The next number of each partner who was removed, so that its numbers still rise if it's back.
+  former_partners: store.Table<Text, Int> = store.Table(),
+
+  // A new partner's first number, which never changes. It's over 1 only in data from when partners
+  // shared a counter. That's where the counter stopped, since anyone may have had a lower number.
+  starting_number: Int = 1,
 }
 
-pub State is store.Tables
+pub State is store.Tables { starting_number as "next_number" }
 
 pub State is saved_state.Stored {
   fn rules(_before: State, _after: State, edit _tx: saved_state.Tx) {}
@@ -50,15 +56,23 @@ pub fn State.partner_names(self) -> List<Text> { @partners.all().keys() }
 // A new partner has every room's latest values in its backlog. A known one is left alone.
 pub fn State.add_partner(edit self, partner: Str) {
   if @partners.has(partner) { return }
-  @partners.insert(partner, Partner { first_number: @next_number })
+  first_number = @former_partners.get(partner) else @starting_number
+  @former_partners.remove(partner)
+  @partners.insert(partner, Partner { first_number })
   for (room, calendar) in @calendars.all().to_list() {
     @backlogs.put((partner, room), Scheduled { backlog: calendar })
   }
 }
 
 pub fn State.remove_partner(edit self, partner: Str) {
+  latest = @partners.get(partner) else return
+  @former_partners.put(partner, latest.next_number())
   @partners.remove(partner)
   _ = @backlogs.remove_range(:under(partner))
+}
+
+fn not_enrolled() -> never {
+  panic("every partner who can sign in was enrolled at startup")
 }
 
 // ## Backlogs
@@ -75,13 +89,15 @@ spec fn State.pending(self, partner: Text, room: Room) -> [Entry] {
   if @backlogs.row((partner, room)) is some(row) { row.backlog.entries } else { [] }
 }
 
-// Whether only this partner's backlog and latest batch have changed.
+// Whether only this partner's backlog and latest batch have changed. It covers every field, so
+// that one which is added later can't carry anything from one partner to another.
 spec fn State.is_same_for_others(self, before: State, partner: Str) -> Bool {
-  identical(@calendars, before.calendars) and every other: Text, room: Room {
-    other == partner
-      or (identical(@backlogs.row((other, room)), before.backlogs.row((other, room)))
-        and identical(@partners.row(other), before.partners.row(other)))
-  }
+  identical(self, State { ..before, partners: @partners, backlogs: @backlogs })
+    and every other: Text, room: Room {
+      other == partner
+        or (identical(@backlogs.row((other, room)), before.backlogs.row((other, room)))
+          and identical(@partners.row(other), before.partners.row(other)))
+    }
 }
 
 fn State.edit_backlog<E>(edit self, partner: Str, room: Room, make_edit: fn(edit Backlog) fails E) {
@@ -160,13 +176,13 @@ pub fn State.fetch(edit self, partner: Str, limits: Limits, now: Moment) -> List
   offers = batch.pick(rooms, limits, now)
   if offers.is_empty() { return [] }
 
-  @partners.put(partner, Partner { first_number: @next_number, rooms: offers.map(it => it.room) })
+  first_number = @partners.read(partner, latest => latest.next_number()) else not_enrolled()
+  @partners.put(partner, Partner { first_number, rooms: offers.map(it => it.room) })
   var sent = List<Numbered>()
-  for offer in offers {
+  for index, offer in offers {
     invariant @is_same_for_others(old self, partner)
 
-    number = @next_number
-    @next_number += 1
+    number = first_number + index
 
     // allow(slow-guard): it's the last check before a range goes out, and `send` loops anyway.
     @edit_backlog(partner, offer.room, pending => pending.send(offer.change, number))
@@ -188,8 +204,7 @@ fn Partner.timing(self, number: Int, room: Room) -> Timing? {
 
 fn State.timing(self, partner: Str, number: Int, room: Room) -> Timing {
   if not @calendars.has(room) { fail Refusal.missing }
-  timing = @partners.read(partner, latest => latest.timing(number, room))
-    else panic("every partner who can sign in was enrolled at startup")
+  timing = @partners.read(partner, latest => latest.timing(number, room)) else not_enrolled()
   timing else fail Refusal.missing
 }
 

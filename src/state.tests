@@ -99,7 +99,7 @@ fn World.fetch(edit self, name: Str, limits: Limits) {
     cells = range.cells()
     expect cells[cells.size - 1].1 - cells[0].1 < limits.days
     expect ready.all(key => @urgency(cells[0]) <= @urgency(key))
-    expect range.number > @partners[name].highest_number
+    expect range.number == @partners[name].highest_number + 1
     @partners[name].highest_number = range.number
     for key in cells {
       // Only a latest value is sent, only once in a batch, and no reopening before its price.
@@ -177,6 +177,16 @@ test "every batch is what the model allows, and an empty backlog means the lates
       expect world.partners[name].applied == world.latest
     }
   })
+}
+
+test "in data from when partners shared a counter, nobody's numbers fall" {
+  var state = State { starting_number: 9 }
+  state.partners.put("sun", Partner { first_number: 4, rooms: ["a", "a"] })
+  state.add_partner("sky")
+  state.set("a", price_change(0, 30, 1))
+  limits = Limits { ranges: 1, days: 99 }
+  expect state.fetch("sun", limits, Moment.epoch())[0].number == 6
+  expect state.fetch("sky", limits, Moment.epoch())[0].number == 9
 }
 
 // ## Quotas
