@@ -27,6 +27,8 @@
   own, with closures first and then the earliest.
 - Ranges that tie go in the order of their rooms' names, and then availability, price, minimum stay.
 - A range is sent with its dates trimmed to its own nights, and only the weekdays that occur in it.
+- No two ranges of a batch could be sent as one, unless that would be over the partner's limit on days
+  or mix past nights with others.
 - A batch has 1,000 ranges at most, whatever a partner asks for.
 - A rejected range is retried for as long as it's rejected. A newer value for its nights doesn't wait.
 - The first answer to a range is the one that counts. But any CONFIRM of a number from before the

@@ -80,17 +80,49 @@ pub fn pick(rooms: [(Room, Backlog)], limits: Limits, now: Moment) -> List<Offer
     }
   }
 
-  var offers = List<Offer>()
-  while offers.size < limits.ranges {
+  var picked = List<Candidate>()
+  while picked.size < limits.ranges {
     best = candidates.pop(goes_before) else break
     (head, tail) = first_days(best.change, limits.days)
-    offers.push(Offer { room: rooms[best.room].0, change: head })
+    add_joined(edit picked, Candidate { ..best, change: head }, limits.days)
     if tail is some(change) {
       candidates.push(Candidate { ..best, rank: rank(change, on_sale), change }, goes_before)
     }
   }
 
-  offers
+  picked.sort_with(goes_before)
+  picked.map(it => Offer { room: rooms[it.room].0, change: it.change })
+}
+
+// A backlog's ranges are already joined, but their pieces may fit together once they've been cut.
+fn add_joined(edit picked: List<Candidate>, next: Candidate, days: Limit) {
+  var grown = next
+  while find_neighbor(picked, grown, days) is some((index, both)) {
+    _ = picked.swap_remove(index)
+    grown = both
+  }
+
+  picked.push(grown)
+}
+
+// Returns the position of a range that can be joined to this one, and the two together.
+fn find_neighbor(picked: [Candidate], next: Candidate, days: Limit) -> (Int, Candidate)? {
+  for index, other in picked {
+    if other.joined(next, days) is some(both) { return (index, both) }
+  }
+
+  none
+}
+
+// Comparing the tiers keeps past nights apart from the rest.
+fn Candidate.joined(self, other: Candidate, days: Limit) -> Candidate? {
+  if @room != other.room or @rank.0 != other.rank.0 or @change.value != other.change.value {
+    return none
+  }
+
+  both = try @change.nights.joined(other.change.nights)
+  if both.last - both.first >= days { return none }
+  Candidate { rank: (@rank.0, both.first), room: @room, change: Change { ..@change, nights: both } }
 }
 
 // Returns the start of a change, and the rest.

@@ -53,6 +53,22 @@ test "nights before yesterday go last, even closures" {
   ]
 }
 
+test "ranges that can be joined once their past nights are set apart are sent as one" {
+  workdays: Weekdays = [true, true, true, true, true, false, false]
+  queued = [offer("a", 4, 22, :closed, workdays), offer("a", 16, 24, :closed, weekends)]
+  expect picked(queued, today: 12)
+    == [offer("a", 11, 24, :closed), offer("a", 4, 8, :closed, workdays)]
+}
+
+test "ranges that can be joined once they're cut short are too, which leaves room for another" {
+  workdays: Weekdays = [true, true, true, true, true, false, false]
+  queued = [offer("a", 4, 22, :closed, workdays), offer("a", 9, 10, :closed)]
+  expect picked(queued, ranges: 2, days: 7)
+    == [offer("a", 4, 10, :closed), offer("a", 11, 15, :closed)]
+  expect picked(queued, ranges: 2, days: 6)
+    == [offer("a", 4, 8, :closed), offer("a", 9, 10, :closed)]
+}
+
 test "a night is past from the moment that it ends" (night: u16) {
   expect first_on_sale(end_of(night) - 1ms) == night
   expect first_on_sale(end_of(night)) == Int(night) + 1

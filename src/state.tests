@@ -6,7 +6,7 @@ import ./nights { Nights, Weekdays }
 import ./rates { Value }
 
 const partner_names: List<Text> = ["sky", "sun"]
-const room_names: List<Room> = ["a", "b"]
+const room_names: List<Room> = ["a", "b", "c", "d"]
 const night_count = 24
 
 // A room, a night and the name of a field.
@@ -37,6 +37,17 @@ fn Numbered.cells(self) -> List<Cell> {
     .map(night => cell(@offer.room, night, @offer.change.value))
 }
 
+// Whether one range of at most that many days could have just these nights, which are in order.
+fn fit_one_range(nights: [Int], days: Int) -> Bool {
+  var weekdays: Weekdays = [false; 7]
+  for night in nights {
+    weekdays[time.Date.from_day_number(night).weekday() - 1] = true
+  }
+
+  (first, last) = (nights[0], nights[nights.size - 1])
+  last - first < days and listed(first, last, weekdays) == nights
+}
+
 // Where an unconfirmed cell stands.
 data Pending { number: Int? = none, not_before: Moment = Moment.epoch() }
 
@@ -63,7 +74,10 @@ fn World.join(edit self, name: Str) {
 
 fn World.update(edit self) {
   values: List<Value> = [:price(1), :price(2), :min_stay(2), :closed, :open]
-  (room, value) = (sim.one_of(room_names), sim.one_of(values))
+
+  // Half of the updates crowd into one room. The rest make a small batch choose among rooms.
+  room: Room = if Sim.below(2) == 0 { "c" } else { sim.one_of(room_names) }
+  value = sim.one_of(values)
   first = Sim.below(night_count)
   last = first + Sim.below(night_count - first)
   var weekdays: Weekdays = [true; 7]
@@ -110,8 +124,21 @@ fn World.fetch(edit self, name: Str, limits: Limits) {
   }
 
   expect sent.size == limits.ranges or ready.is_empty()
+  @expect_joined(sent, limits.days)
   if sent.first() is some(range) { @partners[name].batch_start = range.number }
   @partners[name].unanswered.extend(sent)
+}
+
+fn World.expect_joined(self, sent: [Numbered], days: Int) {
+  for index, one in sent {
+    for other in sent[..index] {
+      if one.offer.room != other.offer.room { continue }
+      if one.offer.change.value != other.offer.change.value { continue }
+      cells = (one.cells() + other.cells()).sorted()
+      is_partly_past = @urgency(cells[0]).0 != @urgency(cells[cells.size - 1]).0
+      expect is_partly_past or not fit_one_range(cells.map(key => key.1), days)
+    }
+  }
 }
 
 // Applies and confirms a range, or rejects it. It may be from any earlier batch.
