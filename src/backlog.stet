@@ -150,23 +150,31 @@ pub fn Backlog.send(edit self, change: Change, number: Int) {
 
 // ## Answers
 
+pub spec fn is_confirmed(after: [Entry], before: [Entry], number: Int) -> Bool {
+  every night: Int, value: Value, status: Status {
+    holds(after, night, value, status)
+      == (holds(before, night, value, status) and status != :sent(number))
+  }
+}
+
 // Removes the nights that were sent under this number, apart from any that have changed since.
 pub fn Backlog.confirm(edit self, number: Int) {
-  claim every night: Int, value: Value, status: Status {
-    holds(@entries, night, value, status)
-      == (holds(old @entries, night, value, status) and status != :sent(number))
-  }
+  claim is_confirmed(@entries, old @entries, number)
 
   @entries.retain(entry => entry.status != :sent(number))
 }
 
+pub spec fn is_rejected(after: [Entry], before: [Entry], number: Int, until: Moment) -> Bool {
+  every night: Int, value: Value, status: Status {
+    holds(after, night, value, status)
+      == ((holds(before, night, value, status) and status != :sent(number))
+        or (holds(before, night, value, :sent(number)) and status == :rejected(until)))
+  }
+}
+
 // Sets aside the nights that were sent under this number, apart from any that have changed since.
 pub fn Backlog.reject(edit self, number: Int, until: Moment) {
-  claim every night: Int, value: Value, status: Status {
-    holds(@entries, night, value, status)
-      == ((holds(old @entries, night, value, status) and status != :sent(number))
-        or (holds(old @entries, night, value, :sent(number)) and status == :rejected(until)))
-  }
+  claim is_rejected(@entries, old @entries, number, until)
 
   rejected = @entries.filter(entry => entry.status == :sent(number))
   @entries.retain(entry => entry.status != :sent(number))

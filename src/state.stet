@@ -49,24 +49,96 @@ pub const database = saved_state.Database<State>.new()
 
 pub fn State.new() -> State { State {} }
 
+// ## Terms for claims
+
+pub spec fn State.has_partner(self, partner: Text) -> Bool { @partners.row(partner) is not none }
+
+pub spec fn State.has_room(self, room: Room) -> Bool { @calendars.row(room) is not none }
+
+pub spec fn State.calendar(self, room: Room) -> [Entry] {
+  if @calendars.row(room) is some(row) { row.entries } else { [] }
+}
+
+pub spec fn State.pending(self, partner: Text, room: Room) -> [Entry] {
+  if @backlogs.row((partner, room)) is some(row) { row.backlog.entries } else { [] }
+}
+
+// Whether this number is from one of the partner's earlier batches.
+pub spec fn State.is_old(self, partner: Text, number: Int) -> Bool {
+  @partners.row(partner) is some(latest) and 1 <= number < latest.first_number
+}
+
+// Whether the partner's latest batch has a range with this number and room.
+pub spec fn State.is_current(self, partner: Text, number: Int, room: Room) -> Bool {
+  @partners.row(partner) is some(latest)
+    and 0 <= number - latest.first_number < latest.rooms.size
+    and latest.rooms[number - latest.first_number] == room
+}
+
+// Whether only this partner's rows have changed. It covers every field, so that one which is added
+// later can't carry anything from one partner to another.
+pub spec fn State.is_same_for_others(self, before: State, partner: Text) -> Bool {
+  identical(self, State {
+    ..before,
+    partners: @partners,
+    former_partners: @former_partners,
+    backlogs: @backlogs,
+  })
+    and (every other: Text {
+      other == partner
+        or (identical(@partners.row(other), before.partners.row(other))
+          and identical(@former_partners.row(other), before.former_partners.row(other)))
+    })
+    and every other: Text, room: Room {
+      other == partner
+        or identical(@backlogs.row((other, room)), before.backlogs.row((other, room)))
+    }
+}
+
+// Whether only this partner's backlog for this room has changed.
+pub spec fn State.is_same_elsewhere(self, before: State, partner: Text, room: Room) -> Bool {
+  identical(self, State { ..before, backlogs: @backlogs }) and every key: (Text, Room) {
+    key == (partner, room) or identical(@backlogs.row(key), before.backlogs.row(key))
+  }
+}
+
 // ## Partners
 
 pub fn State.partner_names(self) -> List<Text> { @partners.all().keys() }
 
 // A new partner has every room's latest values in its backlog. A known one is left alone.
 pub fn State.add_partner(edit self, partner: Str) {
+  claim @has_partner(partner) and @is_same_for_others(old self, partner)
+  claim if (old self).has_partner(partner) {
+    identical(self, old self)
+  } else {
+    every room: Room {
+      @pending(partner, room)
+        == if @has_room(room) { @calendar(room) } else { (old self).pending(partner, room) }
+    }
+  }
+
   if @partners.has(partner) { return }
   first_number = @former_partners.get(partner) else @starting_number
   @former_partners.remove(partner)
   @partners.insert(partner, Partner { first_number })
-  for (room, calendar) in @calendars.all().to_list() {
-    @backlogs.put((partner, room), Scheduled { backlog: calendar })
+  rooms = @calendars.all().keys()
+  for done, room in rooms {
+    invariant @has_partner(partner) and @is_same_for_others(old self, partner)
+    invariant every name: Room {
+      @pending(partner, name)
+        == if rooms[..done].has(name) { @calendar(name) } else { (old self).pending(partner, name) }
+    }
+
+    @queue_calendar(partner, room)
   }
 }
 
 pub fn State.remove_partner(edit self, partner: Str) {
-  latest = @partners.get(partner) else return
-  @former_partners.put(partner, latest.next_number())
+  claim not @has_partner(partner) and @is_same_for_others(old self, partner)
+  claim every room: Room { @pending(partner, room).is_empty() }
+
+  if @partners.get(partner) is some(latest) { @former_partners.put(partner, latest.next_number()) }
   @partners.remove(partner)
   _ = @backlogs.remove_range(:under(partner))
 }
@@ -85,21 +157,6 @@ fn State.backlog(self, partner: Str, room: Room) -> Backlog {
   @backlogs.get((partner, room))?.backlog else Backlog()
 }
 
-spec fn State.pending(self, partner: Text, room: Room) -> [Entry] {
-  if @backlogs.row((partner, room)) is some(row) { row.backlog.entries } else { [] }
-}
-
-// Whether only this partner's backlog and latest batch have changed. It covers every field, so
-// that one which is added later can't carry anything from one partner to another.
-spec fn State.is_same_for_others(self, before: State, partner: Str) -> Bool {
-  identical(self, State { ..before, partners: @partners, backlogs: @backlogs })
-    and every other: Text, room: Room {
-      other == partner
-        or (identical(@backlogs.row((other, room)), before.backlogs.row((other, room)))
-          and identical(@partners.row(other), before.partners.row(other)))
-    }
-}
-
 fn State.edit_backlog<E>(edit self, partner: Str, room: Room, make_edit: fn(edit Backlog) fails E) {
   var pending = @backlog(partner, room)
   make_edit(edit pending)
@@ -110,17 +167,42 @@ fn State.edit_backlog<E>(edit self, partner: Str, room: Room, make_edit: fn(edit
   }
 }
 
-// Records a change from the team, and queues it for every partner.
-pub fn State.set(edit self, room: Room, change: Change) {
-  // No partner is left out.
-  spec entry = Entry { nights: change.nights, value: change.value }
-  claim if succeeds {
-    every partner: Text {
-      if @partners.has(partner) {
-        backlog.is_written(@pending(partner, room), (old self).pending(partner, room), entry)
+// Replaces the partner's backlog for this room with all of the room's latest values.
+fn State.queue_calendar(edit self, partner: Text, room: Room) {
+  claim @pending(partner, room) == @calendar(room) and @is_same_elsewhere(old self, partner, room)
+
+  calendar = @calendars.get(room) else panic("the caller found the room")
+  @backlogs.put((partner, room), Scheduled { backlog: calendar })
+}
+
+// Whether a change has been written into its room's calendar and every partner's backlog for that
+// room, and nowhere else.
+pub spec fn State.is_updated(self, before: State, room: Room, change: Change) -> Bool {
+  entry = Entry { nights: change.nights, value: change.value }
+  backlog.is_written(@calendar(room), before.calendar(room), entry)
+    and (every other: Room {
+      other == room or identical(@calendars.row(other), before.calendars.row(other))
+    })
+    and identical(@partners, before.partners)
+    and every partner: Text, other: Room {
+      if other == room and @has_partner(partner) {
+        backlog.is_written(@pending(partner, room), before.pending(partner, room), entry)
+      } else {
+        identical(@backlogs.row((partner, other)), before.backlogs.row((partner, other)))
       }
     }
-  }
+}
+
+// Records a change from the team, and queues it for every partner.
+pub fn State.set(edit self, room: Room, change: Change) {
+  claim if succeeds { @is_updated(old self, room, change) }
+
+  // It's refused only if it would go over a quota.
+  claim fails
+    == (@calendars.size() > max_rooms
+      or @range_count > max_ranges
+      or @calendar(room).size > max_ranges_per_room)
+  claim @range_count - old @range_count == @calendar(room).size - (old self).calendar(room).size
 
   var calendar = @calendars.get(room) else Backlog()
   size_before = calendar.entries.size
@@ -133,13 +215,18 @@ pub fn State.set(edit self, room: Room, change: Change) {
     fail Refusal.full
   }
 
+  spec before = self
   partners = @partner_names()
   for done, partner in partners {
-    invariant every name: Text {
-      if partners[..done].has(name) {
-        backlog.is_written(@pending(name, room), (old self).pending(name, room), entry)
+    invariant identical(self, State { ..before, backlogs: @backlogs })
+    invariant every name: Text, other: Room {
+      if other == room and partners[..done].has(name) {
+        backlog.is_written(@pending(name, room), before.pending(name, room), Entry {
+          nights: change.nights,
+          value: change.value,
+        })
       } else {
-        identical(@backlogs.row((name, room)), (old @backlogs).row((name, room)))
+        identical(@backlogs.row((name, other)), before.backlogs.row((name, other)))
       }
     }
 
@@ -150,7 +237,7 @@ pub fn State.set(edit self, room: Room, change: Change) {
 fn State.queue(edit self, partner: Text, room: Room, change: Change) {
   spec entry = Entry { nights: change.nights, value: change.value }
   claim backlog.is_written(@pending(partner, room), (old self).pending(partner, room), entry)
-  claim @is_same_for_others(old self, partner)
+  claim @is_same_elsewhere(old self, partner, room)
 
   @edit_backlog(partner, room, pending => pending.set(change))
 }
@@ -202,39 +289,95 @@ fn Partner.timing(self, number: Int, room: Room) -> Timing? {
   if @rooms.get(number - @first_number) == room { :in_time } else { none }
 }
 
+pub spec fn State.expects_answer(self, partner: Text, number: Int, room: Room) -> Bool {
+  @has_room(room) and (@is_old(partner, number) or @is_current(partner, number, room))
+}
+
 fn State.timing(self, partner: Str, number: Int, room: Room) -> Timing {
+  claim if @expects_answer(partner, number, room) {
+    succeeds and (result is :late) == @is_old(partner, number)
+  } else {
+    fails :missing
+  }
+
   if not @calendars.has(room) { fail Refusal.missing }
   timing = @partners.read(partner, latest => latest.timing(number, room)) else not_enrolled()
   timing else fail Refusal.missing
 }
 
+// Whether a confirmation has cleared just its own range, or if it was late, has queued the whole
+// room again. The partner may have applied a late one on top of a newer one.
+pub spec fn State.is_confirmed(
+  self,
+  before: State,
+  partner: Text,
+  number: Int,
+  room: Room,
+) -> Bool {
+  @is_same_elsewhere(before, partner, room)
+    and if before.is_old(partner, number) {
+      @pending(partner, room) == @calendar(room)
+    } else {
+      backlog.is_confirmed(@pending(partner, room), before.pending(partner, room), number)
+    }
+}
+
 pub fn State.confirm(edit self, partner: Str, number: Int, room: Room) -> Timing {
-  claim @is_same_for_others(old self, partner)
+  claim if (old self).expects_answer(partner, number, room) {
+    succeeds
+      and (result is :late) == @is_old(partner, number)
+      and @is_confirmed(old self, partner, number, room)
+  } else {
+    fails :missing and identical(self, old self)
+  }
 
   timing = @timing(partner, number, room)
   match timing {
     :in_time => @edit_backlog(partner, room, pending => pending.confirm(number))
-
-    // The partner may have applied this range on top of a newer one, so it gets the room again.
-    :late => {
-      calendar = @calendars.get(room) else panic("`timing` found the room")
-      @backlogs.put((partner, room), Scheduled { backlog: calendar })
-    }
+    :late => @queue_calendar(partner, room)
   }
 
   timing
 }
 
+// Whether a rejection has set aside just its own range. A late one's nights are already back in
+// line.
+pub spec fn State.is_rejected(
+  self,
+  before: State,
+  partner: Text,
+  number: Int,
+  room: Room,
+  until: Moment,
+) -> Bool {
+  @is_same_elsewhere(before, partner, room)
+    and if before.is_old(partner, number) {
+      identical(self, before)
+    } else {
+      backlog.is_rejected(@pending(partner, room), before.pending(partner, room), number, until)
+    }
+}
+
 pub fn State.reject(edit self, partner: Str, number: Int, room: Room, until: Moment) -> Timing {
-  claim @is_same_for_others(old self, partner)
+  claim if not (old self).expects_answer(partner, number, room) {
+    fails :missing
+  } else if not @is_old(partner, number)
+      and (old self).pending(partner, room).size > max_backlog_per_room {
+    fails :full
+  } else {
+    succeeds
+      and (result is :late) == @is_old(partner, number)
+      and @is_rejected(old self, partner, number, room, until)
+  }
+
+  claim if fails { identical(self, old self) }
 
   timing = @timing(partner, number, room)
-  match timing {
-    :in_time => @edit_backlog(partner, room, pending => {
+  if timing is :in_time {
+    @edit_backlog(partner, room, pending => {
       if pending.entries.size > max_backlog_per_room { fail Refusal.full }
       pending.reject(number, until)
     })
-    :late => {}  // Its nights are already back in line.
   }
 
   timing
