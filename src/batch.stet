@@ -1,8 +1,7 @@
 // Picks what a partner is sent next.
-import time
-import ./backlog { Backlog }
+import ./backlog { Backlog, is_ready }
 import ./nights { Night }
-import ./rates { Change, Room }
+import ./rates { Change, Room, Value }
 
 pub type Limit = Int where it >= 1
 
@@ -16,16 +15,70 @@ pub data Offer { room: Room, change: Change }
 // The lowest rank goes first. It's a tier, and then the range's first night.
 pub type Rank = (Int, Night)
 
-// A night is still being sold in the Americas after its date has ended in UTC.
-const time_on_sale = 48h
+// ## What a batch has to be
 
-// When a night counts as past.
-pub fn end_of(night: Night) -> Moment {
-  time.Date.from_day_number(night).start_of_day() + time_on_sale
+// A night is past once the following day has ended in UTC.
+pub spec fn is_past(night: Int, now: Moment) -> Bool {
+  (night + 2) * 86_400_000_000 <= now.micros()
 }
 
+// Lower is more urgent, so it's closures and then the nearest stays, with past nights last.
+pub spec fn urgency(night: Int, value: Value, now: Moment) -> (Bool, Bool, Int) {
+  (is_past(night, now), value is not :closed, night)
+}
+
+// A range is as urgent as its first night.
+pub spec fn Offer.urgency(self, now: Moment) -> (Bool, Bool, Int) {
+  urgency(@change.nights.first, @change.value, now)
+}
+
+pub spec fn is_offered(offers: [Offer], room: Room, night: Int, value: Value) -> Bool {
+  any offer in offers { offer.room == room and offer.change.sets(night, value) }
+}
+
+pub spec fn is_within(offers: [Offer], limits: Limits) -> Bool {
+  offers.size <= limits.ranges and every offer in offers {
+    offer.change.nights.last - offer.change.nights.first + 1 <= limits.days
+  }
+}
+
+// No past night gets ahead by sharing a range with one that isn't, or holds that one back.
+pub spec fn is_in_order(offers: [Offer], now: Moment) -> Bool {
+  (every j in 0..offers.size {
+    every i in 0..j { offers[i].urgency(now) <= offers[j].urgency(now) }
+  })
+    and every offer in offers {
+      is_past(offer.change.nights.first, now) == is_past(offer.change.nights.last, now)
+    }
+}
+
+// Whether a night that isn't in this batch may wait for the next.
+pub spec fn may_wait(
+  offers: [Offer],
+  night: Int,
+  value: Value,
+  limits: Limits,
+  now: Moment,
+) -> Bool {
+  offers.size == limits.ranges
+    and every offer in offers { offer.urgency(now) <= urgency(night, value, now) }
+}
+
+// ## Ranks
+
+// A night is still being sold in the Americas after its date has ended in UTC.
+const days_on_sale = 2
+const micros_per_day = 24h.micros()
+
+// When a night counts as past.
+pub fn end_of(night: Night) -> Moment { Moment.epoch() + 24h * (night + days_on_sale) }
+
 // The earliest night that isn't past.
-fn first_on_sale(now: Moment) -> Int { time.date(now - time_on_sale).day_number() + 1 }
+fn first_on_sale(now: Moment) -> Int {
+  claim every night: Int { (night < result) == is_past(night, now) }
+
+  now.micros().floor_div(micros_per_day) - days_on_sale + 1
+}
 
 table tier(is_past: Bool, is_closure: Bool) -> Int {
   false | true  => 0
@@ -38,10 +91,27 @@ fn rank(change: Change, on_sale: Int) -> Rank {
   (tier(change.nights.first < on_sale, change.value is :closed), change.nights.first)
 }
 
+spec fn is_split(change: Change, on_sale: Int) -> Bool {
+  change.nights.last < on_sale or on_sale <= change.nights.first
+}
+
 // Past nights get ranges of their own, so a partner who rejects those still takes the rest.
 fn sendable(pending: Backlog, on_sale: Int) -> List<Change> {
+  claim every night: Int, value: Value {
+    rates.sets(result, night, value) == is_ready(pending.entries, night, value)
+  }
+
+  claim every change in result { is_split(change, on_sale) }
+
+  ready = pending.ready()
   var changes = List<Change>()
-  for change in pending.ready() {
+  for done, change in ready {
+    invariant every night: Int, value: Value {
+      rates.sets(changes, night, value) == rates.sets(ready[..done], night, value)
+    }
+
+    invariant every part in changes { is_split(part, on_sale) }
+
     (past, coming) = change.split_at(on_sale)
     if past is some(part) { changes.push(part) }
     if coming is some(part) { changes.push(part) }
@@ -56,6 +126,8 @@ pub fn next_rank(pending: Backlog, now: Moment) -> Rank? {
   sendable(pending, on_sale).map(change => rank(change, on_sale)).min()
 }
 
+// ## Picking
+
 // `room` is a position in the list that `pick` was given.
 data Candidate { rank: Rank, room: Int, change: Change }
 
@@ -63,41 +135,198 @@ fn goes_before(a: Candidate, b: Candidate) -> Bool {
   (a.rank, a.room, Int(a.change.value.field())) < (b.rank, b.room, Int(b.change.value.field()))
 }
 
+spec fn Candidate.is_ranked(self, on_sale: Int) -> Bool {
+  @rank == rank(@change, on_sale) and is_split(@change, on_sale)
+}
+
+spec fn Candidate.has(self, room: Int, night: Int, value: Value) -> Bool {
+  @room == room and @change.sets(night, value)
+}
+
+spec fn covers(candidates: [Candidate], room: Int, night: Int, value: Value) -> Bool {
+  any it in candidates { it.has(room, night, value) }
+}
+
+spec fn is_ready_in(rooms: [(Room, Backlog)], room: Int, night: Int, value: Value) -> Bool {
+  0 <= room < rooms.size and is_ready(rooms[room].1.entries, night, value)
+}
+
+spec fn is_line(line: Heap<Candidate>, on_sale: Int) -> Bool {
+  is_heap(line.items(), goes_before) and every it in line.items() { it.is_ranked(on_sale) }
+}
+
+spec fn are_picked(picked: [Candidate], days: Limit, on_sale: Int) -> Bool {
+  every it in picked {
+    it.is_ranked(on_sale) and it.change.nights.last - it.change.nights.first < days
+  }
+}
+
 // Returns the most urgent ranges of these rooms, in order. A range that's too long is cut, and its
 // remainder competes with the others from its own first night.
 pub fn pick(rooms: [(Room, Backlog)], limits: Limits, now: Moment) -> List<Offer> {
-  // A batch is never over the partner's limits.
-  claim result.size <= limits.ranges
-  claim every offer in result {
-    offer.change.nights.last - offer.change.nights.first + 1 <= limits.days
+  claim is_within(result, limits)
+  claim is_in_order(result, now)
+
+  // A night that's ready is left out only if the batch is full of ranges that are as urgent.
+  claim every (room, pending) in rooms {
+    every night: Int, value: Value {
+      if is_ready(pending.entries, night, value) {
+        is_offered(result, room, night, value) or may_wait(result, night, value, limits, now)
+      }
+    }
   }
 
   on_sale = first_on_sale(now)
-  var candidates = Heap<Candidate>()
-  for room, (_, pending) in rooms {
-    for change in sendable(pending, on_sale) {
-      candidates.push(Candidate { rank: rank(change, on_sale), room, change }, goes_before)
-    }
-  }
-
-  var picked = List<Candidate>()
-  while picked.size < limits.ranges {
-    best = candidates.pop(goes_before) else break
-    (head, tail) = first_days(best.change, limits.days)
-    add_joined(edit picked, Candidate { ..best, change: head }, limits.days)
-    if tail is some(change) {
-      candidates.push(Candidate { ..best, rank: rank(change, on_sale), change }, goes_before)
-    }
-  }
-
+  var picked = most_urgent(rooms, limits, on_sale)
   picked.sort_with(goes_before)
   picked.map(it => Offer { room: rooms[it.room].0, change: it.change })
 }
 
+fn most_urgent(rooms: [(Room, Backlog)], limits: Limits, on_sale: Int) -> List<Candidate> {
+  claim result.size <= limits.ranges and are_picked(result, limits.days, on_sale)
+  claim every room: Int, night: Int, value: Value {
+    if covers(result, room, night, value) { is_ready_in(rooms, room, night, value) }
+  }
+
+  claim every room: Int, night: Int, value: Value {
+    if is_ready_in(rooms, room, night, value) and not covers(result, room, night, value) {
+      result.size == limits.ranges
+        and every it in result { it.rank <= (tier(night < on_sale, value is :closed), night) }
+    }
+  }
+
+  var line = lined_up(rooms, on_sale), picked = List<Candidate>()
+  while picked.size < limits.ranges {
+    invariant is_line(line, on_sale)
+    invariant picked.size <= limits.ranges and are_picked(picked, limits.days, on_sale)
+    invariant every it in picked {
+      every later in line.items() { it.rank <= later.rank }
+    }
+
+    invariant every room: Int, night: Int, value: Value {
+      (covers(picked, room, night, value) or covers(line.items(), room, night, value))
+        == is_ready_in(rooms, room, night, value)
+    }
+
+    next = take_next(edit line, limits.days, on_sale) else break
+    add_joined(edit picked, next, limits.days, on_sale)
+  }
+
+  picked
+}
+
+fn lined_up(rooms: [(Room, Backlog)], on_sale: Int) -> Heap<Candidate> {
+  claim is_line(result, on_sale)
+  claim every room: Int, night: Int, value: Value {
+    covers(result.items(), room, night, value) == is_ready_in(rooms, room, night, value)
+  }
+
+  var line = Heap<Candidate>()
+  for index, (_, pending) in rooms {
+    invariant is_line(line, on_sale)
+    invariant every room: Int, night: Int, value: Value {
+      covers(line.items(), room, night, value)
+        == (room < index and is_ready_in(rooms, room, night, value))
+    }
+
+    spec before = line.items()
+    changes = sendable(pending, on_sale)
+    for done, change in changes {
+      invariant is_line(line, on_sale)
+      invariant every room: Int, night: Int, value: Value {
+        covers(line.items(), room, night, value)
+          == (covers(before, room, night, value)
+            or (room == index and rates.sets(changes[..done], night, value)))
+      }
+
+      line_up(edit line, index, change, on_sale)
+    }
+  }
+
+  line
+}
+
+fn line_up(edit line: Heap<Candidate>, room: Int, change: Change, on_sale: Int) {
+  proved require is_line(line, on_sale) and is_split(change, on_sale)
+  claim is_line(line, on_sale)
+  claim every it in line.items() { it.change == change or (old line).items().has(it) }
+  claim every each: Int, night: Int, value: Value {
+    covers(line.items(), each, night, value)
+      == (covers((old line).items(), each, night, value)
+        or (each == room and change.sets(night, value)))
+  }
+
+  line.push(Candidate { rank: rank(change, on_sale), room, change }, goes_before)
+}
+
+// Takes the first days of the most urgent range, and leaves its remainder in line.
+fn take_next(edit line: Heap<Candidate>, days: Limit, on_sale: Int) -> Candidate? {
+  proved require is_line(line, on_sale)
+  claim is_line(line, on_sale)
+  claim if result is some(next) {
+    are_picked([next], days, on_sale)
+      and (any it in (old line).items() { it.rank == next.rank })
+      and (every later in line.items() { next.rank <= later.rank })
+      and every room: Int, night: Int, value: Value {
+        (next.has(room, night, value) or covers(line.items(), room, night, value))
+          == covers((old line).items(), room, night, value)
+      }
+  } else {
+    line.size == 0 and old line.size == 0
+  }
+
+  best = try line.pop(goes_before)
+  (head, tail) = first_days(best.change, days)
+  if tail is some(change) { line_up(edit line, best.room, change, on_sale) }
+  Candidate { ..best, change: head }
+}
+
+// Returns the start of a change, and the rest.
+fn first_days(change: Change, days: Limit) -> (Change, Change?) {
+  claim result.0.value == change.value
+    and result.0.nights.first == change.nights.first
+    and result.0.nights.last <= change.nights.last
+  claim result.0.nights.last - result.0.nights.first + 1 <= days
+  claim if result.1 is some(rest) {
+    rest.value == change.value
+      and change.nights.first <= rest.nights.first
+      and rest.nights.last <= change.nights.last
+  }
+
+  claim every night: Int, value: Value {
+    (result.0.sets(night, value) or rates.is_set(result.1, night, value))
+      == change.sets(night, value)
+  }
+
+  if change.nights.last - change.nights.first < days { return (change, none) }
+  (head, tail) = change.split_at(change.nights.first + days)
+  (head else panic("a range has its own first night"), tail)
+}
+
+// ## Joining
+
 // A backlog's ranges are already joined, but their pieces may fit together once they've been cut.
-fn add_joined(edit picked: List<Candidate>, next: Candidate, days: Limit) {
+fn add_joined(edit picked: List<Candidate>, next: Candidate, days: Limit, on_sale: Int) {
+  proved require are_picked(picked, days, on_sale) and are_picked([next], days, on_sale)
+  proved require every it in picked { it.rank <= next.rank }
+  claim picked.size <= old picked.size + 1 and are_picked(picked, days, on_sale)
+  claim every it in picked { it.rank <= next.rank }
+  claim every room: Int, night: Int, value: Value {
+    covers(picked, room, night, value)
+      == (covers(old picked, room, night, value) or next.has(room, night, value))
+  }
+
   var grown = next
   while find_neighbor(picked, grown, days) is some((index, both)) {
+    invariant picked.size <= old picked.size
+      and are_picked(picked, days, on_sale)
+      and are_picked([grown], days, on_sale)
+    invariant grown.rank <= next.rank and every it in picked { it.rank <= next.rank }
+    invariant every room: Int, night: Int, value: Value {
+      (covers(picked, room, night, value) or grown.has(room, night, value))
+        == (covers(old picked, room, night, value) or next.has(room, night, value))
+    }
+
     _ = picked.swap_remove(index)
     grown = both
   }
@@ -107,6 +336,10 @@ fn add_joined(edit picked: List<Candidate>, next: Candidate, days: Limit) {
 
 // Returns the position of a range that can be joined to this one, and the two together.
 fn find_neighbor(picked: [Candidate], next: Candidate, days: Limit) -> (Int, Candidate)? {
+  claim if result is some((index, both)) {
+    0 <= index < picked.size and both.is_join_of(picked[index], next, days)
+  }
+
   for index, other in picked {
     if other.joined(next, days) is some(both) { return (index, both) }
   }
@@ -114,8 +347,23 @@ fn find_neighbor(picked: [Candidate], next: Candidate, days: Limit) -> (Int, Can
   none
 }
 
+spec fn Candidate.is_join_of(self, one: Candidate, other: Candidate, days: Limit) -> Bool {
+  range = @change.nights
+  @room == one.room == other.room
+    and @change.value == one.change.value == other.change.value
+    and @rank.0 == one.rank.0 == other.rank.0
+    and @rank.1 == range.first == min(one.change.nights.first, other.change.nights.first)
+    and range.last == max(one.change.nights.last, other.change.nights.last)
+    and range.last - range.first < days
+    and every night: Int {
+      range.has(night) == (one.change.nights.has(night) or other.change.nights.has(night))
+    }
+}
+
 // Comparing the tiers keeps past nights apart from the rest.
 fn Candidate.joined(self, other: Candidate, days: Limit) -> Candidate? {
+  claim if result is some(both) { both.is_join_of(self, other, days) }
+
   if @room != other.room or @rank.0 != other.rank.0 or @change.value != other.change.value {
     return none
   }
@@ -123,13 +371,4 @@ fn Candidate.joined(self, other: Candidate, days: Limit) -> Candidate? {
   both = try @change.nights.joined(other.change.nights)
   if both.last - both.first >= days { return none }
   Candidate { rank: (@rank.0, both.first), room: @room, change: Change { ..@change, nights: both } }
-}
-
-// Returns the start of a change, and the rest.
-fn first_days(change: Change, days: Limit) -> (Change, Change?) {
-  claim result.0.nights.last - result.0.nights.first + 1 <= days
-
-  if change.nights.last - change.nights.first < days { return (change, none) }
-  (head, tail) = change.split_at(change.nights.first + days)
-  (head else panic("a range has its own first night"), tail)
 }

@@ -1,3 +1,4 @@
+import time
 import ./nights { Nights, Weekdays }
 import ./rates { Value }
 

@@ -14,11 +14,18 @@ pub type Nights {
   pub readonly last: Night,
   pub readonly weekdays: Weekdays,
 } where first <= last
+  claim falls_on(@weekdays, @first) and falls_on(@weekdays, @last)
+  claim every day in 0..7 {
+    if @weekdays[day] { first_on(day, @first) <= @last }
+  }
 
 pub Nights is Equal, store.Row
 
 // Night 0 is a Thursday.
 pub spec fn falls_on(weekdays: Weekdays, night: Int) -> Bool { weekdays[(night + 3).floor_mod(7)] }
+
+// The first night from `start` on that falls on this day of the week.
+spec fn first_on(day: Int, start: Int) -> Int { start + (day - start - 3).floor_mod(7) }
 
 pub spec fn Nights.has(self, night: Int) -> Bool {
   @first <= night <= @last and falls_on(@weekdays, night)
@@ -39,6 +46,8 @@ pub fn Nights.of(first: Int, last: Int, weekdays: Weekdays) -> Nights? {
   claim every night: Int {
     is_in(result, night) == (first <= night <= last and falls_on(weekdays, night))
   }
+
+  claim if result is some(range) { first <= range.first and range.last <= last }
 
   if not weekdays.has(true) { return none }
 
@@ -125,6 +134,10 @@ pub fn cut(edit ranges: List<Nights>, hole: Nights) {
 pub fn Nights.joined(self, other: Nights) -> Nights? {
   claim if result is some(both) {
     every night: Int { both.has(night) == (@has(night) or other.has(night)) }
+  }
+
+  claim if result is some(both) {
+    both.first == min(@first, other.first) and both.last == max(@last, other.last)
   }
 
   // No range has a gap of a whole week.

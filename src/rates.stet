@@ -24,6 +24,22 @@ pub data Change { nights: Nights, value: Value }
 
 // Returns the parts of a change that are before this night, and from it on.
 pub fn Change.split_at(self, night: Int) -> (Change?, Change?) {
+  claim every each: Int, value: Value {
+    is_set(result.0, each, value) == (@sets(each, value) and each < night)
+      and is_set(result.1, each, value) == (@sets(each, value) and each >= night)
+  }
+
+  claim if result.0 is some(part) {
+    part.value == @value
+      and part.nights.first == @nights.first
+      and part.nights.last < night
+      and part.nights.last <= @nights.last
+  }
+
+  claim if result.1 is some(part) {
+    part.value == @value and part.nights.first >= night and part.nights.last <= @nights.last
+  }
+
   before = @nights.between(@nights.first, night - 1)
   after = @nights.between(night, @nights.last)
   (
@@ -32,6 +48,14 @@ pub fn Change.split_at(self, night: Int) -> (Change?, Change?) {
   )
 }
 
+pub spec fn Change.sets(self, night: Int, value: Value) -> Bool {
+  @nights.has(night) and @value == value
+}
+
+pub spec fn is_set(change: Change?, night: Int, value: Value) -> Bool {
+  change is some(it) and it.sets(night, value)
+}
+
 pub spec fn sets(changes: [Change], night: Int, value: Value) -> Bool {
-  any change in changes { change.nights.has(night) and change.value == value }
+  any change in changes { change.sets(night, value) }
 }
