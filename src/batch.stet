@@ -1,6 +1,6 @@
 // Picks what a partner is sent next.
 import ./backlog { Backlog, is_ready }
-import ./nights { Night }
+import ./nights { Night, Nights }
 import ./rates { Change, Room, Value }
 
 pub type Limit = Int where it >= 1
@@ -50,6 +50,23 @@ pub spec fn is_in_order(offers: [Offer], now: Moment) -> Bool {
     and every offer in offers {
       is_past(offer.change.nights.first, now) == is_past(offer.change.nights.last, now)
     }
+}
+
+// Whether one range within the limit on days could have just the nights of these two.
+spec fn fit_together(one: Change, other: Change, days: Limit) -> Bool {
+  one.value == other.value and any whole: Nights {
+    whole.is_union(one.nights, other.nights) and whole.last - whole.first < days
+  }
+}
+
+pub spec fn is_joined(offers: [Offer], limits: Limits, now: Moment) -> Bool {
+  every i, one in offers {
+    every j, other in offers {
+      if i != j and one.room == other.room and one.urgency(now).0 == other.urgency(now).0 {
+        not fit_together(one.change, other.change, limits.days)
+      }
+    }
+  }
 }
 
 // Whether a night that isn't in this batch may wait for the next.
@@ -161,11 +178,28 @@ spec fn are_picked(picked: [Candidate], days: Limit, on_sale: Int) -> Bool {
   }
 }
 
+spec fn Candidate.fits(self, other: Candidate, days: Limit) -> Bool {
+  @room == other.room and @rank.0 == other.rank.0 and fit_together(@change, other.change, days)
+}
+
+spec fn are_apart(picked: [Candidate], days: Limit) -> Bool {
+  every i, one in picked {
+    every j, other in picked { i == j or not one.fits(other, days) }
+  }
+}
+
+pub spec fn are_distinct(rooms: [(Room, Backlog)]) -> Bool {
+  every j in 0..rooms.size {
+    every i in 0..j { rooms[i].0 != rooms[j].0 }
+  }
+}
+
 // Returns the most urgent ranges of these rooms, in order. A range that's too long is cut, and its
 // remainder competes with the others from its own first night.
 pub fn pick(rooms: [(Room, Backlog)], limits: Limits, now: Moment) -> List<Offer> {
   claim is_within(result, limits)
   claim is_in_order(result, now)
+  claim if are_distinct(rooms) { is_joined(result, limits, now) }
 
   // A night that's ready is left out only if the batch is full of ranges that are as urgent.
   claim every (room, pending) in rooms {
@@ -177,13 +211,47 @@ pub fn pick(rooms: [(Room, Backlog)], limits: Limits, now: Moment) -> List<Offer
   }
 
   on_sale = first_on_sale(now)
-  var picked = most_urgent(rooms, limits, on_sale)
-  picked.sort_with(goes_before)
-  picked.map(it => Offer { room: rooms[it.room].0, change: it.change })
+  picked = in_order(most_urgent(rooms, limits, on_sale))
+  prove every it in picked {
+    covers(picked, it.room, it.change.nights.first, it.change.value)
+  }
+
+  offers = picked.map(it => Offer { room: rooms[it.room].0, change: it.change })
+  prove every room: Int, night: Int, value: Value {
+    if covers(picked, room, night, value) { is_offered(offers, rooms[room].0, night, value) }
+  }
+
+  prove every room in 0..rooms.size {
+    every night: Int, value: Value {
+      is_ready_in(rooms, room, night, value) == is_ready(rooms[room].1.entries, night, value)
+    }
+  }
+
+  offers
+}
+
+fn in_order(take picked: List<Candidate>) -> List<Candidate> {
+  claim result.size == picked.size and every it in result { picked.has(it) }
+  claim every j in 0..result.size {
+    every i in 0..j { result[i].rank <= result[j].rank }
+  }
+
+  claim every days: Limit {
+    if are_apart(picked, days) { are_apart(result, days) }
+  }
+
+  claim every room: Int, night: Int, value: Value {
+    covers(result, room, night, value) == covers(picked, room, night, value)
+  }
+
+  var sorted = picked
+  sorted.sort_with(goes_before)
+  sorted
 }
 
 fn most_urgent(rooms: [(Room, Backlog)], limits: Limits, on_sale: Int) -> List<Candidate> {
   claim result.size <= limits.ranges and are_picked(result, limits.days, on_sale)
+  claim are_apart(result, limits.days)
   claim every room: Int, night: Int, value: Value {
     if covers(result, room, night, value) { is_ready_in(rooms, room, night, value) }
   }
@@ -199,6 +267,7 @@ fn most_urgent(rooms: [(Room, Backlog)], limits: Limits, on_sale: Int) -> List<C
   while picked.size < limits.ranges {
     invariant is_line(line, on_sale)
     invariant picked.size <= limits.ranges and are_picked(picked, limits.days, on_sale)
+    invariant are_apart(picked, limits.days)
     invariant every it in picked {
       every later in line.items() { it.rank <= later.rank }
     }
@@ -311,6 +380,7 @@ fn add_joined(edit picked: List<Candidate>, next: Candidate, days: Limit, on_sal
   proved require every it in picked { it.rank <= next.rank }
   claim picked.size <= old picked.size + 1 and are_picked(picked, days, on_sale)
   claim every it in picked { it.rank <= next.rank }
+  claim if are_apart(old picked, days) { are_apart(picked, days) }
   claim every room: Int, night: Int, value: Value {
     covers(picked, room, night, value)
       == (covers(old picked, room, night, value) or next.has(room, night, value))
@@ -321,6 +391,7 @@ fn add_joined(edit picked: List<Candidate>, next: Candidate, days: Limit, on_sal
     invariant picked.size <= old picked.size
       and are_picked(picked, days, on_sale)
       and are_picked([grown], days, on_sale)
+    invariant if are_apart(old picked, days) { are_apart(picked, days) }
     invariant grown.rank <= next.rank and every it in picked { it.rank <= next.rank }
     invariant every room: Int, night: Int, value: Value {
       (covers(picked, room, night, value) or grown.has(room, night, value))
@@ -338,6 +409,10 @@ fn add_joined(edit picked: List<Candidate>, next: Candidate, days: Limit, on_sal
 fn find_neighbor(picked: [Candidate], next: Candidate, days: Limit) -> (Int, Candidate)? {
   claim if result is some((index, both)) {
     0 <= index < picked.size and both.is_join_of(picked[index], next, days)
+  }
+
+  claim if result is none {
+    every it in picked { not it.fits(next, days) and not next.fits(it, days) }
   }
 
   for index, other in picked {
@@ -363,6 +438,7 @@ spec fn Candidate.is_join_of(self, one: Candidate, other: Candidate, days: Limit
 // Comparing the tiers keeps past nights apart from the rest.
 fn Candidate.joined(self, other: Candidate, days: Limit) -> Candidate? {
   claim if result is some(both) { both.is_join_of(self, other, days) }
+  claim if result is none { not @fits(other, days) and not other.fits(self, days) }
 
   if @room != other.room or @rank.0 != other.rank.0 or @change.value != other.change.value {
     return none

@@ -130,14 +130,20 @@ pub fn cut(edit ranges: List<Nights>, hole: Nights) {
   ranges = left
 }
 
+pub spec fn Nights.is_union(self, one: Nights, other: Nights) -> Bool {
+  every night: Int { @has(night) == (one.has(night) or other.has(night)) }
+}
+
 // Returns the one range that has just the nights of these two, if there is one.
 pub fn Nights.joined(self, other: Nights) -> Nights? {
   claim if result is some(both) {
-    every night: Int { both.has(night) == (@has(night) or other.has(night)) }
+    both.is_union(self, other)
+      and both.first == min(@first, other.first)
+      and both.last == max(@last, other.last)
   }
 
-  claim if result is some(both) {
-    both.first == min(@first, other.first) and both.last == max(@last, other.last)
+  claim if result is none {
+    every whole: Nights { not whole.is_union(self, other) }
   }
 
   // No range has a gap of a whole week.
@@ -149,5 +155,56 @@ pub fn Nights.joined(self, other: Nights) -> Nights? {
     weekdays: weekdays_where(day => @weekdays[day] or other.weekdays[day]),
   }
 
-  if both.without(self).all(rest => rest.without(other).is_empty()) { both } else { none }
+  rests = both.without(self)
+  if rests.all(rest => rest.is_inside(other)) { both } else { none }
+}
+
+fn Nights.is_inside(self, other: Nights) -> Bool {
+  claim result == every night: Int {
+    if @has(night) { other.has(night) }
+  }
+
+  outside = @without(other)
+  prove if outside.size > 0 { is_in_any(outside, outside[0].first) }
+  outside.is_empty()
+}
+
+// A range that has all the nights of another has its dates and its weekdays too.
+proof fn spans(whole: Nights, part: Nights) {
+  require every night: Int {
+    if part.has(night) { whole.has(night) }
+  }
+
+  claim whole.first <= part.first and part.last <= whole.last
+  claim every day in 0..7 {
+    if part.weekdays[day] { whole.weekdays[day] }
+  }
+
+  prove part.has(part.first) and part.has(part.last)
+  prove every day in 0..7 {
+    if part.weekdays[day] { whole.weekdays[day] }
+  } by {
+    prove part.has(first_on(day, part.first))
+    prove whole.has(first_on(day, part.first))
+  }
+}
+
+// What a range has to be like if it has just the nights of these two.
+pub proof fn union_shape(whole: Nights, one: Nights, other: Nights) {
+  about whole.is_union(one, other)
+
+  require whole.is_union(one, other)
+
+  claim whole.first == min(one.first, other.first) and whole.last == max(one.last, other.last)
+  claim every day in 0..7 {
+    if one.weekdays[day] or other.weekdays[day] { whole.weekdays[day] }
+  }
+
+  claim other.first - one.last <= 7 and one.first - other.last <= 7
+
+  spans(whole, one)
+  spans(whole, other)
+  prove whole.has(whole.first) and whole.has(whole.last)
+  prove if other.first - one.last > 7 { whole.has(one.last + 7) }
+  prove if one.first - other.last > 7 { whole.has(other.last + 7) }
 }
