@@ -18,6 +18,10 @@ pub spec fn holds(entries: [Entry], night: Int, value: Value, status: Status) ->
   any entry in entries { entry.is_for(night, value, status) }
 }
 
+pub spec fn has_value(entries: [Entry], night: Int, value: Value) -> Bool {
+  any entry in entries { entry.nights.has(night) and entry.value == value }
+}
+
 pub spec fn Entry.is_for(self, night: Int, value: Value, status: Status) -> Bool {
   @nights.has(night) and @value == value and @status == status
 }
@@ -189,22 +193,91 @@ pub fn Status.is_due(self, now: Moment) -> Bool {
   }
 }
 
+pub spec fn is_due(entries: [Entry], night: Int, value: Value, now: Moment) -> Bool {
+  any entry in entries {
+    entry.status.is_due(now) and entry.nights.has(night) and entry.value == value
+  }
+}
+
+pub spec fn is_released(after: [Entry], before: [Entry], now: Moment) -> Bool {
+  every night: Int, value: Value, status: Status {
+    holds(after, night, value, status)
+      == ((holds(before, night, value, status) and not status.is_due(now))
+        or (status is :waiting and is_due(before, night, value, now)))
+  }
+}
+
+// Whether a FETCH may send this night now, either for the first time or again.
+pub spec fn is_sendable(entries: [Entry], night: Int, value: Value, now: Moment) -> Bool {
+  (holds(entries, night, value, :waiting) or is_due(entries, night, value, now))
+    and not (value is :open and has_pending_price(entries, night))
+}
+
+pub proof fn release_makes_ready(after: [Entry], before: [Entry], now: Moment) {
+  about is_released(after, before, now)
+
+  require is_released(after, before, now)
+
+  claim every night: Int {
+    has_pending_price(after, night) == has_pending_price(before, night)
+  }
+
+  claim every night: Int, value: Value {
+    is_ready(after, night, value) == is_sendable(before, night, value, now)
+  }
+
+  prove every entry in after {
+    every night: Int {
+      if entry.nights.has(night) { holds(after, night, entry.value, entry.status) }
+    }
+  }
+
+  prove every entry in before {
+    every night: Int {
+      if entry.nights.has(night) {
+        holds(before, night, entry.value, entry.status)
+          and (holds(after, night, entry.value, entry.status)
+            or holds(after, night, entry.value, :waiting))
+      }
+    }
+  }
+}
+
+pub proof fn releases_once(last: [Entry], middle: [Entry], first: [Entry], now: Moment) {
+  about is_released(last, middle, now), is_released(middle, first, now)
+
+  require is_released(last, middle, now) and is_released(middle, first, now)
+
+  claim is_released(last, first, now)
+
+  prove every entry in middle {
+    holds(middle, entry.nights.first, entry.value, entry.status) and not entry.status.is_due(now)
+  }
+}
+
 // Puts back in line whatever wasn't answered, and whatever was rejected and has waited long enough.
 pub fn Backlog.release(edit self, now: Moment) {
-  claim every night: Int, value: Value, status: Status {
-    holds(@entries, night, value, status)
-      == ((holds(old @entries, night, value, status) and not status.is_due(now))
-        or (status is :waiting and any entry in old @entries {
-          entry.status.is_due(now) and entry.nights.has(night) and entry.value == value
-        }))
-  }
+  claim is_released(@entries, old @entries, now)
 
   due = @entries.filter(entry => entry.status.is_due(now))
   @entries.retain(entry => not entry.status.is_due(now))
+  prove every night: Int, value: Value, status: Status {
+    holds(@entries, night, value, status)
+      == (holds(old @entries, night, value, status) and not status.is_due(now))
+  }
+
+  prove every night: Int, value: Value {
+    has_value(due, night, value) == is_due(old @entries, night, value, now)
+  }
+
   add_all_joined(edit @entries, with_status(due, :waiting))
 }
 
 fn with_status(entries: [Entry], status: Status) -> List<Entry> {
+  claim every night: Int, value: Value, each: Status {
+    holds(result, night, value, each) == (each == status and has_value(entries, night, value))
+  }
+
   entries.map(entry => Entry { ..entry, status })
 }
 

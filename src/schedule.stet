@@ -25,6 +25,8 @@ pub Indexes is store.Indexes<(Text, Room), Scheduled> {
 
 // Puts the ranges that are due for a retry back in line, and ranks the backlog.
 pub fn Scheduled.review(edit self, now: Moment) {
+  claim backlog.is_released(@backlog.entries, old @backlog.entries, now)
+
   @backlog.release(now)
   @rank = batch.next_rank(@backlog, now)
 

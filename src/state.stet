@@ -1,9 +1,11 @@
 // The saved data.
+part fetching
+
 import server/saved_state
 import server/store
-import ./backlog { Backlog, Entry }
+import ./backlog { Backlog, Entry, Status, holds }
 import ./batch { Limits, Offer }
-import ./rates { Change, Room }
+import ./rates { Change, Room, Value }
 import ./refusal { Refusal }
 import ./schedule { Scheduled }
 
@@ -61,6 +63,15 @@ pub spec fn State.calendar(self, room: Room) -> [Entry] {
 
 pub spec fn State.pending(self, partner: Text, room: Room) -> [Entry] {
   if @backlogs.row((partner, room)) is some(row) { row.backlog.entries } else { [] }
+}
+
+// The number of the next range that this partner is sent, even if it has yet to be added.
+pub spec fn State.next_number(self, partner: Text) -> Int {
+  if @partners.row(partner) is some(latest) {
+    latest.first_number + latest.rooms.size
+  } else {
+    @former_partners.row(partner) else @starting_number
+  }
 }
 
 // Whether this number is from one of the partner's earlier batches.
@@ -240,43 +251,6 @@ fn State.queue(edit self, partner: Text, room: Room, change: Change) {
   claim @is_same_elsewhere(old self, partner, room)
 
   @edit_backlog(partner, room, pending => pending.set(change))
-}
-
-// ## Batches
-
-pub data Numbered { number: Int, offer: Offer }
-
-// Returns the partner's next batch. It replaces the last one, whose unanswered ranges go back in
-// line.
-pub fn State.fetch(edit self, partner: Str, limits: Limits, now: Moment) -> List<Numbered> {
-  claim @is_same_for_others(old self, partner)
-
-  for key in @backlogs.all_by(it => it.review_at).under(partner).through((partner, now)).keys() {
-    invariant @is_same_for_others(old self, partner)
-
-    _ = @backlogs.update(key, row => row.review(now))
-  }
-
-  // The n most urgent ranges are in the n most urgent rooms.
-  urgent = @backlogs.all_by(it => it.rank).under(partner).limit(limits.ranges).keys()
-  rooms = urgent.map(key => key.1).sorted().map(room => (room, @backlog(partner, room)))
-  offers = batch.pick(rooms, limits, now)
-  if offers.is_empty() { return [] }
-
-  first_number = @partners.read(partner, latest => latest.next_number()) else not_enrolled()
-  @partners.put(partner, Partner { first_number, rooms: offers.map(it => it.room) })
-  var sent = List<Numbered>()
-  for index, offer in offers {
-    invariant @is_same_for_others(old self, partner)
-
-    number = first_number + index
-
-    // allow(slow-guard): it's the last check before a range goes out, and `send` loops anyway.
-    @edit_backlog(partner, offer.room, pending => pending.send(offer.change, number))
-    sent.push(Numbered { number, offer })
-  }
-
-  sent
 }
 
 // ## Answers

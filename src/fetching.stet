@@ -1,0 +1,212 @@
+// Gives a partner its next batch.
+part of state
+
+pub data Numbered { number: Int, offer: Offer }
+
+// ## What a FETCH has to do
+
+// Whether this range sets the night's value for the same field as `value`.
+pub spec fn Numbered.overwrites(self, room: Room, night: Int, value: Value) -> Bool {
+  @offer.room == room
+    and @offer.change.nights.has(night)
+    and @offer.change.value.field() == value.field()
+}
+
+pub spec fn is_listed(sent: [Numbered], room: Room, night: Int, value: Value) -> Bool {
+  any range in sent { range.overwrites(room, night, value) }
+}
+
+// Whether each night of each range is marked with that range's value and number, and nothing else.
+pub spec fn State.has_marked(self, partner: Text, sent: [Numbered]) -> Bool {
+  every range in sent {
+    every night: Int, value: Value, status: Status {
+      if range.overwrites(range.offer.room, night, value) {
+        holds(@pending(partner, range.offer.room), night, value, status)
+          == (value == range.offer.change.value and status == :sent(range.number))
+      }
+    }
+  }
+}
+
+// Whether the nights that weren't listed are as they were, except that those which were due may be
+// back in line.
+pub spec fn State.has_kept(
+  self,
+  before: State,
+  partner: Text,
+  sent: [Numbered],
+  now: Moment,
+) -> Bool {
+  every room: Room, night: Int, value: Value, status: Status {
+    if not is_listed(sent, room, night, value) {
+      if holds(@pending(partner, room), night, value, status) {
+        holds(before.pending(partner, room), night, value, status)
+          or (status is :waiting
+            and backlog.is_due(before.pending(partner, room), night, value, now))
+      } else if holds(before.pending(partner, room), night, value, status) {
+        status.is_due(now) and holds(@pending(partner, room), night, value, :waiting)
+      } else {
+        true
+      }
+    }
+  }
+}
+
+pub spec fn State.may_send(self, partner: Text, sent: [Numbered], now: Moment) -> Bool {
+  every range in sent {
+    every night: Int {
+      if range.offer.change.nights.has(night) {
+        backlog.is_sendable(
+          @pending(partner, range.offer.room),
+          night,
+          range.offer.change.value,
+          now,
+        )
+      }
+    }
+  }
+}
+
+// Whether the ranges have the partner's next numbers, and are now its latest batch, if there are
+// any.
+pub spec fn State.has_numbered(self, before: State, partner: Text, sent: [Numbered]) -> Bool {
+  (every index, range in sent { range.number == before.next_number(partner) + index })
+    and identical(@former_partners, before.former_partners)
+    and if sent.is_empty() {
+      identical(@partners, before.partners)
+    } else {
+      before.has_partner(partner)
+        and @partners.row(partner) is some(latest)
+        and latest.first_number == before.next_number(partner)
+        and latest.rooms.size == sent.size
+        and every index, range in sent { latest.rooms[index] == range.offer.room }
+    }
+}
+
+pub spec fn State.is_fetched(
+  self,
+  before: State,
+  partner: Text,
+  sent: [Numbered],
+  now: Moment,
+) -> Bool {
+  @is_same_for_others(before, partner)
+    and before.may_send(partner, sent, now)
+    and @has_marked(partner, sent)
+    and @has_kept(before, partner, sent, now)
+    and @has_numbered(before, partner, sent)
+}
+
+// ## Fetching
+
+// Returns the partner's next batch. It replaces the last one, whose unanswered ranges go back in
+// line.
+pub fn State.fetch(edit self, partner: Str, limits: Limits, now: Moment) -> List<Numbered> {
+  claim @is_fetched(old self, partner, result, now)
+
+  @review(partner, now)
+  @send(partner, @next_offers(partner, limits, now))
+}
+
+spec fn State.is_reviewed(self, before: State, partner: Text, now: Moment) -> Bool {
+  @is_same_for_others(before, partner)
+    and identical(self, State { ..before, backlogs: @backlogs })
+    and every room: Room {
+      @pending(partner, room) == before.pending(partner, room)
+        or backlog.is_released(@pending(partner, room), before.pending(partner, room), now)
+    }
+}
+
+// Reviews each of the partner's backlogs whose rank may be out of date.
+fn State.review(edit self, partner: Text, now: Moment) {
+  claim @is_reviewed(old self, partner, now)
+
+  keys = @backlogs.all_by(it => it.review_at).under(partner).through((partner, now)).keys()
+  for key in keys {
+    invariant @is_reviewed(old self, partner, now)
+
+    @review_room(partner, key.1, now)
+  }
+}
+
+fn State.review_room(edit self, partner: Text, room: Room, now: Moment) {
+  claim @is_same_elsewhere(old self, partner, room)
+  claim backlog.is_released(@pending(partner, room), (old self).pending(partner, room), now)
+
+  _ = @backlogs.update((partner, room), row => row.review(now))
+}
+
+fn State.next_offers(self, partner: Text, limits: Limits, now: Moment) -> List<Offer> {
+  claim every offer in result {
+    every night: Int {
+      if offer.change.nights.has(night) {
+        backlog.is_ready(@pending(partner, offer.room), night, offer.change.value)
+      }
+    }
+  }
+
+  // The n most urgent ranges are in the n most urgent rooms.
+  urgent = @backlogs.all_by(it => it.rank).under(partner).limit(limits.ranges).keys()
+  rooms = urgent.map(key => key.1).sorted().map(room => (room, @backlog(partner, room)))
+  batch.pick(rooms, limits, now)
+}
+
+spec fn State.has_left_alone(self, before: State, partner: Text, sent: [Numbered]) -> Bool {
+  every room: Room, night: Int, value: Value, status: Status {
+    is_listed(sent, room, night, value)
+      or holds(@pending(partner, room), night, value, status)
+        == holds(before.pending(partner, room), night, value, status)
+  }
+}
+
+// Numbers the ranges, and marks them as sent.
+fn State.send(edit self, partner: Text, offers: [Offer]) -> List<Numbered> {
+  claim result.size == offers.size and every index, range in result { range.offer == offers[index] }
+  claim @is_same_for_others(old self, partner) and @has_numbered(old self, partner, result)
+  claim @has_marked(partner, result) and @has_left_alone(old self, partner, result)
+
+  if offers.is_empty() { return [] }
+  first_number = @partners.read(partner, latest => latest.next_number()) else not_enrolled()
+  @partners.put(partner, Partner { first_number, rooms: offers.map(it => it.room) })
+  spec before = self
+  var sent = List<Numbered>()
+  for index, offer in offers {
+    invariant sent.size == index and every at, range in sent {
+      range.offer == offers[at] and range.number == first_number + at
+    }
+
+    invariant @is_same_for_others(before, partner)
+      and identical(self, State { ..before, backlogs: @backlogs })
+    invariant @has_marked(partner, sent) and @has_left_alone(before, partner, sent)
+
+    range = Numbered { number: first_number + index, offer }
+    @mark(partner, range)
+    sent.push(range)
+  }
+
+  sent
+}
+
+fn State.mark(edit self, partner: Text, range: Numbered) {
+  spec room = range.offer.room
+  spec change = range.offer.change
+  claim @is_same_elsewhere(old self, partner, room)
+  claim backlog.is_written(@pending(partner, room), (old self).pending(partner, room), Entry {
+    nights: change.nights,
+    value: change.value,
+    status: :sent(range.number),
+  })
+
+  claim every night: Int {
+    if change.nights.has(night) {
+      holds((old self).pending(partner, room), night, change.value, :waiting)
+    }
+  }
+
+  // allow(slow-guard): it's the last check before a range goes out, and `send` loops anyway.
+  @edit_backlog(
+    partner,
+    range.offer.room,
+    pending => pending.send(range.offer.change, range.number),
+  )
+}
