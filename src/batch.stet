@@ -1,5 +1,5 @@
 // Picks what a partner is sent next.
-import ./backlog { Backlog, is_ready }
+import ./backlog { Backlog, Entry, is_ready }
 import ./nights { Night, Nights }
 import ./rates { Change, Room, Value }
 
@@ -88,7 +88,11 @@ const days_on_sale = 2
 const micros_per_day = 24h.micros()
 
 // When a night counts as past.
-pub fn end_of(night: Night) -> Moment { Moment.epoch() + 24h * (night + days_on_sale) }
+pub fn end_of(night: Night) -> Moment {
+  claim every now: Moment { is_past(night, now) == (result <= now) }
+
+  Moment.epoch() + 24h * (night + days_on_sale)
+}
 
 // The earliest night that isn't past.
 fn first_on_sale(now: Moment) -> Int {
@@ -137,10 +141,33 @@ fn sendable(pending: Backlog, on_sale: Int) -> List<Change> {
   changes
 }
 
+pub spec fn rank_of(night: Int, value: Value, now: Moment) -> (Int, Int) {
+  (tier(is_past(night, now), value is :closed), night)
+}
+
+// Whether this is the rank of the most urgent night that's ready, or none if there isn't one.
+pub spec fn is_next_rank(rank: Rank?, entries: [Entry], now: Moment) -> Bool {
+  (every night: Int, value: Value {
+    if is_ready(entries, night, value) {
+      rank is some((level, first)) and (level, first) <= rank_of(night, value, now)
+    }
+  })
+    and if rank is some((level, first)) {
+      any value: Value {
+        is_ready(entries, first, value) and level == rank_of(first, value, now).0
+      }
+    }
+}
+
 // Returns the rank of the first range that this backlog would send, if any is ready.
 pub fn next_rank(pending: Backlog, now: Moment) -> Rank? {
+  claim is_next_rank(result, pending.entries, now)
+
   on_sale = first_on_sale(now)
-  sendable(pending, on_sale).map(change => rank(change, on_sale)).min()
+  changes = sendable(pending, on_sale)
+  best = try changes.min_by(change => rank(change, on_sale))
+  prove rates.sets(changes, best.nights.first, best.value)
+  rank(best, on_sale)
 }
 
 // ## Picking

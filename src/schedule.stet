@@ -1,7 +1,7 @@
 // Keeps each backlog's place in its partner's line, so that a FETCH reads only the rooms that it
 // needs and not the whole backlog.
 import server/store
-import ./backlog { Backlog }
+import ./backlog { Backlog, Entry }
 import ./batch { Rank }
 import ./nights { Night }
 import ./rates { Room }
@@ -23,19 +23,68 @@ pub Indexes is store.Indexes<(Text, Room), Scheduled> {
   }
 }
 
+pub spec fn Scheduled.needs_review(self, now: Moment) -> Bool {
+  @review_at is some(moment) and moment <= now
+}
+
+// Whether the rank is right at this time, and nothing is due to go back in line.
+pub spec fn Scheduled.is_ranked(self, now: Moment) -> Bool {
+  batch.is_next_rank(@rank, @backlog.entries, now)
+    and every entry in @backlog.entries { not entry.status.is_due(now) }
+}
+
+// Whether a FETCH at this time or any later one will either review the row or find it up to date.
+pub spec fn Scheduled.is_on_schedule(self, since: Moment) -> Bool {
+  every now: Moment {
+    if since <= now { @needs_review(now) or @is_ranked(now) }
+  }
+}
+
 // Puts the ranges that are due for a retry back in line, and ranks the backlog.
 pub fn Scheduled.review(edit self, now: Moment) {
   claim backlog.is_released(@backlog.entries, old @backlog.entries, now)
+  claim @is_ranked(now) and @is_on_schedule(now)
 
   @backlog.release(now)
   @rank = batch.next_rank(@backlog, now)
+  @review_at = next_review(@backlog, @rank, now)
+  prove every entry in @backlog.entries {
+    backlog.holds(@backlog.entries, entry.nights.first, entry.value, entry.status)
+      and not entry.status.is_due(now)
+  }
 
-  // Left alone, a backlog's rank changes only when a retry falls due or its first night passes.
+  prove every later: Moment {
+    if now <= later and not @needs_review(later) { @is_ranked(later) }
+  } by {
+    rank_lasts(@rank, @backlog.entries, now, later)
+  }
+}
+
+// Left alone, a backlog's rank changes only when a retry falls due or its first night passes.
+fn next_review(pending: Backlog, rank: Rank?, now: Moment) -> Moment? {
+  claim every entry in pending.entries {
+    if entry.status is :rejected(until) { result is some(moment) and moment <= until }
+  }
+
+  claim if rank is some((_, night)) and not batch.is_past(night, now) {
+    result is some(moment) and moment <= batch.end_of(night)
+  }
+
   var moments = List<Moment>()
-  for entry in @backlog.entries {
+  for done, entry in pending.entries {
+    invariant every earlier in pending.entries[..done] {
+      if earlier.status is :rejected(until) { moments.has(until) }
+    }
+
     if entry.status is :rejected(until) { moments.push(until) }
   }
 
-  if @rank is some((_, night)) and now < batch.end_of(night) { moments.push(batch.end_of(night)) }
-  @review_at = moments.min()
+  if rank is some((_, night)) and now < batch.end_of(night) { moments.push(batch.end_of(night)) }
+  moments.min()
+}
+
+proof fn rank_lasts(rank: Rank?, entries: [Entry], now: Moment, later: Moment) {
+  require batch.is_next_rank(rank, entries, now) and now <= later
+  require if rank is some((_, night)) { batch.is_past(night, now) == batch.is_past(night, later) }
+  claim batch.is_next_rank(rank, entries, later)
 }
