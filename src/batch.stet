@@ -69,6 +69,10 @@ pub spec fn is_joined(offers: [Offer], limits: Limits, now: Moment) -> Bool {
   }
 }
 
+pub spec fn is_well_formed(offers: [Offer], limits: Limits, now: Moment) -> Bool {
+  is_within(offers, limits) and is_in_order(offers, now) and is_joined(offers, limits, now)
+}
+
 // Whether a night that isn't in this batch may wait for the next.
 pub spec fn may_wait(
   offers: [Offer],
@@ -215,28 +219,86 @@ spec fn are_apart(picked: [Candidate], days: Limit) -> Bool {
   }
 }
 
-pub spec fn are_distinct(rooms: [(Room, Backlog)]) -> Bool {
-  every j in 0..rooms.size {
-    every i in 0..j { rooms[i].0 != rooms[j].0 }
+proof fn rising_names_differ(rooms: [(Room, Backlog)]) {
+  require every i in 1..rooms.size { rooms[i - 1].0 < rooms[i].0 }
+  claim every j in 0..rooms.size {
+    every i in 0..j { rooms[i].0 < rooms[j].0 }
+  }
+}
+
+// Whether a night that's ready is left out only if the batch is full of ranges that are as urgent.
+pub spec fn serves(offers: [Offer], rooms: [(Room, Backlog)], limits: Limits, now: Moment) -> Bool {
+  every (room, pending) in rooms {
+    every night: Int, value: Value {
+      if is_ready(pending.entries, night, value) {
+        is_offered(offers, room, night, value) or may_wait(offers, night, value, limits, now)
+      }
+    }
+  }
+}
+
+pub spec fn has_as_urgent(entries: [Entry], night: Int, value: Value, now: Moment) -> Bool {
+  any other: Int, its: Value {
+    is_ready(entries, other, its) and urgency(other, its, now) <= urgency(night, value, now)
+  }
+}
+
+// If each of n rooms has something as urgent as this night, it needn't be in a batch of n.
+pub proof fn fills_up(
+  rooms: [(Room, Backlog)],
+  offers: [Offer],
+  night: Int,
+  value: Value,
+  limits: Limits,
+  now: Moment,
+) {
+  require rooms.size == limits.ranges and every i in 1..rooms.size { rooms[i - 1].0 < rooms[i].0 }
+  require is_within(offers, limits)
+    and is_in_order(offers, now)
+    and serves(offers, rooms, limits, now)
+  require every (_, pending) in rooms { has_as_urgent(pending.entries, night, value, now) }
+  claim may_wait(offers, night, value, limits, now)
+
+  if not may_wait(offers, night, value, limits, now) {
+    // Each room would have a range of its own among fewer than n.
+    end = offers.find_where(offer => urgency(night, value, now) < offer.urgency(now))
+      else offers.size
+    names = offers[..end].map(offer => offer.room)
+    prove end < rooms.size
+    prove every (room, pending) in rooms { names.has(room) } by {
+      prove every other: Int, its: Value {
+        if is_ready(pending.entries, other, its)
+            and urgency(other, its, now) <= urgency(night, value, now) {
+          names.has(room)
+        }
+      } by {
+        prove is_offered(offers, room, other, its)
+        prove every at, offer in offers {
+          if offer.room == room and offer.change.sets(other, its) { at < end and names[at] == room }
+        }
+      }
+    }
+
+    rising_names_differ(rooms)
+    pigeonhole(rooms, it => it.0, names)
   }
 }
 
 // Returns the most urgent ranges of these rooms, in order. A range that's too long is cut, and its
-// remainder competes with the others from its own first night.
+// remainder competes with the others from its own first night. Ties go by the rooms' names.
 pub fn pick(rooms: [(Room, Backlog)], limits: Limits, now: Moment) -> List<Offer> {
-  claim is_within(result, limits)
-  claim is_in_order(result, now)
-  claim if are_distinct(rooms) { is_joined(result, limits, now) }
+  require every i in 1..rooms.size { rooms[i - 1].0 < rooms[i].0 }
 
-  // A night that's ready is left out only if the batch is full of ranges that are as urgent.
-  claim every (room, pending) in rooms {
-    every night: Int, value: Value {
-      if is_ready(pending.entries, night, value) {
-        is_offered(result, room, night, value) or may_wait(result, night, value, limits, now)
+  claim is_well_formed(result, limits, now) and serves(result, rooms, limits, now)
+  claim every offer in result {
+    any (room, pending) in rooms {
+      room == offer.room and every night: Int {
+        if offer.change.nights.has(night) { is_ready(pending.entries, night, offer.change.value) }
       }
     }
   }
 
+  proof rising_names_differ(rooms)
   on_sale = first_on_sale(now)
   picked = in_order(most_urgent(rooms, limits, on_sale))
   prove every it in picked {

@@ -15,7 +15,7 @@ fn picked(queued: [Offer], ranges: Limit = 99, days: Limit = 999, today: Night =
   var rooms = Map<Room, Backlog>()
   for it in queued { rooms.get_or_insert(it.room, Backlog()).set(it.change) }
   now = time.Date.from_day_number(today).start_of_day()
-  pick(rooms.map((room, pending) => (room, pending)), Limits { ranges, days }, now)
+  pick(rooms.keys().sorted().map(room => (room, rooms[room])), Limits { ranges, days }, now)
 }
 
 test "closures go first, and then the nearest stays of any room" {

@@ -97,15 +97,48 @@ pub spec fn State.is_fetched(
     and @has_numbered(before, partner, sent)
 }
 
+// Whether each of the partner's backlogs will be ranked right for a FETCH at this time or later.
+pub spec fn State.is_on_schedule(self, partner: Text, since: Moment) -> Bool {
+  Moment.epoch() <= since and every room: Room {
+    if @backlogs.row((partner, room)) is some(row) { row.is_on_schedule(since) }
+  }
+}
+
+pub spec fn offers_of(sent: [Numbered]) -> [Offer] { sent.map(range => range.offer) }
+
+// Whether every night that could be sent, in any room, is either offered or may wait.
+pub spec fn State.is_served_by(
+  self,
+  partner: Text,
+  offers: [Offer],
+  limits: Limits,
+  now: Moment,
+) -> Bool {
+  every room: Room, night: Int, value: Value {
+    if backlog.is_sendable(@pending(partner, room), night, value, now) {
+      batch.is_offered(offers, room, night, value)
+        or batch.may_wait(offers, night, value, limits, now)
+    }
+  }
+}
+
 // ## Fetching
 
 // Returns the partner's next batch. It replaces the last one, whose unanswered ranges go back in
 // line.
 pub fn State.fetch(edit self, partner: Str, limits: Limits, now: Moment) -> List<Numbered> {
   claim @is_fetched(old self, partner, result, now)
+  claim batch.is_well_formed(offers_of(result), limits, now)
+  claim if (old self).is_on_schedule(partner, now) {
+    (old self).is_served_by(partner, offers_of(result), limits, now)
+      and @is_on_schedule(partner, now)
+  }
 
   @review(partner, now)
-  @send(partner, @next_offers(partner, limits, now))
+  offers = @next_offers(partner, limits, now)
+  sent = @send(partner, offers)
+  prove offers_of(sent) == offers
+  sent
 }
 
 spec fn State.is_reviewed(self, before: State, partner: Text, now: Moment) -> Bool {
@@ -117,13 +150,35 @@ spec fn State.is_reviewed(self, before: State, partner: Text, now: Moment) -> Bo
     }
 }
 
+spec fn State.is_ranked(self, partner: Text, now: Moment) -> Bool {
+  every room: Room {
+    if @backlogs.row((partner, room)) is some(row) { row.is_ranked(now) }
+  }
+}
+
 // Reviews each of the partner's backlogs whose rank may be out of date.
 fn State.review(edit self, partner: Text, now: Moment) {
   claim @is_reviewed(old self, partner, now)
+  claim if (old self).is_on_schedule(partner, now) {
+    @is_on_schedule(partner, now) and @is_ranked(partner, now)
+  }
 
   keys = @backlogs.all_by(it => it.review_at).under(partner).through((partner, now)).keys()
-  for key in keys {
+  prove every room: Room {
+    if @backlogs.row((partner, room)) is some(row) and row.needs_review(now) {
+      keys.has((partner, room))
+    }
+  }
+
+  for done, key in keys {
     invariant @is_reviewed(old self, partner, now)
+    invariant if (old self).is_on_schedule(partner, now) {
+      @is_on_schedule(partner, now) and every room: Room {
+        if @backlogs.row((partner, room)) is some(row) {
+          row.is_ranked(now) or keys[done..].has((partner, room))
+        }
+      }
+    }
 
     @review_room(partner, key.1, now)
   }
@@ -132,6 +187,9 @@ fn State.review(edit self, partner: Text, now: Moment) {
 fn State.review_room(edit self, partner: Text, room: Room, now: Moment) {
   claim @is_same_elsewhere(old self, partner, room)
   claim backlog.is_released(@pending(partner, room), (old self).pending(partner, room), now)
+  claim if @backlogs.row((partner, room)) is some(row) {
+    row.is_ranked(now) and row.is_on_schedule(now)
+  }
 
   _ = @backlogs.update((partner, room), row => row.review(now))
 }
@@ -145,10 +203,79 @@ fn State.next_offers(self, partner: Text, limits: Limits, now: Moment) -> List<O
     }
   }
 
+  claim batch.is_well_formed(result, limits, now)
+  claim if @is_ranked(partner, now) {
+    every room: Room, night: Int, value: Value {
+      if backlog.is_ready(@pending(partner, room), night, value) {
+        batch.is_offered(result, room, night, value)
+          or batch.may_wait(result, night, value, limits, now)
+      }
+    }
+  }
+
   // The n most urgent ranges are in the n most urgent rooms.
-  urgent = @backlogs.all_by(it => it.rank).under(partner).limit(limits.ranges).keys()
-  rooms = urgent.map(key => key.1).sorted().map(room => (room, @backlog(partner, room)))
-  batch.pick(rooms, limits, now)
+  names = @urgent_rooms(partner, limits.ranges)
+  rooms = names.map(room => (room, @backlog(partner, room)))
+  offers = batch.pick(rooms, limits, now)
+  prove if @is_ranked(partner, now) {
+    every other: Room, night: Int, value: Value {
+      if backlog.is_ready(@pending(partner, other), night, value) and not names.has(other) {
+        batch.may_wait(offers, night, value, limits, now)
+      }
+    }
+  } by {
+    prove every other: Room, night: Int, value: Value {
+      if backlog.is_ready(@pending(partner, other), night, value) and not names.has(other) {
+        batch.may_wait(offers, night, value, limits, now)
+      }
+    } by {
+      prove @rank(partner, other) is some(rank) and rank <= batch.rank_of(night, value, now)
+      prove every (room, pending) in rooms {
+        batch.has_as_urgent(pending.entries, night, value, now)
+      } by {
+        prove @rank(partner, room) is some(rank) and rank <= batch.rank_of(night, value, now)
+        prove batch.is_next_rank(@rank(partner, room), pending.entries, now)
+      }
+
+      batch.fills_up(rooms, offers, night, value, limits, now)
+    }
+  }
+
+  offers
+}
+
+spec fn State.rank(self, partner: Text, room: Room) -> batch.Rank? {
+  @backlogs.row((partner, room))?.rank
+}
+
+// Returns the rooms with the lowest ranks, in the order of their names.
+fn State.urgent_rooms(self, partner: Text, count: batch.Limit) -> List<Room> {
+  claim every room in result { @rank(partner, room) is not none }
+  claim every other: Room {
+    if @rank(partner, other) is some(rank) and not result.has(other) {
+      result.size == count
+        and every room in result { @rank(partner, room) is some(lower) and lower <= rank }
+    }
+  }
+
+  @urgent_keys(partner, count).map(key => key.1).sorted()
+}
+
+fn State.urgent_keys(self, partner: Text, count: batch.Limit) -> List<(Text, Room)> {
+  claim every key in result { key.0 == partner and @rank(partner, key.1) is not none }
+  claim every other: Room {
+    if @rank(partner, other) is not none and not result.has((partner, other)) {
+      result.size == count
+    }
+  }
+
+  claim every other: Room {
+    if @rank(partner, other) is some(rank) and not result.has((partner, other)) {
+      every key in result { @rank(partner, key.1) is some(lower) and lower <= rank }
+    }
+  }
+
+  @backlogs.all_by(it => it.rank).under(partner).limit(count).keys()
 }
 
 spec fn State.has_left_alone(self, before: State, partner: Text, sent: [Numbered]) -> Bool {
@@ -163,6 +290,7 @@ spec fn State.has_left_alone(self, before: State, partner: Text, sent: [Numbered
 fn State.send(edit self, partner: Text, offers: [Offer]) -> List<Numbered> {
   claim result.size == offers.size and every index, range in result { range.offer == offers[index] }
   claim @is_same_for_others(old self, partner) and @has_numbered(old self, partner, result)
+  claim @keeps_schedule(old self)
   claim @has_marked(partner, result) and @has_left_alone(old self, partner, result)
 
   if offers.is_empty() { return [] }
@@ -177,6 +305,7 @@ fn State.send(edit self, partner: Text, offers: [Offer]) -> List<Numbered> {
 
     invariant @is_same_for_others(before, partner)
       and identical(self, State { ..before, backlogs: @backlogs })
+    invariant @keeps_schedule(before)
     invariant @has_marked(partner, sent) and @has_left_alone(before, partner, sent)
 
     range = Numbered { number: first_number + index, offer }
@@ -190,6 +319,7 @@ fn State.send(edit self, partner: Text, offers: [Offer]) -> List<Numbered> {
 fn State.mark(edit self, partner: Text, range: Numbered) {
   spec room = range.offer.room
   spec change = range.offer.change
+  claim @keeps_schedule(old self)
   claim @is_same_elsewhere(old self, partner, room)
   claim backlog.is_written(@pending(partner, room), (old self).pending(partner, room), Entry {
     nights: change.nights,

@@ -113,6 +113,15 @@ pub spec fn State.is_same_elsewhere(self, before: State, partner: Text, room: Ro
   }
 }
 
+// Whether each backlog that has been edited is marked for the next FETCH to review.
+pub spec fn State.keeps_schedule(self, before: State) -> Bool {
+  every key: (Text, Room) {
+    if @backlogs.row(key) is some(row) {
+      row.review_at == Moment.epoch() or identical(before.backlogs.row(key), some(row))
+    }
+  }
+}
+
 // ## Partners
 
 pub fn State.partner_names(self) -> List<Text> { @partners.all().keys() }
