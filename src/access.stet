@@ -23,6 +23,16 @@ pub fn Accounts.from_env() -> Accounts {
 pub fn Accounts.partner_names(self) -> List<Text> { @partners.names() }
 
 pub fn Accounts.sign_in(self, socket: net.Conn, role: Role, token: Str) -> Caller {
+  // A caller's token has been found among those of its own role, and under a partner's own name.
+  claim if succeeds {
+    any auth_throttle.verify_token_text(_, given, tokens) returned verdict {
+      given == token and verdict is :valid(owner) and match result {
+        :team => identical(tokens, @team)
+        :partner(name) => identical(tokens, @partners) and name == owner
+      }
+    }
+  }
+
   match role {
     :team => {
       _ = owner_of(token, @team, socket)

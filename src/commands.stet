@@ -3,29 +3,41 @@
 import ./access { Caller }
 import ./protocol { Command }
 import ./refusal { Refusal }
-import ./state { State, Timing }
+import ./state { Numbered, State, Timing }
 
-// Returns the reply.
-pub fn run(edit state: State, caller: Caller, command: Command, now: Moment) -> Text {
+pub type Reply = updated | batch(List<Numbered>) | answered(Timing)
+
+pub spec fn is_allowed(caller: Caller, command: Command) -> Bool {
+  (caller is :team) == (command is :set(_, _))
+}
+
+pub fn run(edit state: State, caller: Caller, command: Command, now: Moment) -> Reply {
+  // Only the team changes rates, and that's all that it does.
+  claim (fails :denied) == not is_allowed(caller, command)
+
+  // Whatever a partner asks for, it changes only its own rows.
+  claim if caller is :partner(name) { state.is_same_for_others(old state, name) }
+
   match (caller, command) {
     (:team, :set(room, change)) => {
       state.set(room, change)
-      "OK"
+      :updated
     }
-    (:partner(name), :fetch(limits)) => listing(
-      state.fetch(name, limits, now).map(sent => protocol.range_line(sent.number, sent.offer))
-    )
-    (:partner(name), :confirm(number, room)) => answer_reply(state.confirm(name, number, room))
+    (:partner(name), :fetch(limits)) => :batch(state.fetch(name, limits, now))
+    (:partner(name), :confirm(number, room)) => :answered(state.confirm(name, number, room))
     (:partner(name), :reject(number, room, delay)) =>
-      answer_reply(state.reject(name, number, room, now + delay))
+      :answered(state.reject(name, number, room, now + delay))
     (:team, :fetch(_) | :confirm(_, _) | :reject(_, _, _)) | (:partner(_), :set(_, _)) =>
       fail Refusal.denied
   }
 }
 
-table answer_reply(timing: Timing) -> Str {
-  :in_time => "OK"
-  :late    => "OK late"
+pub fn Reply.text(self) -> Text {
+  match self {
+    :updated | :answered(:in_time) => "OK"
+    :answered(:late) => "OK late"
+    :batch(ranges) => listing(ranges.map(sent => protocol.range_line(sent.number, sent.offer)))
+  }
 }
 
 // The team sees every partner's backlog, and a partner sees only its own.

@@ -16,7 +16,7 @@ fn State.ask(edit self, name: Str, line: Str, now: Moment = start) -> Text {
 fn respond(edit state: State, caller: Caller, line: Str, now: Moment) -> Text {
   match protocol.parse(line) {
     :status => status(state, caller)
-    :command(command) => run(edit state, caller, command, now)
+    :command(command) => run(edit state, caller, command, now).text()
   }
 }
 

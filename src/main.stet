@@ -12,6 +12,9 @@ import ./access { Accounts }
 import ./state { database }
 import ./talk
 
+// The saved data is changed only at startup and by requests.
+claim never uses saved_state.Database.change except [enroll, talk.respond]
+
 data Options is cli.Cli {
   listen: net.Address,  // where the team and the partners connect
   data: cli.File?,      // the folder that holds the backlogs (data by default)

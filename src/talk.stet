@@ -3,6 +3,7 @@ import error
 import net
 import server/listener
 import server/rules
+import server/saved_state
 import ./access { Accounts, Caller }
 import ./commands
 import ./protocol
@@ -18,6 +19,10 @@ pub const options: listener.Options = listener.Options {
 }
 
 pub fn handle_connection(edit connection: listener.Connection, accounts: Accounts) {
+  // Every request is carried out as the caller that this connection signed in as.
+  claim before commands.run(caller: who) { sign_in returned who }
+  claim before commands.status(caller: who) { sign_in returned who }
+
   line = next_line(edit connection)
   caller = sign_in(line, accounts, connection.socket) catch refusal {
     return connection.send("ERR {refusal.name}\n")
@@ -55,12 +60,15 @@ fn sign_in(line: [u8], accounts: Accounts, socket: net.Conn) -> Caller {
 }
 
 fn respond(line: [u8], caller: Caller) -> Text {
+  // A command gets no reply unless the store has saved its edits.
+  claim if succeeds { saved_state.Database.change never failed }
+
   match protocol.parse(line) {
     :status => commands.status(database.state(), caller)
     :command(command) => database.change(rules.no_caller(), (state, tx) => {
       // When memory runs short, it's the partners' collecting that frees it.
       if caller is :partner(_) { tx.allow_when_full() }
-      commands.run(edit state, caller, command, tx.now)
+      commands.run(edit state, caller, command, tx.now).text()
     })
   }
 }
