@@ -3,7 +3,7 @@
 import ./access { Caller }
 import ./protocol { Command }
 import ./refusal { Refusal }
-import ./state { Numbered, State, Timing }
+import ./state { Numbered, State, Timing, offers_of }
 
 pub type Reply = updated | batch(List<Numbered>) | answered(Timing)
 
@@ -11,7 +11,51 @@ pub spec fn is_allowed(caller: Caller, command: Command) -> Bool {
   (caller is :team) == (command is :set(_, _))
 }
 
+// Whether the reply and the new state are what this command calls for.
+pub spec fn is_carried_out(
+  after: State,
+  before: State,
+  caller: Caller,
+  command: Command,
+  reply: Reply,
+  now: Moment,
+) -> Bool {
+  match (caller, command, reply) {
+    (:team, :set(room, change), :updated) =>
+      after.is_updated(before, room, change) and after.keeps_schedule(before)
+    (:partner(name), :fetch(limits), :batch(sent)) => after.is_fetched(before, name, sent, now)
+      and before.is_best_batch(name, offers_of(sent), limits, now)
+      and after.stays_on_schedule(before, name, now)
+    (:partner(name), :confirm(number, room), :answered(timing)) => after.is_confirmed(
+      before, name, number, room,
+    )
+      and (timing is :late) == before.is_old(name, number)
+      and after.keeps_schedule(before)
+    (:partner(name), :reject(number, room, delay), :answered(timing)) => after.is_rejected(
+      before,
+      name,
+      number,
+      room,
+      now + delay,
+    )
+      and (timing is :late) == before.is_old(name, number)
+      and after.keeps_schedule(before)
+    else => false
+  }
+}
+
 pub fn run(edit state: State, caller: Caller, command: Command, now: Moment) -> Reply {
+  claim if succeeds {
+    is_carried_out(state, old state, caller, command, result, now)
+  }
+
+  claim match (caller, command) {
+    (:partner(_), :fetch(_)) => succeeds
+    (:partner(name), :confirm(number, room)) =>
+      succeeds == (old state).expects_answer(name, number, room)
+    else => true
+  }
+
   // Only the team changes rates, and that's all that it does.
   claim (fails :denied) == not is_allowed(caller, command)
 

@@ -122,17 +122,31 @@ pub spec fn State.is_served_by(
   }
 }
 
+pub spec fn State.is_best_batch(
+  self,
+  partner: Text,
+  offers: [Offer],
+  limits: Limits,
+  now: Moment,
+) -> Bool {
+  batch.is_well_formed(offers, limits, now)
+    and if @is_on_schedule(partner, now) { @is_served_by(partner, offers, limits, now) }
+}
+
+pub spec fn State.stays_on_schedule(self, before: State, partner: Text, now: Moment) -> Bool {
+  every since: Moment {
+    if now <= since and before.is_on_schedule(partner, since) { @is_on_schedule(partner, since) }
+  }
+}
+
 // ## Fetching
 
 // Returns the partner's next batch. It replaces the last one, whose unanswered ranges go back in
 // line.
 pub fn State.fetch(edit self, partner: Str, limits: Limits, now: Moment) -> List<Numbered> {
   claim @is_fetched(old self, partner, result, now)
-  claim batch.is_well_formed(offers_of(result), limits, now)
-  claim if (old self).is_on_schedule(partner, now) {
-    (old self).is_served_by(partner, offers_of(result), limits, now)
-      and @is_on_schedule(partner, now)
-  }
+  claim (old self).is_best_batch(partner, offers_of(result), limits, now)
+  claim @stays_on_schedule(old self, partner, now)
 
   @review(partner, now)
   offers = @next_offers(partner, limits, now)
@@ -158,10 +172,8 @@ spec fn State.is_ranked(self, partner: Text, now: Moment) -> Bool {
 
 // Reviews each of the partner's backlogs whose rank may be out of date.
 fn State.review(edit self, partner: Text, now: Moment) {
-  claim @is_reviewed(old self, partner, now)
-  claim if (old self).is_on_schedule(partner, now) {
-    @is_on_schedule(partner, now) and @is_ranked(partner, now)
-  }
+  claim @is_reviewed(old self, partner, now) and @stays_on_schedule(old self, partner, now)
+  claim if (old self).is_on_schedule(partner, now) { @is_ranked(partner, now) }
 
   keys = @backlogs.all_by(it => it.review_at).under(partner).through((partner, now)).keys()
   prove every room: Room {
@@ -171,9 +183,9 @@ fn State.review(edit self, partner: Text, now: Moment) {
   }
 
   for done, key in keys {
-    invariant @is_reviewed(old self, partner, now)
+    invariant @is_reviewed(old self, partner, now) and @stays_on_schedule(old self, partner, now)
     invariant if (old self).is_on_schedule(partner, now) {
-      @is_on_schedule(partner, now) and every room: Room {
+      every room: Room {
         if @backlogs.row((partner, room)) is some(row) {
           row.is_ranked(now) or keys[done..].has((partner, room))
         }

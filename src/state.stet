@@ -74,6 +74,11 @@ pub spec fn State.next_number(self, partner: Text) -> Int {
   }
 }
 
+// The first number of the partner's latest batch, or if it has none, of its next.
+pub spec fn State.first_number(self, partner: Text) -> Int {
+  @partners.row(partner)?.first_number else @next_number(partner)
+}
+
 // Whether this number is from one of the partner's earlier batches.
 pub spec fn State.is_old(self, partner: Text, number: Int) -> Bool {
   @partners.row(partner) is some(latest) and 1 <= number < latest.first_number
@@ -129,10 +134,11 @@ pub fn State.partner_names(self) -> List<Text> { @partners.all().keys() }
 // A new partner has every room's latest values in its backlog. A known one is left alone.
 pub fn State.add_partner(edit self, partner: Str) {
   claim @has_partner(partner) and @is_same_for_others(old self, partner)
+  claim @keeps_schedule(old self) and @next_number(partner) == (old self).next_number(partner)
   claim if (old self).has_partner(partner) {
     identical(self, old self)
   } else {
-    every room: Room {
+    @first_number(partner) == @next_number(partner) and every room: Room {
       @pending(partner, room)
         == if @has_room(room) { @calendar(room) } else { (old self).pending(partner, room) }
     }
@@ -142,9 +148,11 @@ pub fn State.add_partner(edit self, partner: Str) {
   first_number = @former_partners.get(partner) else @starting_number
   @former_partners.remove(partner)
   @partners.insert(partner, Partner { first_number })
+  spec before = self
   rooms = @calendars.all().keys()
   for done, room in rooms {
-    invariant @has_partner(partner) and @is_same_for_others(old self, partner)
+    invariant identical(self, State { ..before, backlogs: @backlogs })
+    invariant @keeps_schedule(old self) and @is_same_for_others(old self, partner)
     invariant every name: Room {
       @pending(partner, name)
         == if rooms[..done].has(name) { @calendar(name) } else { (old self).pending(partner, name) }
@@ -156,6 +164,7 @@ pub fn State.add_partner(edit self, partner: Str) {
 
 pub fn State.remove_partner(edit self, partner: Str) {
   claim not @has_partner(partner) and @is_same_for_others(old self, partner)
+  claim @keeps_schedule(old self) and @next_number(partner) == (old self).next_number(partner)
   claim every room: Room { @pending(partner, room).is_empty() }
 
   if @partners.get(partner) is some(latest) { @former_partners.put(partner, latest.next_number()) }
@@ -190,6 +199,7 @@ fn State.edit_backlog<E>(edit self, partner: Str, room: Room, make_edit: fn(edit
 // Replaces the partner's backlog for this room with all of the room's latest values.
 fn State.queue_calendar(edit self, partner: Text, room: Room) {
   claim @pending(partner, room) == @calendar(room) and @is_same_elsewhere(old self, partner, room)
+  claim @keeps_schedule(old self)
 
   calendar = @calendars.get(room) else panic("the caller found the room")
   @backlogs.put((partner, room), Scheduled { backlog: calendar })
@@ -203,7 +213,12 @@ pub spec fn State.is_updated(self, before: State, room: Room, change: Change) ->
     and (every other: Room {
       other == room or identical(@calendars.row(other), before.calendars.row(other))
     })
-    and identical(@partners, before.partners)
+    and identical(self, State {
+      ..before,
+      calendars: @calendars,
+      range_count: @range_count,
+      backlogs: @backlogs,
+    })
     and every partner: Text, other: Room {
       if other == room and @has_partner(partner) {
         backlog.is_written(@pending(partner, room), before.pending(partner, room), entry)
@@ -215,7 +230,9 @@ pub spec fn State.is_updated(self, before: State, room: Room, change: Change) ->
 
 // Records a change from the team, and queues it for every partner.
 pub fn State.set(edit self, room: Room, change: Change) {
-  claim if succeeds { @is_updated(old self, room, change) }
+  claim if succeeds {
+    @is_updated(old self, room, change) and @keeps_schedule(old self)
+  }
 
   // It's refused only if it would go over a quota.
   claim fails
@@ -238,7 +255,7 @@ pub fn State.set(edit self, room: Room, change: Change) {
   spec before = self
   partners = @partner_names()
   for done, partner in partners {
-    invariant identical(self, State { ..before, backlogs: @backlogs })
+    invariant identical(self, State { ..before, backlogs: @backlogs }) and @keeps_schedule(before)
     invariant every name: Text, other: Room {
       if other == room and partners[..done].has(name) {
         backlog.is_written(@pending(name, room), before.pending(name, room), Entry {
@@ -257,7 +274,7 @@ pub fn State.set(edit self, room: Room, change: Change) {
 fn State.queue(edit self, partner: Text, room: Room, change: Change) {
   spec entry = Entry { nights: change.nights, value: change.value }
   claim backlog.is_written(@pending(partner, room), (old self).pending(partner, room), entry)
-  claim @is_same_elsewhere(old self, partner, room)
+  claim @is_same_elsewhere(old self, partner, room) and @keeps_schedule(old self)
 
   @edit_backlog(partner, room, pending => pending.set(change))
 }
@@ -314,6 +331,8 @@ pub fn State.confirm(edit self, partner: Str, number: Int, room: Room) -> Timing
     fails :missing and identical(self, old self)
   }
 
+  claim @keeps_schedule(old self)
+
   timing = @timing(partner, number, room)
   match timing {
     :in_time => @edit_backlog(partner, room, pending => pending.confirm(number))
@@ -354,6 +373,7 @@ pub fn State.reject(edit self, partner: Str, number: Int, room: Room, until: Mom
   }
 
   claim if fails { identical(self, old self) }
+  claim @keeps_schedule(old self)
 
   timing = @timing(partner, number, room)
   if timing is :in_time {
