@@ -1,95 +1,258 @@
-// Proves that a partner ends up with the latest value, in whatever order things happen. None of
-// this is built into the server. It follows one field of one night of a room, which may be any, and
-// each method uses the real Backlog as state.stet does.
-import ./backlog { Backlog, Entry, Status, holds }
+// Proves rules 1 to 4 of NOTES.md, in whatever order things happen. A Delivery holds the server's
+// real State, and edits it only by the calls that talk.stet and main.stet make. Beside it, it
+// tracks what one partner has for one field of one night of one room, each of which may be any.
+// None of this is built into the server.
+import ./access { Caller }
+import ./backlog { Status, holds }
+import ./batch { Limits }
+import ./commands { Reply }
 import ./nights { Night }
-import ./rates { Change, Field, Value }
+import ./protocol { Command }
+import ./rates { Change, Field, Room, Value }
+import ./state { Numbered, State, offers_of }
 
 data Sent { number: Int, value: Value }
 
-pub type Delivery {
-  night: Night,
-  field: Field,
-  calendar: Backlog = Backlog(),
-  pending: Backlog = Backlog(),
-  latest: Value? = none,      // What the team last set.
+// What the team and the partner know, without looking at the server.
+data Outside {
+  latest: Value? = none,      // What the team last got OK for.
   at_partner: Value? = none,  // What the partner's own system has.
-  in_flight: Sent? = none,    // The last range that was sent for this night, until it's confirmed.
+  newest: Sent? = none,       // The last range that the partner was sent for this night.
+  is_applied: Bool = false,   // Whether it has applied that range.
+  older: List<Int> = [],      // The numbers of those that it was sent before.
+  owed: Int? = none,          // One of those that it has applied since, and has yet to confirm.
 }
+
+data Cell { partner: Text, room: Room, night: Night, field: Field }
+
+pub type Delivery { cell: Cell, state: State, outside: Outside, clock: Moment }
   // **Rule 1.** Once its backlog is empty, the partner has the latest value.
-  claim if @pending.entries.is_empty() and @latest is not none { @at_partner == @latest }
+  claim if @state.has_partner(@cell.partner)
+      and @state.pending(@cell.partner, @cell.room).is_empty()
+      and @outside.owed is none
+      and @outside.latest is not none {
+        @outside.at_partner == @outside.latest
+      }
 
-  // The rest say why. The latest value stays in the backlog until the partner has it for good.
-  claim if @latest is some(value) {
-    value.field() == @field
-      and holds(@calendar.entries, @night, value, :waiting)
-      and ((any status: Status { holds(@pending.entries, @night, value, status) })
-        or (@at_partner == value and @in_flight is none))
-  }
+  // The rest say why, and `clock` is the latest time of any FETCH.
+  claim @cell.has_values(@state, @outside)
+  claim @cell.has_numbers(@state, @outside)
+  claim @state.is_on_schedule(@cell.partner, @clock)
 
-  // No older value is left in either.
-  claim every value: Value, status: Status {
-    if value.field() == @field and holds(@calendar.entries, @night, value, status) {
-      @latest == value and status is :waiting
+spec fn Cell.has_values(self, state: State, outside: Outside) -> Bool {
+  calendar = state.calendar(@room)
+  pending = state.pending(@partner, @room)
+
+  // The calendar has the latest value, and no other.
+  (if outside.latest is some(value) {
+    value.field() == @field and holds(calendar, @night, value, :waiting)
+  })
+    and (every value: Value, status: Status {
+      if value.field() == @field and holds(calendar, @night, value, status) {
+        outside.latest == value and status is :waiting
+      }
+    })
+    // The backlog has no other either, and the partner's own confirmation is all that can clear it.
+    and (every value: Value, status: Status {
+      if value.field() == @field and holds(pending, @night, value, status) {
+        outside.latest == value
+          and if status is :sent(number) {
+            outside.newest == Sent { number, value }
+              and (outside.at_partner == value
+                or not outside.is_applied
+                or outside.owed is not none)
+          }
+      }
+    })
+    and (every value: Value, status: Status {
+      state.has_partner(@partner) or not holds(pending, @night, value, status)
+    })
+    // It stays there until the partner has it.
+    and if state.has_partner(@partner) and outside.latest is some(value) {
+      (any status: Status { holds(pending, @night, value, status) })
+        or (outside.newest?.value == value
+          and (outside.at_partner == value or outside.owed is not none))
     }
-  }
-  claim every value: Value, status: Status {
-    if value.field() == @field and holds(@pending.entries, @night, value, status) {
-      @latest == value and if status is :sent(number) { @in_flight == Sent { number, value } }
-    }
-  }
-
-pub fn Delivery.new(night: Night, field: Field) -> Delivery { Delivery { night, field } }
-
-fn Delivery.is_set_by(self, change: Change) -> Bool {
-  claim result == (change.nights.has(@night) and change.value.field() == @field)
-
-  change.nights.between(@night, @night) is not none and change.value.field() == @field
 }
 
-pub fn Delivery.set(edit self, change: Change) {
-  if @is_set_by(change) { @latest = change.value }
-  @calendar.set(change)
-  @pending.set(change)
+// The server would take any of the older numbers for late.
+spec fn Cell.has_numbers(self, state: State, outside: Outside) -> Bool {
+  1 <= state.first_number(@partner) <= state.next_number(@partner)
+    and (if outside.newest is some(sent) { 1 <= sent.number < state.next_number(@partner) })
+    and (every number in outside.older { 1 <= number < state.first_number(@partner) })
+    and if outside.owed is some(number) { 1 <= number < state.first_number(@partner) }
 }
 
-// This is any range that `Backlog.send` lets through, whether it's a first try or a retry.
-pub fn Delivery.send(edit self, change: Change, number: Int) {
-  require @pending.can_send(change)
+pub fn Delivery.new(partner: Text, room: Room, night: Night, field: Field) -> Delivery {
+  Delivery {
+    cell: Cell { partner, room, night, field },
+    state: State.new(),
+    outside: Outside {},
+    clock: Moment.epoch(),
+  }
+}
 
-  // **Rule 2.** What's sent is always the latest value.
-  claim if @is_set_by(change) { @latest == change.value }
+fn Cell.is_set_by(self, room: Room, change: Change) -> Bool {
+  claim result == (room == @room and change.nights.has(@night) and change.value.field() == @field)
+
+  room == @room
+    and change.nights.between(@night, @night) is not none
+    and change.value.field() == @field
+}
+
+// ## Startup
+
+pub fn Delivery.add_partner(edit self, partner: Text) { @state.add_partner(partner) }
+
+pub fn Delivery.remove_partner(edit self, partner: Text) { @state.remove_partner(partner) }
+
+// ## Requests
+
+// Runs a command on a draft, as the store does. Returns none if it's refused.
+fn attempt(edit state: State, caller: Caller, command: Command, now: Moment) -> Reply? {
+  claim if result is some(reply) {
+    commands.is_carried_out(state, old state, caller, command, reply, now)
+  } else {
+    identical(state, old state)
+  }
+
+  claim if caller is :partner(name) and command is :confirm(number, room) {
+    (result is not none) == (old state).expects_answer(name, number, room)
+  }
+
+  claim if caller is :partner(_) and command is :fetch(_) { result is not none }
+
+  var draft = copy state
+  reply = commands.run(edit draft, caller, command, now) catch _ { return none }
+  state = draft
+  reply
+}
+
+// This is any request from anyone, so a new command has to be proved here too.
+pub fn Delivery.request(edit self, caller: Caller, command: Command, now: Moment) {
+  match command {
+    :set(room, change) => @set(caller, room, change, now)
+    :fetch(limits) if caller == :partner(@cell.partner) => _ = @fetch(limits, now)
+    :fetch(limits) => @fetch_as_other(caller, limits, now)
+    :confirm(number, room) => @confirm(caller, number, room, now)
+    :reject(number, room, delay) => @reject(caller, number, room, delay, now)
+  }
+}
+
+fn Delivery.set(edit self, caller: Caller, room: Room, change: Change, now: Moment) {
+  reply = attempt(edit @state, caller, :set(room, change), now)
+  if reply is not none and @cell.is_set_by(room, change) { @outside.latest = change.value }
+}
+
+pub fn Delivery.fetch(edit self, limits: Limits, now: Moment) -> List<Numbered> {
+  // **Rule 2.** What's sent is always the latest value, whether it's a first try or a retry.
+  claim every range in result {
+    if @cell.is_set_by(range.offer.room, range.offer.change) {
+      @outside.latest == range.offer.change.value
+    }
+  }
 
   // **Rule 3.** A night whose price has been set is reopened only once the partner has that price.
-  claim if change.value is :open and change.nights.has(@night) and @latest is some(:price(_)) {
-    @at_partner == @latest
+  claim if batch.is_offered(offers_of(result), @cell.room, @cell.night, :open)
+      and @outside.latest is some(:price(_))
+      and @outside.owed is none {
+    @outside.at_partner == @outside.latest
   }
 
-  if @is_set_by(change) { @in_flight = Sent { number, value: change.value } }
-  @pending.send(change, number)
-}
-
-// The partner may apply a range and then reject it, or never answer.
-pub fn Delivery.apply(edit self) {
-  if @in_flight is some(sent) { @at_partner = sent.value }
-}
-
-// A partner confirms only what it has applied.
-pub fn Delivery.confirm(edit self, number: Int) {
-  if @in_flight is some(sent) and sent.number == number {
-    @at_partner = sent.value
-    @in_flight = none
+  // **Rule 4.** The batch is in order and within its limits, and nothing more urgent is left out.
+  claim batch.is_well_formed(offers_of(result), limits, now)
+  claim if old @clock <= now {
+    (old @state).is_served_by(@cell.partner, offers_of(result), limits, now)
   }
 
-  @pending.confirm(number)
+  spec before = @state
+  reply = attempt(edit @state, :partner(@cell.partner), :fetch(limits), now)
+  some(:batch(sent)) = reply else panic("a FETCH is never refused")
+  proof sends_latest(@cell, before, @outside, sent, now)
+  @clock = max(@clock, now)
+  if sent.first_where(it => @cell.is_set_by(it.offer.room, it.offer.change)) is some(range) {
+    if @outside.newest is some(earlier) { @outside.older.push(earlier.number) }
+    @outside.newest = Sent { number: range.number, value: range.offer.change.value }
+    @outside.is_applied = false
+    prove holds(
+      @state.pending(@cell.partner, @cell.room),
+      @cell.night,
+      range.offer.change.value,
+      :sent(range.number),
+    )
+  } else {
+    prove every value: Value {
+      value.field() != @cell.field or not state.is_listed(sent, @cell.room, @cell.night, value)
+    }
+  }
+
+  prove @cell.has_values(@state, @outside)
+
+  sent
 }
 
-pub fn Delivery.reject(edit self, number: Int, until: Moment) { @pending.reject(number, until) }
+proof fn sends_latest(cell: Cell, state: State, outside: Outside, sent: [Numbered], now: Moment) {
+  require cell.has_values(state, outside) and state.may_send(cell.partner, sent, now)
+  claim every range in sent {
+    if cell.is_set_by(range.offer.room, range.offer.change) {
+      outside.latest == range.offer.change.value and state.has_partner(cell.partner)
+    }
+  }
 
-pub fn Delivery.release(edit self, now: Moment) { @pending.release(now) }
+  claim every range in sent {
+    if range.offer.room == cell.room
+        and range.offer.change.sets(cell.night, :open)
+        and outside.latest is some(:price(_))
+        and outside.owed is none {
+      outside.at_partner == outside.latest
+    }
+  }
 
-// The partner is new, or has confirmed an old range late, so it could have any value.
-pub fn Delivery.start_again(edit self, at_partner: Value?) {
-  @at_partner = at_partner
-  @pending = @calendar
+  pending = state.pending(cell.partner, cell.room)
+  prove every entry in pending {
+    if entry.nights.has(cell.night) { holds(pending, cell.night, entry.value, entry.status) }
+  }
+}
+
+fn Delivery.fetch_as_other(edit self, caller: Caller, limits: Limits, now: Moment) {
+  require caller != :partner(@cell.partner)
+
+  _ = attempt(edit @state, caller, :fetch(limits), now)
+}
+
+fn Delivery.confirm(edit self, caller: Caller, number: Int, room: Room, now: Moment) {
+  if caller == :partner(@cell.partner) and room == @cell.room {
+    // All that's assumed of the partner is that it confirms only what it has applied.
+    if @outside.newest?.number == number and not @outside.is_applied { return }
+    if @outside.owed == number { @outside.owed = none }
+  }
+
+  _ = attempt(edit @state, caller, :confirm(number, room), now)
+}
+
+fn Delivery.reject(
+  edit self,
+  caller: Caller,
+  number: Int,
+  room: Room,
+  delay: Duration,
+  now: Moment,
+) {
+  _ = attempt(edit @state, caller, :reject(number, room, delay), now)
+}
+
+// ## What the partner does by itself
+
+// It may apply a range at any time, and then reject it or never answer.
+pub fn Delivery.apply_newest(edit self) {
+  sent = @outside.newest else return
+  @outside.at_partner = sent.value
+  @outside.is_applied = true
+}
+
+// It may also apply a range on top of a newer one, which leaves it with any value.
+pub fn Delivery.apply_older(edit self, number: Int, value: Value) {
+  if not @outside.older.has(number) { return }
+  @outside.at_partner = value
+  @outside.owed = number
 }
