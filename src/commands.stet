@@ -95,18 +95,8 @@ pub fn status(state: State, caller: Caller) -> Text {
 }
 
 fn status_line(state: State, partner: Str) -> Text {
-  var waiting = 0, sent = 0, rejected = 0
-  for row in state.backlogs_of(partner) {
-    for entry in row.value().backlog.entries {
-      match entry.status {
-        :waiting => waiting += 1
-        :sent(_) => sent += 1
-        :rejected(_) => rejected += 1
-      }
-    }
-  }
-
-  "{partner} {waiting} {sent} {rejected}"
+  counts = state.counts(partner)
+  "{partner} {counts.waiting} {counts.sent} {counts.rejected}"
 }
 
 fn listing(lines: [Text]) -> Text {

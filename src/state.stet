@@ -182,6 +182,43 @@ pub fn State.backlogs_of(self, partner: Str) -> store.Iter<(Text, Room), Schedul
   @backlogs.all().under(partner)
 }
 
+// Numbers of ranges.
+pub data Counts { waiting: Size = 0, sent: Size = 0, rejected: Size = 0 }
+
+fn Counts.add(edit self, entries: [Entry]) {
+  claim @total() == (old self).total() + entries.size
+
+  for entry in entries {
+    match entry.status {
+      :waiting => @waiting += 1
+      :sent(_) => @sent += 1
+      :rejected(_) => @rejected += 1
+    }
+  }
+}
+
+spec fn Counts.total(self) -> Int { @waiting + @sent + @rejected }
+
+pub fn State.counts(self, partner: Str) -> Counts {
+  // This is how a partner knows that its backlog is empty.
+  claim (result.total() == 0) == every room: Room { @pending(partner, room).is_empty() }
+
+  var counts = Counts {}
+  for row in @backlogs_of(partner) {
+    invariant every room: Room {
+      if counts.total() == 0 {
+        @pending(partner, room).is_empty() or _rest.rows_left().has((partner, room))
+      }
+    }
+
+    invariant counts.total() == 0 or any room: Room { not @pending(partner, room).is_empty() }
+
+    counts.add(row.value().backlog.entries)
+  }
+
+  counts
+}
+
 fn State.backlog(self, partner: Str, room: Room) -> Backlog {
   @backlogs.get((partner, room))?.backlog else Backlog()
 }
