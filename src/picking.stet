@@ -257,11 +257,13 @@ fn Candidate.joined(self, other: Candidate, days: Limit) -> Candidate? {
   claim if result is some(both) { both.is_join_of(self, other, days) }
   claim if result is none { not @fits(other, days) and not other.fits(self, days) }
 
+  // This comes first because it rules out nearly every pair in a batch of short ranges.
+  (one, two) = (@change.nights, other.change.nights)
+  if max(one.last, two.last) - min(one.first, two.first) >= days { return none }
   if @room != other.room or @rank.0 != other.rank.0 or @change.value != other.change.value {
     return none
   }
 
-  both = try @change.nights.joined(other.change.nights)
-  if both.last - both.first >= days { return none }
+  both = try one.joined(two)
   Candidate { rank: (@rank.0, both.first), room: @room, change: Change { ..@change, nights: both } }
 }
