@@ -64,10 +64,11 @@ spec fn Cell.has_values(self, state: State, outside: Outside) -> Bool {
           }
       }
     })
+    // A partner who has been removed has no backlog.
     and (every value: Value, status: Status {
       state.has_partner(@partner) or not holds(pending, @night, value, status)
     })
-    // It stays there until the partner has it.
+    // For any other, the latest value stays in the backlog until the partner has it.
     and if state.has_partner(@partner) and outside.latest is some(value) {
       (any status: Status { holds(pending, @night, value, status) })
         or (outside.newest?.value == value
@@ -140,8 +141,29 @@ pub fn Delivery.request(edit self, caller: Caller, command: Command, now: Moment
 }
 
 fn Delivery.set(edit self, caller: Caller, room: Room, change: Change, now: Moment) {
-  reply = attempt(edit @state, caller, :set(room, change), now)
-  if reply is not none and @cell.is_set_by(room, change) { @outside.latest = change.value }
+  spec before = @state
+  spec outside = @outside
+  if attempt(edit @state, caller, :set(room, change), now) is none { return }
+  if @cell.is_set_by(room, change) { @outside.latest = change.value }
+
+  // Without this lemma, the proof takes a long search.
+  proof update_keeps_values(@cell, @state, before, outside, room, change)
+}
+
+proof fn update_keeps_values(
+  cell: Cell,
+  after: State,
+  before: State,
+  outside: Outside,
+  room: Room,
+  change: Change,
+) {
+  require cell.has_values(before, outside) and after.is_updated(before, room, change)
+  claim if cell.is_set_by(room, change) {
+    cell.has_values(after, Outside { ..outside, latest: change.value })
+  } else {
+    cell.has_values(after, outside)
+  }
 }
 
 pub fn Delivery.fetch(edit self, limits: Limits, now: Moment) -> List<Numbered> {
