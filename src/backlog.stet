@@ -249,10 +249,6 @@ pub proof fn releases_once(last: [Entry], middle: [Entry], first: [Entry], now: 
   require is_released(last, middle, now) and is_released(middle, first, now)
 
   claim is_released(last, first, now)
-
-  prove every entry in middle {
-    holds(middle, entry.nights.first, entry.value, entry.status) and not entry.status.is_due(now)
-  }
 }
 
 // Puts back in line whatever wasn't answered, and whatever was rejected and has waited long enough.

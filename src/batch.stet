@@ -149,8 +149,6 @@ fn sendable(pending: Backlog, on_sale: Int) -> List<Change> {
       rates.sets(changes, night, value) == rates.sets(ready[..done], night, value)
     }
 
-    invariant every part in changes { is_split(part, on_sale) }
-
     (past, coming) = change.split_at(on_sale)
     if past is some(part) { changes.push(part) }
     if coming is some(part) { changes.push(part) }
@@ -184,7 +182,6 @@ pub fn next_rank(pending: Backlog, now: Moment) -> Rank? {
   on_sale = first_on_sale(now)
   changes = sendable(pending, on_sale)
   best = try changes.min_by(change => rank(change, on_sale))
-  prove rates.sets(changes, best.nights.first, best.value)
   rank(best, on_sale)
 }
 
@@ -207,9 +204,6 @@ pub fn pick(rooms: [(Room, Backlog)], limits: Limits, now: Moment) -> List<Offer
   proof rising_names_differ(rooms)
   on_sale = first_on_sale(now)
   picked = in_order(most_urgent(rooms, limits, on_sale))
-  prove every it in picked {
-    covers(picked, it.room, it.change.nights.first, it.change.value)
-  }
 
   offers = picked.map(it => Offer { room: rooms[it.room].0, change: it.change })
   prove every room: Int, night: Int, value: Value {

@@ -165,7 +165,6 @@ fn Nights.is_inside(self, other: Nights) -> Bool {
   }
 
   outside = @without(other)
-  prove if outside.size > 0 { is_in_any(outside, outside[0].first) }
   outside.is_empty()
 }
 
@@ -180,12 +179,10 @@ proof fn spans(whole: Nights, part: Nights) {
     if part.weekdays[day] { whole.weekdays[day] }
   }
 
-  prove part.has(part.first) and part.has(part.last)
   prove every day in 0..7 {
     if part.weekdays[day] { whole.weekdays[day] }
   } by {
     prove part.has(first_on(day, part.first))
-    prove whole.has(first_on(day, part.first))
   }
 }
 
@@ -204,7 +201,6 @@ pub proof fn union_shape(whole: Nights, one: Nights, other: Nights) {
 
   spans(whole, one)
   spans(whole, other)
-  prove whole.has(whole.first) and whole.has(whole.last)
   prove if other.first - one.last > 7 { whole.has(one.last + 7) }
   prove if one.first - other.last > 7 { whole.has(other.last + 7) }
 }

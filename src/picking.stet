@@ -82,9 +82,6 @@ fn most_urgent(rooms: [(Room, Backlog)], limits: Limits, on_sale: Int) -> List<C
 
   var line = lined_up(rooms, on_sale), picked = List<Candidate>()
   while picked.size < limits.ranges {
-    invariant is_line(line, on_sale)
-    invariant picked.size <= limits.ranges and are_picked(picked, limits.days, on_sale)
-    invariant are_apart(picked, limits.days)
     invariant every it in picked {
       every later in line.items() { it.rank <= later.rank }
     }
@@ -109,16 +106,9 @@ fn lined_up(rooms: [(Room, Backlog)], on_sale: Int) -> Heap<Candidate> {
 
   var line = Heap<Candidate>()
   for index, (_, pending) in rooms {
-    invariant is_line(line, on_sale)
-    invariant every room: Int, night: Int, value: Value {
-      covers(line.items(), room, night, value)
-        == (room < index and is_ready_in(rooms, room, night, value))
-    }
-
     spec before = line.items()
     changes = sendable(pending, on_sale)
     for done, change in changes {
-      invariant is_line(line, on_sale)
       invariant every room: Int, night: Int, value: Value {
         covers(line.items(), room, night, value)
           == (covers(before, room, night, value)
@@ -205,11 +195,7 @@ fn add_joined(edit picked: List<Candidate>, next: Candidate, days: Limit, on_sal
 
   var grown = next
   while find_neighbor(picked, grown, days) is some((index, both)) {
-    invariant picked.size <= old picked.size
-      and are_picked(picked, days, on_sale)
-      and are_picked([grown], days, on_sale)
     invariant if are_apart(old picked, days) { are_apart(picked, days) }
-    invariant grown.rank <= next.rank and every it in picked { it.rank <= next.rank }
     invariant every room: Int, night: Int, value: Value {
       (covers(picked, room, night, value) or grown.has(room, night, value))
         == (covers(old picked, room, night, value) or next.has(room, night, value))

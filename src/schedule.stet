@@ -52,12 +52,6 @@ pub fn Scheduled.review(edit self, now: Moment) {
     backlog.holds(@backlog.entries, entry.nights.first, entry.value, entry.status)
       and not entry.status.is_due(now)
   }
-
-  prove every later: Moment {
-    if now <= later and not @needs_review(later) { @is_ranked(later) }
-  } by {
-    rank_lasts(@rank, @backlog.entries, now, later)
-  }
 }
 
 // Left alone, a backlog's rank changes only when a retry falls due or its first night passes.
@@ -81,10 +75,4 @@ fn next_review(pending: Backlog, rank: Rank?, now: Moment) -> Moment? {
 
   if rank is some((_, night)) and now < batch.end_of(night) { moments.push(batch.end_of(night)) }
   moments.min()
-}
-
-proof fn rank_lasts(rank: Rank?, entries: [Entry], now: Moment, later: Moment) {
-  require batch.is_next_rank(rank, entries, now) and now <= later
-  require if rank is some((_, night)) { batch.is_past(night, now) == batch.is_past(night, later) }
-  claim batch.is_next_rank(rank, entries, later)
 }

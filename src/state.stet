@@ -148,11 +148,8 @@ pub fn State.add_partner(edit self, partner: Str) {
   first_number = @former_partners.get(partner) else @starting_number
   @former_partners.remove(partner)
   @partners.insert(partner, Partner { first_number })
-  spec before = self
   rooms = @calendars.all().keys()
   for done, room in rooms {
-    invariant identical(self, State { ..before, backlogs: @backlogs })
-    invariant @keeps_schedule(old self) and @is_same_for_others(old self, partner)
     invariant every name: Room {
       @pending(partner, name)
         == if rooms[..done].has(name) { @calendar(name) } else { (old self).pending(partner, name) }

@@ -28,7 +28,6 @@ pub proof fn fills_up(
     end = offers.find_where(offer => urgency(night, value, now) < offer.urgency(now))
       else offers.size
     names = offers[..end].map(offer => offer.room)
-    prove end < rooms.size
     prove every (room, pending) in rooms { names.has(room) } by {
       prove every other: Int, its: Value {
         if is_ready(pending.entries, other, its)
@@ -43,7 +42,6 @@ pub proof fn fills_up(
       }
     }
 
-    rising_names_differ(rooms)
     pigeonhole(rooms, it => it.0, names)
   }
 }
