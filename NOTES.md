@@ -9,6 +9,9 @@
   back. It's held like any other if it has to be sent again. So the team should send the price first.
 - **Should nights that have passed be dropped?** The spec says "every room and night", so they're
   kept, and sent after everything else, even if they're closures.
+- **How far does "hold up" go in rule 6?** I took it to be about backlogs and replies. Partners still
+  share one server, so a long FETCH delays other writes, rejected ranges use everyone's memory, and
+  wrong tokens from one address bring `ERR later` for all who share that address.
 
 ## Rules that must always hold
 1. Once my backlog is empty, I have the latest value for every room and night.
@@ -16,7 +19,8 @@
 3. I'm never told to reopen a night before I've confirmed its pending price change.
 4. I get closures first and then the nearest stays, and never more than I asked for.
 5. An update that got OK reaches every partner, even if the server crashes.
-6. Only the team changes rates, and no partner can see, clear or hold up another's backlog.
+6. Only the team changes rates, and no partner can see, clear or hold up another's backlog. The
+   replies to my fetches and answers, numbers included, don't depend on what other partners do.
 
 ## Other rules
 - A night's price, minimum stay and availability are separate, so closing a night keeps its price.

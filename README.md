@@ -14,7 +14,8 @@ collects batches at its own pace, with closures and the nearest stays first.
 Each variable is a list of `name:token` pairs, with commas between them. Make real tokens from 16
 random bytes. The partners are those in PARTNER_TOKENS when the server starts: a new one begins with
 all the latest values in its backlog, and one that's left out loses its backlog. There's no TLS, so
-put a tunnel or a proxy in front of it on a network that you don't trust.
+put a tunnel or a proxy in front of it on a network that you don't trust. Don't go back to a build
+whose partners shared one counter, since it would send them numbers that they've already had.
 
 The team prices March, raises its weekends, and closes two nights in August. `>` is what's sent.
 
@@ -90,28 +91,54 @@ count in the order that they arrive, so a SET that you send again is a new updat
 
 ## What's proved, and what's tested
 
-Proved for a room's backlog, over any order of updates, sends, answers and retries, and for a partner
-who confirms only what it has applied (src/delivery.stet). If a partner applies an old range on top of
-a newer one, the first and third hold again from when it confirms that range.
-- Once the backlog is empty, the partner has the latest value for every night.
+**Delivery** is proved of the server's own state and commands (src/delivery.stet), starting from no
+data. It covers any order of requests from anyone, and partners who come and go.
+- Once a partner's backlog for a room is empty, it has the latest value for every night.
 - Every range that's sent, including a retry, has the latest value for each of its nights.
 - A reopening is sent only when the partner already has the latest price of each of its nights.
 
-That proof calls the real backlog code in the way that the server does. That the server does call it
-that way is only tested. The last two rest on a check of each range just before it's sent, which runs
-on every call. The check is proved to let no wrong range through, and tested to let the right ones.
+That assumes a partner who confirms only what it has applied. If it applies an old range on top of a
+newer one, the first and third hold again from when it confirms that range.
 
-Also proved:
-- Cutting and joining ranges never adds or loses a night.
-- An accepted update is written into every partner's backlog for that room.
-- A fetch, a confirmation or a rejection changes no other partner's backlog, and none of the team's values.
-- The ranges picked for a batch are within the limits on their number and span.
+**Each batch** is proved to be
+- within the limits on the number of ranges and their span.
+- in order, with closures and then the nearest stays first, and past nights last.
+- complete: a night that could be sent, in any room, is left out only if the batch is full of ranges
+  that are at least as urgent. This leaves out a FETCH made while the clock is behind the time of the
+  partner's earlier ones.
+- joined: no two ranges could be sent as one, within the limit on days and with past nights apart.
 
-Only tested: the order of a batch, that every neighbor is joined and every ready night is sent, retry
-delays, telling a late answer from a timely one, reading and writing the protocol, sign-in and
-permissions, the quotas, and that changes survive a crash or a failing disk. src/state.tests compares
-the server's state with a night-by-night model, and src/main.tests runs the whole server through
-races and faults. test/run.stet and slow/largest.stet run the built program at its quotas.
+**Each request** is proved to do just this.
+- A SET is written into the latest values and every partner's backlog. The team is refused only if
+  the result would be over a quota. A new partner's backlog has all the latest values.
+- A FETCH marks just the nights that it lists, under the partner's own next numbers, and loses no others.
+- A CONFIRM clears just the nights that still have its number, or if it's late, queues the room again.
+  A REJECT sets just those nights aside. An answer to a range of the latest batch or an earlier one is
+  accepted, apart from a REJECT that's over its quota.
+- STATUS counts no ranges exactly when the backlog is empty.
+
+**Access** is proved too.
+- A request runs as the caller that its connection signed in as, whose token was found among those of
+  its own role.
+- Only the team changes rates, and a partner's request changes only that partner's own data.
+- The reply to a CONFIRM or a REJECT doesn't depend on any other partner (src/privacy.stet).
+
+**Where the proofs stop.** They run from a request that has been parsed to a reply that has yet to be
+written out, and are about calls that return. They take the store's word for its tables and indexes,
+and for discarding a refused change. Two checks run on every FETCH, and are only tested never to stop
+a good one: that each range is still waiting as it's marked, and that the index gave no room twice.
+
+**Only tested:**
+- That a partner's FETCH and STATUS replies don't depend on any other partner. src/commands.tests
+  gives one the same requests alone and among rivals. How long a reply takes isn't compared, and
+  partners share the server's time, memory and connections.
+- That changes survive a crash or a failing disk, and that connections and startup use the commands
+  as src/delivery.stet does. src/main.tests runs the whole server through races and faults.
+- Reading and writing the protocol, the cap of 1,000 ranges, and STATUS's exact counts.
+- Which values share a field, which weekday a date is, and when a retry falls due, since the claims
+  use the code's own definitions of those. src/state.tests has a night-by-night model that doesn't.
+- The order of ranges that tie, and that a backlog's own neighbors are all joined.
+- That the server works at its quotas, by test/run.stet and slow/largest.stet.
 
 ## The code
 
@@ -119,7 +146,8 @@ races and faults. test/run.stet and slow/largest.stet run the built program at i
 |-|-|
 | nights, rates | Ranges of nights, and the values that they can be given |
 | backlog | One room's unconfirmed changes for one partner |
-| batch, schedule | Which ranges go next, and which rooms to look in |
-| state | The saved tables and the quotas |
+| batch, picking, schedule | Which ranges go next, and which rooms to look in |
+| state, fetching | The saved tables, the quotas, and what each request does to them |
 | protocol, commands, access, refusal | Requests, who may make them, and their replies |
 | talk, main | Connections and startup |
+| delivery, privacy, proofs/ | Proofs, which aren't built into the server |

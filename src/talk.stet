@@ -60,7 +60,7 @@ fn sign_in(line: [u8], accounts: Accounts, socket: net.Conn) -> Caller {
 }
 
 fn respond(line: [u8], caller: Caller) -> Text {
-  // A command gets no reply unless the store has saved its edits.
+  // A change that the store didn't save is never passed off as a reply.
   claim if succeeds { saved_state.Database.change never failed }
 
   match protocol.parse(line) {
