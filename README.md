@@ -109,8 +109,9 @@ newer one, the first and third hold again from when it confirms that range.
 - joined: no two ranges could be sent as one, within the limit on days and with past nights apart.
 
 **Each request** is proved to do just this.
-- A SET is written into the latest values and every partner's backlog. The team is refused only if
-  the result would be over a quota. A new partner's backlog has all the latest values.
+- A SET is written into the latest values and every partner's backlog. Unless it can't be saved,
+  the team's SET is refused only if the result would be over a quota.
+- A new partner's backlog has all the latest values.
 - A FETCH marks just the nights that it lists, under the partner's own next numbers, and loses no others.
 - A CONFIRM clears just the nights that still have its number, or if it's late, queues the room again.
   A REJECT sets just those nights aside. An answer to a range of the latest batch or an earlier one is
