@@ -1,7 +1,8 @@
 // These tests run the real main on a simulated network, disk and clock.
 import tasks
 import server/scenarios {
-  checkpoint, power_loss, send_sigterm, set_disk_fault, wait, start, stored_rows, write_bytes,
+  checkpoint, move_clock, power_loss, send_sigterm, set_disk_fault, wait, start, stored_rows,
+  write_bytes,
 }
 
 with scenarios
@@ -169,6 +170,41 @@ test "when a partner fetches on two connections at once, only the later batch co
     expect send("sun-0", "CONFIRM 2 a") == "OK"
     expect send("sun-1", "CONFIRM 1 a") == "OK late"
     expect send("sun-0", "STATUS") == "OK 1\nsun 1 0 0"
+  })
+}
+
+const century = 24h * 36_525
+
+test "a closure goes first again once a clock that was ahead is put right" {
+  with_server(() => {
+    for name in ["ann", "sun"] { sign_in(name, name) }
+    closure = "b 2100-08-02 2100-08-08 MTWTFSS closed"
+    earlier = "c 2100-07-05 2100-07-11 MTWTFSS closed"
+    for change in [closure, earlier] { expect send("ann", "SET {change}") == "OK" }
+
+    move_clock(century * 2)
+    expect send("sun", "FETCH 1") == "OK 1\n1 {earlier}"
+    expect send("sun", "CONFIRM 1 c") == "OK"
+    move_clock(century * -2)
+
+    expect send("ann", "SET {march} price 100") == "OK"
+    expect send("sun", "FETCH 1") == "OK 1\n2 {closure}"
+  })
+}
+
+test "a range that was rejected while the clock was ahead returns once it's put right" {
+  with_server(() => {
+    for name in ["ann", "sun"] { sign_in(name, name) }
+    for value in ["price 100", "open"] { expect send("ann", "SET {march} {value}") == "OK" }
+    expect send("sun", "FETCH 9") == "OK 1\n1 {march} price 100"
+
+    move_clock(century)
+    expect send("sun", "REJECT 1 a") == "OK"
+    expect send("sun", "FETCH 9") == "OK 0"
+    move_clock(-century)
+
+    wait(1m)
+    expect send("sun", "FETCH 9") == "OK 1\n2 {march} price 100"
   })
 }
 
