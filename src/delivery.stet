@@ -183,9 +183,10 @@ pub fn Delivery.fetch(edit self, limits: Limits, now: Moment) -> List<Numbered> 
 
   // **Rule 4.** The batch is in order and within its limits, and nothing more urgent is left out.
   claim batch.is_well_formed(offers_of(result), limits, now)
-  claim if old @clock <= now {
-    (old @state).is_served_by(@cell.partner, offers_of(result), limits, now)
-  }
+  claim (old @state).is_served_by(@cell.partner, offers_of(result), limits, now)
+
+  // Whatever the clock has done, a rejected night is left waiting only if it's due within a day.
+  claim @state.retries_within_a_day(@cell.partner, now)
 
   spec before = @state
   reply = attempt(edit @state, :partner(@cell.partner), :fetch(limits), now)

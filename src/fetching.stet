@@ -122,6 +122,13 @@ pub spec fn State.is_served_by(
   }
 }
 
+// Whether each of the partner's rejected nights falls due in the 24 hours after this time.
+pub spec fn State.retries_within_a_day(self, partner: Text, now: Moment) -> Bool {
+  every room: Room, night: Int, value: Value, until: Moment {
+    if holds(@pending(partner, room), night, value, :rejected(until)) { now < until <= now + 24h }
+  }
+}
+
 pub spec fn State.is_best_batch(
   self,
   partner: Text,

@@ -49,7 +49,7 @@ fn fit_one_range(nights: [Int], days: Int) -> Bool {
 }
 
 // Where an unconfirmed cell stands.
-data Pending { number: Int? = none, not_before: Moment = Moment.epoch() }
+data Pending { number: Int? = none, not_before: Moment? = none }
 
 type ModelPartner {
   applied: Map<Cell, Value> = Map(),  // What the partner's own system has.
@@ -101,10 +101,16 @@ fn World.urgency(self, key: Cell) -> (Bool, Bool, Int) {
 fn World.may_send(self, name: Str, key: Cell) -> Bool {
   pending = @partners[name].pending
   is_held = @latest[key] == :open and pending.has((key.0, key.1, "price"))
-  pending.get(key) is some(it) and it.not_before <= @now and not is_held
+  pending.get(key) is some(it) and it.not_before is none and not is_held
 }
 
 fn World.fetch(edit self, name: Str, limits: Limits) {
+  // No rejection asks for more than a day, so a longer wait is from a clock that was ahead.
+  for key in @partners[name].pending.keys() {
+    until = @partners[name].pending[key].not_before else continue
+    if not (@now < until <= @now + 24h) { @partners[name].pending[key] = Pending {} }
+  }
+
   var ready = Set.of(@latest.keys().filter(key => @may_send(name, key)))
   sent = @state.fetch(name, limits, @now)
   expect sent.size <= limits.ranges
@@ -167,13 +173,14 @@ fn World.answer(edit self, name: Str, index: Int, delay: Duration?) {
 fn World.step(edit self) {
   name = sim.one_of(@partners.keys())
   unanswered = @partners[name].unanswered.size
-  match Sim.below(20) {
+  match Sim.below(21) {
     0..=5 => @update()
     6..=9 => @fetch(name, Limits { ranges: 1 + Sim.below(5), days: 1 + Sim.below(night_count) })
     10..=14 if unanswered > 0 => @answer(name, unanswered - 1, none)
     15 if unanswered > 0 => @answer(name, Sim.below(unanswered), none)
     16 | 17 if unanswered > 0 => @answer(name, Sim.below(unanswered), 12h * Sim.below(3))
     18 => @now += 12h * Sim.below(4)
+    19 => @now = Moment.epoch() + 12h * (Sim.below(4 * night_count) - night_count)
     else => @join(sim.one_of(partner_names))
   }
 
