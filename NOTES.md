@@ -35,6 +35,8 @@
   or mix past nights with others.
 - A batch has 1,000 ranges at most, whatever a partner asks for.
 - A rejected range is retried for as long as it's rejected. A newer value for its nights doesn't wait.
+- If the clock is set back, a rejected range waits that much longer. But a FETCH that finds it over a
+  day away puts it back in line at once.
 - The first answer to a range is the one that counts. But any CONFIRM of a number from before the
   partner's latest batch sends the room again, even if it's a repeat. An empty batch doesn't count as
   the latest.

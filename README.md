@@ -104,8 +104,7 @@ newer one, the first and third hold again from when it confirms that range.
 - within the limits on the number of ranges and their span.
 - in order, with closures and then the nearest stays first, and past nights last.
 - complete: a night that could be sent, in any room, is left out only if the batch is full of ranges
-  that are at least as urgent. This leaves out a FETCH made while the clock is behind the time of the
-  partner's earlier ones.
+  that are at least as urgent. That holds even if the clock has been set back.
 - joined: no two ranges could be sent as one, within the limit on days and with past nights apart.
 
 **Each request** is proved to do just this.
@@ -113,6 +112,7 @@ newer one, the first and third hold again from when it confirms that range.
   the team's SET is refused only if the result would be over a quota.
 - A new partner's backlog has all the latest values.
 - A FETCH marks just the nights that it lists, under the partner's own next numbers, and loses no others.
+  It leaves a rejected night waiting only if that's due within a day.
 - A CONFIRM clears just the nights that still have its number, or if it's late, queues the room again.
   A REJECT sets just those nights aside. An answer to a range of the latest batch or an earlier one is
   accepted, apart from a REJECT that's over its quota.

@@ -4,6 +4,9 @@ import server/store
 import ./nights { Nights }
 import ./rates { Change, Value }
 
+// The longest that a partner can ask for a rejected range to wait.
+pub const max_retry_delay = 24h
+
 pub type Status = waiting | sent(number: Int) | rejected(until: Moment)
 
 pub data Entry { nights: Nights, value: Value, status: Status = :waiting }
@@ -185,11 +188,12 @@ pub fn Backlog.reject(edit self, number: Int, until: Moment) {
   add_all_joined(edit @entries, with_status(rejected, :rejected(until)))
 }
 
+// A wait that's longer than anyone can ask for was set by a clock that has since been put back.
 pub fn Status.is_due(self, now: Moment) -> Bool {
   match self {
     :waiting => false
     :sent(_) => true
-    :rejected(until) => until <= now
+    :rejected(until) => until <= now or until > now + max_retry_delay
   }
 }
 

@@ -25,7 +25,7 @@ data Outside {
 
 data Cell { partner: Text, room: Room, night: Night, field: Field }
 
-pub type Delivery { cell: Cell, state: State, outside: Outside, clock: Moment }
+pub type Delivery { cell: Cell, state: State, outside: Outside }
   // **Rule 1.** Once its backlog is empty, the partner has the latest value.
   claim if @state.has_partner(@cell.partner)
       and @state.pending(@cell.partner, @cell.room).is_empty()
@@ -34,10 +34,10 @@ pub type Delivery { cell: Cell, state: State, outside: Outside, clock: Moment }
         @outside.at_partner == @outside.latest
       }
 
-  // The rest say why, and `clock` is the latest time of any FETCH.
+  // The rest say why.
   claim @cell.has_values(@state, @outside)
   claim @cell.has_numbers(@state, @outside)
-  claim @state.is_on_schedule(@cell.partner, @clock)
+  claim @state.is_on_schedule(@cell.partner)
 
 spec fn Cell.has_values(self, state: State, outside: Outside) -> Bool {
   calendar = state.calendar(@room)
@@ -85,12 +85,7 @@ spec fn Cell.has_numbers(self, state: State, outside: Outside) -> Bool {
 }
 
 pub fn Delivery.new(partner: Text, room: Room, night: Night, field: Field) -> Delivery {
-  Delivery {
-    cell: Cell { partner, room, night, field },
-    state: State.new(),
-    outside: Outside {},
-    clock: Moment.epoch(),
-  }
+  Delivery { cell: Cell { partner, room, night, field }, state: State.new(), outside: Outside {} }
 }
 
 fn Cell.is_set_by(self, room: Room, change: Change) -> Bool {
@@ -192,26 +187,67 @@ pub fn Delivery.fetch(edit self, limits: Limits, now: Moment) -> List<Numbered> 
   reply = attempt(edit @state, :partner(@cell.partner), :fetch(limits), now)
   some(:batch(sent)) = reply else panic("a FETCH is never refused")
   proof sends_latest(@cell, before, @outside, sent, now)
-  @clock = max(@clock, now)
   if sent.first_where(it => @cell.is_set_by(it.offer.room, it.offer.change)) is some(range) {
+    proof listing_keeps_values(@cell, @state, before, @outside, sent, range, now)
     if @outside.newest is some(earlier) { @outside.older.push(earlier.number) }
     @outside.newest = Sent { number: range.number, value: range.offer.change.value }
     @outside.is_applied = false
-    prove holds(
-      @state.pending(@cell.partner, @cell.room),
-      @cell.night,
-      range.offer.change.value,
-      :sent(range.number),
-    )
   } else {
-    prove every value: Value {
-      value.field() != @cell.field or not state.is_listed(sent, @cell.room, @cell.night, value)
-    }
+    proof leaving_keeps_values(@cell, @state, before, @outside, sent, now)
   }
 
-  prove @cell.has_values(@state, @outside)
-
   sent
+}
+
+// A FETCH that lists the night leaves it marked with its latest value.
+proof fn listing_keeps_values(
+  cell: Cell,
+  after: State,
+  before: State,
+  outside: Outside,
+  sent: [Numbered],
+  range: Numbered,
+  now: Moment,
+) {
+  require cell.has_values(before, outside) and after.is_fetched(before, cell.partner, sent, now)
+  require sent.has(range) and cell.is_set_by(range.offer.room, range.offer.change)
+  claim cell.has_values(after, Outside {
+    ..outside,
+    newest: Sent { number: range.number, value: range.offer.change.value },
+    is_applied: false,
+  })
+
+  sends_latest(cell, before, outside, sent, now)
+  prove after.has_partner(cell.partner)
+  prove holds(
+    after.pending(cell.partner, cell.room),
+    cell.night,
+    range.offer.change.value,
+    :sent(range.number),
+  )
+}
+
+// One that doesn't can only put it back in line.
+proof fn leaving_keeps_values(
+  cell: Cell,
+  after: State,
+  before: State,
+  outside: Outside,
+  sent: [Numbered],
+  now: Moment,
+) {
+  require cell.has_values(before, outside) and after.is_fetched(before, cell.partner, sent, now)
+  require every range in sent { not cell.is_set_by(range.offer.room, range.offer.change) }
+  claim cell.has_values(after, outside)
+
+  prove every value: Value {
+    value.field() != cell.field or not state.is_listed(sent, cell.room, cell.night, value)
+  }
+
+  pending = before.pending(cell.partner, cell.room)
+  prove every entry in pending {
+    if entry.nights.has(cell.night) { holds(pending, cell.night, entry.value, entry.status) }
+  }
 }
 
 proof fn sends_latest(cell: Cell, state: State, outside: Outside, sent: [Numbered], now: Moment) {

@@ -97,10 +97,10 @@ pub spec fn State.is_fetched(
     and @has_numbered(before, partner, sent)
 }
 
-// Whether each of the partner's backlogs will be ranked right for a FETCH at this time or later.
-pub spec fn State.is_on_schedule(self, partner: Text, since: Moment) -> Bool {
-  Moment.epoch() <= since and every room: Room {
-    if @backlogs.row((partner, room)) is some(row) { row.is_on_schedule(since) }
+// Whether each of the partner's backlogs will be ranked right for a FETCH at any time.
+pub spec fn State.is_on_schedule(self, partner: Text) -> Bool {
+  every room: Room {
+    if @backlogs.row((partner, room)) is some(row) { row.is_on_schedule() }
   }
 }
 
@@ -137,12 +137,12 @@ pub spec fn State.is_best_batch(
   now: Moment,
 ) -> Bool {
   batch.is_well_formed(offers, limits, now)
-    and if @is_on_schedule(partner, now) { @is_served_by(partner, offers, limits, now) }
+    and if @is_on_schedule(partner) { @is_served_by(partner, offers, limits, now) }
 }
 
 pub spec fn State.stays_on_schedule(self, before: State, partner: Text, now: Moment) -> Bool {
-  every since: Moment {
-    if now <= since and before.is_on_schedule(partner, since) { @is_on_schedule(partner, since) }
+  if before.is_on_schedule(partner) {
+    @is_on_schedule(partner) and @retries_within_a_day(partner, now)
   }
 }
 
@@ -179,20 +179,16 @@ spec fn State.is_ranked(self, partner: Text, now: Moment) -> Bool {
 
 // Reviews each of the partner's backlogs whose rank may be out of date.
 fn State.review(edit self, partner: Text, now: Moment) {
-  claim @is_reviewed(old self, partner, now) and @stays_on_schedule(old self, partner, now)
-  claim if (old self).is_on_schedule(partner, now) { @is_ranked(partner, now) }
-
-  keys = @backlogs.all_by(it => it.review_at).under(partner).through((partner, now)).keys()
-  prove every room: Room {
-    if @backlogs.row((partner, room)) is some(row) and row.needs_review(now) {
-      keys.has((partner, room))
-    }
+  claim @is_reviewed(old self, partner, now)
+  claim if (old self).is_on_schedule(partner) {
+    @is_on_schedule(partner) and @is_ranked(partner, now)
   }
 
+  keys = Set.of(@keys_due(partner, now) + @keys_reviewed_after(partner, now)).keys()
   for done, key in keys {
-    invariant @is_reviewed(old self, partner, now) and @stays_on_schedule(old self, partner, now)
-    invariant if (old self).is_on_schedule(partner, now) {
-      every room: Room {
+    invariant @is_reviewed(old self, partner, now)
+    invariant if (old self).is_on_schedule(partner) {
+      @is_on_schedule(partner) and every room: Room {
         if @backlogs.row((partner, room)) is some(row) {
           row.is_ranked(now) or keys[done..].has((partner, room))
         }
@@ -203,11 +199,31 @@ fn State.review(edit self, partner: Text, now: Moment) {
   }
 }
 
+fn State.keys_due(self, partner: Text, now: Moment) -> List<(Text, Room)> {
+  claim every room: Room {
+    if @backlogs.row((partner, room))?.review_at is some(moment) and moment <= now {
+      result.has((partner, room))
+    }
+  }
+
+  @backlogs.all_by(it => it.review_at).under(partner).through((partner, now)).keys()
+}
+
+fn State.keys_reviewed_after(self, partner: Text, now: Moment) -> List<(Text, Room)> {
+  claim every room: Room {
+    if @backlogs.row((partner, room)) is some(row) and now < row.reviewed_at {
+      result.has((partner, room))
+    }
+  }
+
+  @backlogs.all_by(it => it.reviewed_at).under(partner).after((partner, now)).keys()
+}
+
 fn State.review_room(edit self, partner: Text, room: Room, now: Moment) {
   claim @is_same_elsewhere(old self, partner, room)
   claim backlog.is_released(@pending(partner, room), (old self).pending(partner, room), now)
   claim if @backlogs.row((partner, room)) is some(row) {
-    row.is_ranked(now) and row.is_on_schedule(now)
+    row.is_ranked(now) and row.is_on_schedule()
   }
 
   _ = @backlogs.update((partner, room), row => row.review(now))

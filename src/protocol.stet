@@ -1,6 +1,7 @@
 // Reads requests, and writes the ranges of a batch. README.md describes both.
 import time
 import ./access { Role }
+import ./backlog { max_retry_delay }
 import ./batch { Limit, Limits, Offer }
 import ./nights { Night, Nights, Weekdays }
 import ./rates { Change, MinStay, Price, Room, Value }
@@ -18,7 +19,6 @@ pub type Command =
 const weekday_letters = "MTWTFSS"
 const max_batch_size = 1_000
 const default_retry_delay = 1m
-const max_retry_delay = 24h
 
 // ## Requests
 

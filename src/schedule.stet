@@ -6,25 +6,39 @@ import ./batch { Rank }
 import ./nights { Night }
 import ./rates { Room }
 
-// The defaults are for a backlog that has just been edited, which the next FETCH reviews.
+const end_of_time = Moment.epoch() + forever
+
+// The defaults are for a backlog that has just been edited, which the next FETCH reviews. It also
+// reviews one that was saved without `reviewed_at`.
 pub data Scheduled {
   backlog: Backlog,
   rank: Rank? = none,                   // That of its most urgent range, if any is ready.
   review_at: Moment? = Moment.epoch(),  // When the rank may next be out of date.
+  reviewed_at: Moment = end_of_time,    // It may also be if the clock is put back before this.
 }
 
 // Each key begins with the partner.
-pub data Indexes { rank: store.Index<(Text, Int, Night)>, review_at: store.Index<(Text, Moment)> }
+pub data Indexes {
+  rank: store.Index<(Text, Int, Night)>,
+  review_at: store.Index<(Text, Moment)>,
+  reviewed_at: store.Index<(Text, Moment)>,
+}
 
 pub Indexes is store.Indexes<(Text, Room), Scheduled> {
   fn add_keys(edit self, key: (Text, Room), row: Scheduled) {
     if row.rank is some((tier, night)) { @rank.add((key.0, tier, night)) }
     if row.review_at is some(moment) { @review_at.add((key.0, moment)) }
+    @reviewed_at.add((key.0, row.reviewed_at))
   }
 }
 
 pub spec fn Scheduled.needs_review(self, now: Moment) -> Bool {
-  @review_at is some(moment) and moment <= now
+  now < @reviewed_at or (@review_at is some(moment) and moment <= now)
+}
+
+// Whether the next FETCH will review the row, whatever its clock says.
+pub spec fn Scheduled.is_marked(self) -> Bool {
+  @review_at == Moment.epoch() and @reviewed_at >= Moment.epoch()
 }
 
 // Whether the rank is right at this time, and nothing is due to go back in line.
@@ -33,21 +47,20 @@ pub spec fn Scheduled.is_ranked(self, now: Moment) -> Bool {
     and every entry in @backlog.entries { not entry.status.is_due(now) }
 }
 
-// Whether a FETCH at this time or any later one will either review the row or find it up to date.
-pub spec fn Scheduled.is_on_schedule(self, since: Moment) -> Bool {
-  every now: Moment {
-    if since <= now { @needs_review(now) or @is_ranked(now) }
-  }
+// Whether a FETCH at any time will either review the row or find it up to date.
+pub spec fn Scheduled.is_on_schedule(self) -> Bool {
+  every now: Moment { @needs_review(now) or @is_ranked(now) }
 }
 
 // Puts the ranges that are due for a retry back in line, and ranks the backlog.
 pub fn Scheduled.review(edit self, now: Moment) {
   claim backlog.is_released(@backlog.entries, old @backlog.entries, now)
-  claim @is_ranked(now) and @is_on_schedule(now)
+  claim @is_ranked(now) and @is_on_schedule()
 
   @backlog.release(now)
   @rank = batch.next_rank(@backlog, now)
   @review_at = next_review(@backlog, @rank, now)
+  @reviewed_at = now
   prove every entry in @backlog.entries {
     backlog.holds(@backlog.entries, entry.nights.first, entry.value, entry.status)
       and not entry.status.is_due(now)

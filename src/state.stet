@@ -122,7 +122,7 @@ pub spec fn State.is_same_elsewhere(self, before: State, partner: Text, room: Ro
 pub spec fn State.keeps_schedule(self, before: State) -> Bool {
   every key: (Text, Room) {
     if @backlogs.row(key) is some(row) {
-      row.review_at == Moment.epoch() or identical(before.backlogs.row(key), some(row))
+      row.is_marked() or identical(before.backlogs.row(key), some(row))
     }
   }
 }

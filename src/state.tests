@@ -205,6 +205,8 @@ test "every batch is what the model allows, and an empty backlog means the lates
     world.join("sun")
     for _ in 0..120 { world.step() }
 
+    // Whatever the clock did before, every retry is due within a day of a FETCH.
+    for name in world.partners.keys() { world.fetch(name, Limits { ranges: 1, days: 1 }) }
     world.now += 24h
     for name in world.partners.keys() {
       world.drain(name)
