@@ -1,6 +1,7 @@
 // Plays the team and two partners at random, and compares the State with a model that keeps every
 // night by itself. The model has no ranges, and calls nothing of the server's.
 import sim
+import tasks
 import time
 import ./nights { Nights, Weekdays }
 import ./rates { Value }
@@ -251,4 +252,20 @@ test "a new room is refused once there are too many" {
   state.set("last", price_change(0, 30, 1))
   state.set("last", price_change(0, 30, 2))
   expect state.set("another", price_change(0, 30, 1)) fails :full
+}
+
+// A test's CPU time is a count of its steps, so this doesn't depend on the machine.
+test "a FETCH from a crowded room that's being reopened doesn't keep the server for long" {
+  var state = State {}
+  for week in 0..2_000 { state.set("a", price_change(14 * week, 14 * week + 6, 1)) }
+  state.set("a", Change { ..price_change(0, 14 * 2_000, 1), value: :open })
+  state.add_partner("sun")
+
+  sent = tasks.isolated(limits: tasks.Limits { cpu: :total(50ms) }, () => {
+    var draft = copy state
+    draft.fetch("sun", Limits { ranges: 2, days: 99 }, Moment.epoch())
+  })
+
+  expect sent.map(it => it.offer.change)
+    == [price_change(0, 6, 1), Change { ..price_change(7, 13, 1), value: :open }]
 }
