@@ -1,3 +1,5 @@
+import sim
+import tasks
 import ./nights { Weekdays }
 
 const every_day: Weekdays = [true; 7]
@@ -113,4 +115,61 @@ test "no two entries overlap or could be joined" (drafts: List<Draft>) {
       }
     }
   }
+}
+
+// ## Large backlogs
+
+fn any_change(first: Int, last: Int) -> Change? {
+  weekdays = sim.one_of<Weekdays>([every_day, every_day, workdays, weekends])
+  value = sim.one_of<Value>([:price(1), :price(2), :open, :open, :closed])
+  Change { nights: try Nights.of(first, last, weekdays), value }
+}
+
+// Repeats a random two weeks every four, and then writes a few changes across all of them.
+fn any_backlog(size: Size) -> Backlog {
+  var pattern = backlog_of([change(4, 10, :price(1))]).entries
+  for _ in 0..Sim.below(4) {
+    first = 4 + Sim.below(14)
+    next = any_change(first, first + Sim.below(18 - first)) else continue
+    status = sim.one_of<Status>([:waiting, :sent(1), :rejected(now), :rejected(now + 1h)])
+    pattern = written_over(pattern, Entry { nights: next.nights, value: next.value, status })
+  }
+
+  var backlog = Backlog()
+  for days in 0..28 * size.ceil_div(pattern.size) by 28 {
+    for entry in pattern {
+      range = entry.nights
+      moved = change(range.first + days, range.last + days, entry.value, range.weekdays)
+      backlog.entries.push(Entry { ..entry, nights: moved.nights })
+    }
+  }
+
+  for _ in 0..Sim.below(3) {
+    if any_change(0, 28 * size) is some(wide) { within_budget(edit backlog, it => it.set(wide)) }
+  }
+
+  backlog
+}
+
+// A test's CPU time is a count of its steps. This allows many for each entry, but not one for each
+// pair of entries.
+fn within_budget(edit backlog: Backlog, work: fn(edit Backlog)) {
+  backlog = tasks.isolated(
+    limits: tasks.Limits { cpu: :total(20us * backlog.entries.size) },
+    () => {
+      var draft = copy backlog
+      work(edit draft)
+      draft
+    },
+  )
+}
+
+test "whatever a backlog holds, the work on it grows in step with its size" {
+  simulate(() => {
+    var backlog = any_backlog(5_000)
+    within_budget(edit backlog, it => { _ = it.ready() })
+    within_budget(edit backlog, it => it.reject(1, now))
+    within_budget(edit backlog, it => it.release(now))
+    within_budget(edit backlog, it => { _ = it.ready() })
+  })
 }
