@@ -139,6 +139,7 @@ a good one: that each range is still waiting as it's marked, and that the index 
 - Which values share a field, which weekday a date is, and when a retry falls due, since the claims
   use the code's own definitions of those. src/state.tests has a night-by-night model that doesn't.
 - The order of ranges that tie, and that a backlog's own neighbors are all joined.
+- That the work on a backlog grows in step with its size.
 - That the server works at its quotas, by test/run.stet and slow/largest.stet.
 
 ## The code

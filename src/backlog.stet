@@ -73,44 +73,51 @@ pub fn Backlog.ready(self) -> List<Change> {
     rates.sets(result, night, value) == is_ready(@entries, night, value)
   }
 
-  var ready = List<Entry>()
-  for done, entry in @entries {
-    invariant every night: Int, value: Value, status: Status {
-      holds(ready, night, value, status)
-        == (status is :waiting
-          and holds(@entries[..done], night, value, :waiting)
-          and not (value is :open and has_pending_price(@entries, night)))
-    }
+  var reopened = List<Entry>()
+  add_all_joined(edit reopened, reopenings(@entries))
+  others = @entries.filter(entry => entry.status is :waiting and entry.value is not :open)
+  prove every night: Int, value: Value {
+    has_value(others, night, value)
+      == (value is not :open and holds(@entries, night, value, :waiting))
+  }
 
-    if entry.status is not :waiting { continue }
-    if entry.value is :open {
-      add_all_joined(edit ready, reopenings(@entries, entry.nights))
-    } else {
-      ready.push(entry)
+  prove every entry in reopened {
+    every night: Int {
+      if entry.nights.has(night) { holds(reopened, night, entry.value, entry.status) }
     }
   }
 
-  ready.map(entry => Change { nights: entry.nights, value: entry.value })
+  prove every night: Int, value: Value {
+    has_value(reopened, night, value) == holds(reopened, night, value, :waiting)
+  }
+
+  as_changes(others + reopened)
 }
 
-// Returns the parts of a reopening that have no pending price.
-fn reopenings(entries: [Entry], wanted: Nights) -> List<Entry> {
+fn as_changes(entries: [Entry]) -> List<Change> {
+  claim every night: Int, value: Value {
+    rates.sets(result, night, value) == has_value(entries, night, value)
+  }
+
+  entries.map(entry => Change { nights: entry.nights, value: entry.value })
+}
+
+// Returns the parts of the waiting reopenings that have no pending price.
+fn reopenings(entries: [Entry]) -> List<Entry> {
   claim every night: Int, value: Value, status: Status {
     holds(result, night, value, status)
-      == (value is :open
-        and status is :waiting
-        and wanted.has(night)
-        and not has_pending_price(entries, night))
+      == (value is :open and status is :waiting and is_ready(entries, night, :open))
   }
 
-  var left: List<Nights> = [wanted]
-  for entry in entries {
-    if entry.value is :price(_) and entry.nights.overlaps(wanted) {
-      nights.cut(edit left, entry.nights)
-    }
-  }
-
+  var left = nights_where(entries, entry => entry.value is :open and entry.status is :waiting)
+  if left.is_empty() { return [] }
+  priced = nights_where(entries, entry => entry.value is :price(_))
+  nights.cut_all(edit left, priced.sorted_by(range => range.first))
   left.map(range => Entry { nights: range, value: :open })
+}
+
+fn nights_where(entries: [Entry], is_wanted: fn(Entry) -> Bool) -> List<Nights> {
+  entries.filter(is_wanted).map(entry => entry.nights)
 }
 
 // `send` checks each range with this, so the code that picks a batch can't send a wrong one.
@@ -313,10 +320,42 @@ fn Entry.without(self, hole: Nights) -> List<Entry> {
   @nights.without(hole).map(range => Entry { ..self, nights: range })
 }
 
+// With more than this many to add, sorting all the entries beats searching them for each one.
+const max_searches = 16
+
 fn add_all_joined(edit entries: List<Entry>, added: [Entry]) {
   claim is_union(entries, old entries, added)
 
-  for entry in added { add_joined(edit entries, entry) }
+  if added.size <= max_searches {
+    for entry in added { add_joined(edit entries, entry) }
+    return
+  }
+
+  entries.extend(added)
+  loop {
+    invariant is_union(entries, old entries, added)
+
+    // An entry that has grown may fit one that the pass had already left behind.
+    size_before = entries.size
+    entries = joined_by_date(entries.sorted_by(entry => entry.nights.first))
+    if entries.size == size_before { return }
+  }
+}
+
+// Joins entries that are in order. Only a few are near any date, since a field's never overlap.
+fn joined_by_date(entries: [Entry]) -> List<Entry> {
+  claim is_union(result, entries, [])
+
+  var passed = List<Entry>(), near = List<Entry>()
+  for done, entry in entries {
+    invariant is_union(entries[..done], passed, near)
+
+    passed.append(near.filter(it => it.nights.is_far_before(entry.nights)))
+    near.retain(it => not it.nights.is_far_before(entry.nights))
+    add_joined(edit near, entry)
+  }
+
+  passed + near
 }
 
 // Adds an entry, and joins it to each neighbor that has the same value and status.

@@ -108,12 +108,7 @@ test "no two entries overlap or could be joined" (drafts: List<Draft>) {
   for draft in drafts {
     range = Nights.of(draft.first, draft.last, draft.weekdays else every_day) else continue
     backlog.set(Change { nights: range, value: :price(draft.price) })
-    for index, one in backlog.entries {
-      for other in backlog.entries[..index] {
-        expect not one.nights.overlaps(other.nights)
-        expect one.value != other.value or one.nights.joined(other.nights) is none
-      }
-    }
+    backlog.expect_joined()
   }
 }
 
@@ -172,4 +167,47 @@ test "whatever a backlog holds, the work on it grows in step with its size" {
     within_budget(edit backlog, it => it.release(now))
     within_budget(edit backlog, it => { _ = it.ready() })
   })
+}
+
+test "no two entries could be joined after a step that changes many at once" {
+  simulate(() => {
+    var backlog = any_backlog(100)
+    backlog.expect_joined()
+    backlog.reject(1, now)
+    backlog.expect_joined()
+    backlog.release(now)
+    backlog.expect_joined()
+    backlog_with(backlog.ready()).expect_joined()
+  })
+}
+
+fn backlog_with(changes: [Change]) -> Backlog {
+  Backlog { entries: changes.map(it => Entry { nights: it.nights, value: it.value }) }
+}
+
+fn Backlog.expect_joined(self) {
+  for index, one in @entries {
+    for other in @entries[..index] {
+      if one.value.field() != other.value.field() { continue }
+      expect not one.nights.overlaps(other.nights)
+      expect one.value != other.value
+        or one.status != other.status
+        or one.nights.joined(other.nights) is none
+    }
+  }
+}
+
+test "an entry that grows late in a large step is still joined to the one before it" {
+  prices = List.filled_by(max_searches, index => change(200 + index, 200 + index, :price(index)))
+  var backlog = backlog_with(
+    prices + [
+      change(4, 31, :closed),
+      change(32, 87, :closed, workdays),
+      change(32, 59, :closed, weekends),
+      change(60, 87, :closed, weekends),
+    ]
+  )
+  backlog.entries = with_status(backlog.entries, :sent(1))
+  backlog.release(now)
+  expect backlog.changes().filter(it => it.value is :closed) == [change(4, 87, :closed)]
 }

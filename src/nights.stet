@@ -130,9 +130,35 @@ pub fn cut(edit ranges: List<Nights>, hole: Nights) {
   ranges = left
 }
 
+// Cuts all the holes out, half of them at a time. If they're in order, each half covers fewer
+// dates, so a range meets only the holes that are near it.
+pub fn cut_all(edit ranges: List<Nights>, holes: [Nights]) {
+  decreases holes.size
+  claim every night: Int {
+    is_in_any(ranges, night) == (is_in_any(old ranges, night) and not is_in_any(holes, night))
+  }
+
+  if ranges.is_empty() { return }
+  first = holes.min_by(hole => hole.first)?.first else return
+  last = holes.max_by(hole => hole.last)?.last else return
+  var near = ranges.filter(range => first <= range.last and range.first <= last)
+  ranges.retain(range => range.last < first or last < range.first)
+  if holes is [hole] {
+    cut(edit near, hole)
+  } else {
+    cut_all(edit near, holes[..holes.size / 2])
+    cut_all(edit near, holes[holes.size / 2..])
+  }
+
+  ranges.append(near)
+}
+
 pub spec fn Nights.is_union(self, one: Nights, other: Nights) -> Bool {
   every night: Int { @has(night) == (one.has(night) or other.has(night)) }
 }
+
+// Whether a whole week lies between the two, which is more than any one range leaves out.
+pub fn Nights.is_far_before(self, other: Nights) -> Bool { other.first - @last > 7 }
 
 // Returns the one range that has just the nights of these two, if there is one.
 pub fn Nights.joined(self, other: Nights) -> Nights? {
@@ -146,8 +172,7 @@ pub fn Nights.joined(self, other: Nights) -> Nights? {
     every whole: Nights { not whole.is_union(self, other) }
   }
 
-  // No range has a gap of a whole week.
-  if other.first - @last > 7 or @first - other.last > 7 { return none }
+  if @is_far_before(other) or other.is_far_before(self) { return none }
 
   both = Nights {
     first: min(@first, other.first),
