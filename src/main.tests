@@ -54,6 +54,14 @@ test "a line that's too long closes the connection" {
   })
 }
 
+test "a partner who opens all the connections that it can doesn't shut out anyone else" {
+  with_server(() => {
+    var count = 0
+    while send("sun-{count}", "AUTH partner sun-0123456789abcdef") == "OK" { count += 1 }
+    for name in ["ann", "sky"] { sign_in(name, name) }
+  })
+}
+
 test "the server won't start if a partner has one of the team's tokens" {
   with_server(() => {
     send_sigterm()
