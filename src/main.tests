@@ -1,7 +1,7 @@
 // These tests run the real main on a simulated network, disk and clock.
 import tasks
 import server/scenarios {
-  checkpoint, move_clock, power_loss, send_sigterm, set_disk_fault, wait, start, stored_rows,
+  checkpoint, close, move_clock, power_loss, send_sigterm, set_disk_fault, wait, start, stored_rows,
   write_bytes,
 }
 
@@ -60,6 +60,38 @@ test "a partner who opens all the connections that it can doesn't shut out anyon
     while send("sun-{count}", "AUTH partner sun-0123456789abcdef") == "OK" { count += 1 }
     for name in ["ann", "sky"] { sign_in(name, name) }
   })
+}
+
+type Ending = hang_up | not_a_command | too_long | silence
+
+test "a partner can have just 64 connections, whatever others hold and however its own ended" {
+  (name, rival) = each(("sun", "sky"), ("sky", "sun"))
+  ending = each(Ending.all)
+  with_server(() => {
+    sign_in("first", name)
+    wait(10m)
+    for index in 1..64 { sign_in("{name}-{index}", name) }
+    expect_no_room("refused", name)
+    for index in 0..64 { sign_in("{rival}-{index}", rival) }
+    for index in 0..65 { sign_in("ann-{index}", "ann") }
+
+    match ending {
+      :hang_up => close("first")
+      :not_a_command => expect send("first", "HELLO") == "ERR unknown"
+      :too_long => expect send("first", "x".repeat(2_000)) == "ERR long"
+      :silence => wait(5m)
+    }
+
+    wait(1s)
+    sign_in("next", name)
+    expect_no_room("refused-again", name)
+    expect_no_room("refused-rival", rival)
+  })
+}
+
+fn expect_no_room(connection: Str, name: Str) {
+  reply = write_bytes(connection, "AUTH partner {name}-0123456789abcdef\nSTATUS\n", 1s)
+  expect reply.bytes() == "ERR busy\n" and reply.is_closed()
 }
 
 test "the server won't start if a partner has one of the team's tokens" {
