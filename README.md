@@ -73,9 +73,10 @@ is on disk before it gets its reply.
 - `value` is `price n` in the currency's smallest unit, `minstay n` in nights, `closed` or `open`.
 
 src/refusal.stet explains most of the `ERR` words, and such a request changes nothing. There's also
-`ERR long` for a line over 1,024 bytes, `ERR busy` for too many connections, and `ERR down` if a change
-couldn't be saved. The connection is closed after those three, `ERR unknown` or a failed sign-in.
-After `ERR down` or no reply, the change may or may not have been saved.
+`ERR long` for a line over 1,024 bytes, `ERR busy` if the server is full or the partner already has 64
+connections, and `ERR down` if a change couldn't be saved. The connection is closed after those three,
+`ERR unknown` or a failed sign-in. After `ERR down` or no reply, the change may or may not have been
+saved.
 
 **If you're on the team,** send a price and wait for its `OK` before you reopen its nights. Updates
 count in the order that they arrive, so a SET that you send again is a new update.
@@ -139,7 +140,7 @@ a good one: that each range is still waiting as it's marked, and that the index 
 - Which values share a field, which weekday a date is, and when a retry falls due, since the claims
   use the code's own definitions of those. src/state.tests has a night-by-night model that doesn't.
 - The order of ranges that tie, and that a backlog's own neighbors are all joined.
-- That the work on a backlog grows in step with its size.
+- That the work on a backlog grows in step with its size, and the limit on a partner's connections.
 - That the server works at its quotas, by test/run.stet and slow/largest.stet.
 
 ## The code

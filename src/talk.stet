@@ -4,6 +4,7 @@ import net
 import server/listener
 import server/rules
 import server/saved_state
+import server/slots
 import ./access { Accounts, Caller }
 import ./commands
 import ./protocol
@@ -11,6 +12,9 @@ import ./refusal { Refusal }
 import ./state { database }
 
 const max_line_size = 1_024
+
+// So that one partner can't take all of the listener's connections.
+const partner_connections = slots.Limit { name: "partner connections", max_per_key: 64 }
 
 pub const options: listener.Options = listener.Options {
   idle_timeout: 15m,  // A partner may be slow to apply a batch.
@@ -28,6 +32,16 @@ pub fn handle_connection(edit connection: listener.Connection, accounts: Account
     return connection.send("ERR {refusal.name}\n")
   }
 
+  match caller {
+    :team => serve(edit connection, caller)
+    :partner(name) => {
+      served = slots.try_run(partner_connections, name, () => serve(edit connection, caller))
+      if served is none { connection.send("ERR busy\n") }
+    }
+  }
+}
+
+fn serve(edit connection: listener.Connection, caller: Caller) {
   connection.send("OK\n")
   loop {
     request = next_line(edit connection)
