@@ -254,6 +254,24 @@ test "a new room is refused once there are too many" {
   expect state.set("another", price_change(0, 30, 1)) fails :full
 }
 
+// Gives a partner this many more ranges of one night each, in rooms of the given size.
+fn State.splinter(edit self, partner: Str, count: Size, per_room: Size) {
+  var pending = Backlog()
+  for night in 0..per_room { pending.set(price_change(night, night, night)) }
+  for index in 0..count / per_room {
+    @backlogs.put((partner, "room-{index}"), Scheduled { backlog: pending })
+  }
+}
+
+test "a partner can't go on splitting its backlog by spreading it over many rooms" {
+  var state = State {}
+  state.add_partner("sun")
+  state.set("a", price_change(0, 30, 1))
+  _ = state.fetch("sun", Limits { ranges: 1, days: 1 }, Moment.epoch())
+  state.splinter("sun", 2 * max_ranges, per_room: 1_000)
+  expect state.reject("sun", 1, "a", Moment.epoch() + 24h) fails :full
+}
+
 // A test's CPU time is a count of its steps, so this doesn't depend on the machine.
 test "a FETCH from a crowded room that's being reopened doesn't keep the server for long" {
   var state = State {}
