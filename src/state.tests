@@ -256,11 +256,17 @@ test "a new room is refused once there are too many" {
 
 // Gives a partner this many more ranges of one night each, in rooms of the given size.
 fn State.splinter(edit self, partner: Str, count: Size, per_room: Size) {
-  var pending = Backlog()
-  for night in 0..per_room { pending.set(price_change(night, night, night)) }
-  for index in 0..count / per_room {
-    @backlogs.put((partner, "room-{index}"), Scheduled { backlog: pending })
+  whole = single_nights(per_room)
+  for start in 0..count by per_room {
+    pending = if count - start < per_room { single_nights(count - start) } else { whole }
+    @backlogs.put((partner, "room-{start}"), Scheduled { backlog: pending })
   }
+}
+
+fn single_nights(count: Size) -> Backlog {
+  var pending = Backlog()
+  for night in 0..count { pending.set(price_change(night, night, night)) }
+  pending
 }
 
 test "a partner can't go on splitting its backlog by spreading it over many rooms" {
@@ -270,6 +276,25 @@ test "a partner can't go on splitting its backlog by spreading it over many room
   _ = state.fetch("sun", Limits { ranges: 1, days: 1 }, Moment.epoch())
   state.splinter("sun", 2 * max_ranges, per_room: 1_000)
   expect state.reject("sun", 1, "a", Moment.epoch() + 24h) fails :full
+}
+
+test "a REJECT is refused just while the partner's own backlog is over its quota, in any rooms" {
+  per_room = each(40, 999, max_ranges_per_room)
+  var state = State {}
+  for name in partner_names { state.add_partner(name) }
+  state.set("a", price_change(0, 2, 1))
+  for name in partner_names {
+    expect state.fetch(name, Limits { ranges: 3, days: 1 }, Moment.epoch()).size == 3
+  }
+
+  later = Moment.epoch() + 24h
+  state.splinter("sun", 2 * max_ranges + 1 - 3, per_room)
+  expect state.reject("sun", 1, "a", later) fails :full
+  expect state.reject("sky", 1, "a", later) is :in_time
+
+  // Confirming always works, and makes room.
+  expect state.confirm("sun", 3, "a") is :in_time
+  expect state.reject("sun", 1, "a", later) is :in_time
 }
 
 // A test's CPU time is a count of its steps, so this doesn't depend on the machine.
