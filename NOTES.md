@@ -46,6 +46,7 @@
 - Only the latest batch's rooms are kept, so a late answer is accepted for any room that has rates.
 - A SET gets `ERR full` if the latest values would take over 50,000 rooms, 5,000 ranges in one room or
   1,000,000 in all. Past nights count too, and setting them all to one value frees their ranges.
-- A REJECT gets `ERR full` if the partner's backlog for that room has over 10,000 ranges.
+- A REJECT gets `ERR full` if the partner's backlog has over 10,000 ranges in that room, or 2,000,000
+  in all. The range is then sent again like any that wasn't answered.
 - A connection that's silent for 15 minutes is closed. Until then it's one of its partner's 64, even if
   the other end has vanished.

@@ -123,7 +123,8 @@ newer one, the first and third hold again from when it confirms that range.
 - A request runs as the caller that its connection signed in as, whose token was found among those of
   its own role.
 - Only the team changes rates, and a partner's request changes only that partner's own data.
-- The reply to a CONFIRM or a REJECT doesn't depend on any other partner (src/privacy.stet).
+- The reply to a CONFIRM or a REJECT doesn't depend on any other partner (src/privacy.stet). That the
+  total for its quota counts only its own ranges is only tested.
 
 **Where the proofs stop.** They run from a request that has been parsed to a reply that has yet to be
 written out, and are about calls that return. They take the store's word for its tables and indexes,

@@ -211,7 +211,7 @@ fn State.keys_due(self, partner: Text, now: Moment) -> List<(Text, Room)> {
 
 fn State.keys_reviewed_after(self, partner: Text, now: Moment) -> List<(Text, Room)> {
   claim every room: Room {
-    if @backlogs.row((partner, room)) is some(row) and now < row.reviewed_at {
+    if @backlogs.row((partner, room))?.reviewed_at is some(moment) and now < moment {
       result.has((partner, room))
     }
   }

@@ -22,6 +22,7 @@ pub data Indexes {
   rank: store.Index<(Text, Int, Night)>,
   review_at: store.Index<(Text, Moment)>,
   reviewed_at: store.Index<(Text, Moment)>,
+  range_count: store.Index<Text>,
 }
 
 pub Indexes is store.Indexes<(Text, Room), Scheduled> {
@@ -29,6 +30,7 @@ pub Indexes is store.Indexes<(Text, Room), Scheduled> {
     if row.rank is some((tier, night)) { @rank.add((key.0, tier, night)) }
     if row.review_at is some(moment) { @review_at.add((key.0, moment)) }
     @reviewed_at.add((key.0, row.reviewed_at))
+    @range_count.add_amount(key.0, row.backlog.entries.size)
   }
 }
 

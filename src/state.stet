@@ -14,7 +14,8 @@ const max_rooms = 50_000
 const max_ranges = 1_000_000  // In all of the calendars together.
 const max_ranges_per_room = 5_000
 
-// A partner splits its own backlog by rejecting short ranges, so that has a quota too.
+// A partner splits its own backlog by rejecting short ranges, so that has quotas too.
+const max_backlog = 2 * max_ranges
 const max_backlog_per_room = 2 * max_ranges_per_room
 
 // A partner's latest batch. Its ranges are numbered in order, and `rooms` has the room of each.
@@ -216,6 +217,11 @@ pub fn State.counts(self, partner: Str) -> Counts {
   counts
 }
 
+// The number of ranges in all of the partner's rooms together.
+pub fn State.backlog_size(self, partner: Text) -> Size {
+  @backlogs.sum_by(it => it.range_count, partner)
+}
+
 fn State.backlog(self, partner: Str, room: Room) -> Backlog {
   @backlogs.get((partner, room))?.backlog else Backlog()
 }
@@ -394,11 +400,16 @@ pub spec fn State.is_rejected(
     }
 }
 
+pub spec fn State.may_reject(self, partner: Text, number: Int, room: Room) -> Bool {
+  @is_old(partner, number)
+    or (@backlog_size(partner) <= max_backlog
+      and @pending(partner, room).size <= max_backlog_per_room)
+}
+
 pub fn State.reject(edit self, partner: Str, number: Int, room: Room, until: Moment) -> Timing {
   claim if not (old self).expects_answer(partner, number, room) {
     fails :missing
-  } else if not @is_old(partner, number)
-      and (old self).pending(partner, room).size > max_backlog_per_room {
+  } else if not (old self).may_reject(partner, number, room) {
     fails :full
   } else {
     succeeds
@@ -411,6 +422,7 @@ pub fn State.reject(edit self, partner: Str, number: Int, room: Room, until: Mom
 
   timing = @timing(partner, number, room)
   if timing is :in_time {
+    if @backlog_size(partner) > max_backlog { fail Refusal.full }
     @edit_backlog(partner, room, pending => {
       if pending.entries.size > max_backlog_per_room { fail Refusal.full }
       pending.reject(number, until)
