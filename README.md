@@ -123,6 +123,7 @@ newer one, the first and third hold again from when it confirms that range.
 - A request runs as the caller that its connection signed in as, whose token was found among those of
   its own role.
 - Only the team changes rates, and a partner's request changes only that partner's own data.
+- A partner's STATUS counts no other partner's backlog.
 - The reply to a CONFIRM or a REJECT doesn't depend on any other partner (src/privacy.stet). That the
   total for its quota counts only its own ranges is only tested.
 

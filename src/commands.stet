@@ -49,11 +49,17 @@ pub fn run(edit state: State, caller: Caller, command: Command, now: Moment) -> 
     is_carried_out(state, old state, caller, command, result, now)
   }
 
+  // A request is refused only for a quota, for a range that wasn't sent, or for its caller's role.
   claim match (caller, command) {
+    (:team, :set(room, change)) =>
+      state.has_drafted(old state, room, change) and fails == state.is_over_quota(room)
     (:partner(_), :fetch(_)) => succeeds
     (:partner(name), :confirm(number, room)) =>
       succeeds == (old state).expects_answer(name, number, room)
-    else => true
+    (:partner(name), :reject(number, room, _)) => succeeds
+      == ((old state).expects_answer(name, number, room)
+        and (old state).may_reject(name, number, room))
+    else => fails
   }
 
   // Only the team changes rates, and that's all that it does.
@@ -86,6 +92,8 @@ pub fn Reply.text(self) -> Text {
 
 // The team sees every partner's backlog, and a partner sees only its own.
 pub fn status(state: State, caller: Caller) -> Text {
+  claim before State.counts(partner: name) { caller is :team or caller == :partner(name) }
+
   partners: List<Text> = match caller {
     :team => state.partner_names()
     :partner(name) => [name]

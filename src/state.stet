@@ -268,6 +268,19 @@ pub spec fn State.is_updated(self, before: State, room: Room, change: Change) ->
     }
 }
 
+// Whether a change has been written into its room's calendar, and counted.
+pub spec fn State.has_drafted(self, before: State, room: Room, change: Change) -> Bool {
+  entry = Entry { nights: change.nights, value: change.value }
+  backlog.is_written(@calendar(room), before.calendar(room), entry)
+    and @range_count - before.range_count == @calendar(room).size - before.calendar(room).size
+}
+
+pub spec fn State.is_over_quota(self, room: Room) -> Bool {
+  @calendars.size() > max_rooms
+    or @range_count > max_ranges
+    or @calendar(room).size > max_ranges_per_room
+}
+
 // Records a change from the team, and queues it for every partner.
 pub fn State.set(edit self, room: Room, change: Change) {
   claim if succeeds {
@@ -275,11 +288,7 @@ pub fn State.set(edit self, room: Room, change: Change) {
   }
 
   // It's refused only if it would go over a quota.
-  claim fails
-    == (@calendars.size() > max_rooms
-      or @range_count > max_ranges
-      or @calendar(room).size > max_ranges_per_room)
-  claim @range_count - old @range_count == @calendar(room).size - (old self).calendar(room).size
+  claim @has_drafted(old self, room, change) and fails == @is_over_quota(room)
 
   var calendar = @calendars.get(room) else Backlog()
   size_before = calendar.entries.size

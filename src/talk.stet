@@ -24,8 +24,8 @@ pub const options: listener.Options = listener.Options {
 
 pub fn handle_connection(edit connection: listener.Connection, accounts: Accounts) {
   // Every request is carried out as the caller that this connection signed in as.
-  claim before commands.run(caller: who) { sign_in returned who }
-  claim before commands.status(caller: who) { sign_in returned who }
+  claim before commands.run(caller: who) { Accounts.sign_in returned who }
+  claim before commands.status(caller: who) { Accounts.sign_in returned who }
 
   line = next_line(edit connection)
   caller = sign_in(line, accounts, connection.socket) catch refusal {
