@@ -7,11 +7,17 @@
   the new one.
 - **What about a reopening that has already gone out when the price changes?** It can't be called
   back. It's held like any other if it has to be sent again. So the team should send the price first.
+- **Should a refused price stop the lines that were sent behind it?** After `ERR bad` or `ERR full` they
+  still run, so a team that doesn't wait for each `OK` can reopen nights at their old price. The
+  alternative is to close the connection, as `ERR down` does.
 - **Should nights that have passed be dropped?** The spec says "every room and night", so they're
-  kept, and sent after everything else, even if they're closures.
-- **How far does "hold up" go in rule 6?** I took it to be about backlogs and replies. Partners still
-  share one server, so a long FETCH delays other writes, rejected ranges use everyone's memory, and
-  wrong tokens from one address bring `ERR later` for all who share that address.
+  kept, and sent after everything else, even if they're closures. They also count toward the quotas,
+  so 1,000 rooms with daily prices fill them in under three years, and then even a closure gets
+  `ERR full`. Nothing removes a room.
+- **How far does "hold up" go in rule 6?** Each partner has limits on its connections and its backlog,
+  but not on its pace. A FETCH delays other writes, by up to about 1.5 s at the team's quotas, and a
+  partner can repeat it. The backlog's quota stops only REJECT, so a partner who goes on confirming
+  every other night can pass it. The alternative is a share of time for each, and to refuse a FETCH.
 
 ## Rules that must always hold
 1. Once my backlog is empty, I have the latest value for every room and night.
@@ -43,10 +49,12 @@
 - Each partner's ranges are numbered 1, 2, 3 and so on, and one who is removed and comes back goes on
   from its last number. In data from when partners shared a counter, a new partner starts where that
   counter stopped, and a partner's numbers from before then all count as its own.
-- Only the latest batch's rooms are kept, so a late answer is accepted for any room that has rates.
+- Only the latest batch's rooms are kept, so a late answer is accepted for any room that has rates. It's
+  the room that a late CONFIRM names that's sent again.
 - A SET gets `ERR full` if the latest values would take over 50,000 rooms, 5,000 ranges in one room or
   1,000,000 in all. Past nights count too, and setting them all to one value frees their ranges.
 - A REJECT gets `ERR full` if the partner's backlog has over 10,000 ranges in that room, or 2,000,000
   in all. The range is then sent again like any that wasn't answered.
+- Wrong tokens from a public address bring `ERR later`, but never for a right one of 16 bytes or more.
 - A connection that's silent for 15 minutes is closed. Until then it's one of its partner's 64, even if
   the other end has vanished.

@@ -14,8 +14,8 @@ collects batches at its own pace, with closures and the nearest stays first.
 Each variable is a list of `name:token` pairs, with commas between them. Make real tokens from 16
 random bytes. The partners are those in PARTNER_TOKENS when the server starts: a new one begins with
 all the latest values in its backlog, and one that's left out loses its backlog. There's no TLS, so
-put a tunnel or a proxy in front of it on a network that you don't trust. Don't go back to a build
-whose partners shared one counter, since it would send them numbers that they've already had.
+put a tunnel or a proxy in front of it on a network that you don't trust. Allow about 200 MB of memory
+for each partner whose backlog may reach its quota. An earlier build won't open this one's data.
 
 The team prices March, raises its weekends, and closes two nights in August. `>` is what's sent.
 
@@ -87,7 +87,7 @@ count in the order that they arrive, so a SET that you send again is a new updat
   the latest values and new numbers. So after a crash or a lost reply, just fetch.
 - Don't apply a range once you've fetched a newer batch. If you do, confirm it anyway: you get
   `OK late`, and the whole room is sent again. Your numbers are your own and only rise, so you can
-  also skip a range whose number is lower than one that you've applied.
+  also skip a range whose number is lower than one that you've applied. Don't confirm one that you skip.
 - An empty batch doesn't mean an empty backlog, since rejected ranges may still be waiting.
 
 ## What's proved, and what's tested
@@ -117,7 +117,7 @@ newer one, the first and third hold again from when it confirms that range.
 - A CONFIRM clears just the nights that still have its number, or if it's late, queues the room again.
   A REJECT sets just those nights aside. An answer to a range of the latest batch or an earlier one is
   accepted, apart from a REJECT that's over its quota.
-- STATUS counts no ranges exactly when the backlog is empty.
+- The counts that STATUS is written from are all 0 exactly when the backlog is empty.
 
 **Access** is proved too.
 - A request runs as the caller that its connection signed in as, whose token was found among those of
