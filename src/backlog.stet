@@ -76,10 +76,6 @@ pub fn Backlog.ready(self) -> List<Change> {
   var reopened = List<Entry>()
   add_all_joined(edit reopened, reopenings(@entries))
   others = @entries.filter(entry => entry.status is :waiting and entry.value is not :open)
-  prove every night: Int, value: Value {
-    has_value(others, night, value)
-      == (value is not :open and holds(@entries, night, value, :waiting))
-  }
 
   prove every entry in reopened {
     every night: Int {

@@ -218,7 +218,6 @@ proof fn listing_keeps_values(
   })
 
   sends_latest(cell, before, outside, sent, now)
-  prove after.has_partner(cell.partner)
   prove holds(
     after.pending(cell.partner, cell.room),
     cell.night,
@@ -239,15 +238,6 @@ proof fn leaving_keeps_values(
   require cell.has_values(before, outside) and after.is_fetched(before, cell.partner, sent, now)
   require every range in sent { not cell.is_set_by(range.offer.room, range.offer.change) }
   claim cell.has_values(after, outside)
-
-  prove every value: Value {
-    value.field() != cell.field or not state.is_listed(sent, cell.room, cell.night, value)
-  }
-
-  pending = before.pending(cell.partner, cell.room)
-  prove every entry in pending {
-    if entry.nights.has(cell.night) { holds(pending, cell.night, entry.value, entry.status) }
-  }
 }
 
 proof fn sends_latest(cell: Cell, state: State, outside: Outside, sent: [Numbered], now: Moment) {
