@@ -140,6 +140,7 @@ pub spec fn State.is_best_batch(
     and if @is_on_schedule(partner) { @is_served_by(partner, offers, limits, now) }
 }
 
+// Whether a FETCH has kept the ranks right, and left no retry overdue or over a day away.
 pub spec fn State.stays_on_schedule(self, before: State, partner: Text, now: Moment) -> Bool {
   if before.is_on_schedule(partner) {
     @is_on_schedule(partner) and @retries_within_a_day(partner, now)
@@ -216,7 +217,7 @@ fn State.keys_reviewed_after(self, partner: Text, now: Moment) -> List<(Text, Ro
     }
   }
 
-  @backlogs.all_by(it => it.reviewed_at).under(partner).after((partner, now)).keys()
+  @backlogs.all_by(it => it.reviewed_at).after((partner, now)).under(partner).keys()
 }
 
 fn State.review_room(edit self, partner: Text, room: Room, now: Moment) {
