@@ -1,12 +1,6 @@
 # Notes
 
 ## Open questions
-- **Should a closure that's lifted before it was sent still go out?** If the team closes a night,
-  changes its price and reopens it before a partner collects, the closure is an overwritten night,
-  so it's cut away. That partner never closes the night, and sells at the old price until it takes
-  the new one.
-- **What about a reopening that has already gone out when the price changes?** It can't be called
-  back. It's held like any other if it has to be sent again. So the team should send the price first.
 - **Should a refused price stop the lines that were sent behind it?** After `ERR bad` or `ERR full` they
   still run, so a team that doesn't wait for each `OK` can reopen nights at their old price. The
   alternative is to close the connection, as `ERR down` does.
@@ -14,10 +8,6 @@
   kept, and sent after everything else, even if they're closures. They also count toward the quotas,
   so 1,000 rooms with daily prices fill them in under three years, and then even a closure gets
   `ERR full`. Nothing removes a room.
-- **How far does "hold up" go in rule 6?** Each partner has limits on its connections and its backlog,
-  but not on its pace. A FETCH delays other writes, by up to about 1.5 s at the team's quotas, and a
-  partner can repeat it. The backlog's quota stops only REJECT, so a partner who goes on confirming
-  every other night can pass it. The alternative is a share of time for each, and to refuse a FETCH.
 
 ## Rules that must always hold
 1. Once my backlog is empty, I have the latest value for every room and night.
@@ -32,6 +22,9 @@
 - A night's price, minimum stay and availability are separate, so closing a night keeps its price.
 - Every `open` counts as a reopening, even if the night wasn't closed. It waits for a pending price,
   but not for a minimum stay.
+- A closure that's lifted before it was sent is cut away, like any overwritten night.
+- A reopening that has gone out isn't recalled when the price changes. It's held like any other if it
+  has to be sent again.
 - Setting a value that a night already has sends it again.
 - A night counts as past once the following day has ended in UTC. Past nights get ranges of their
   own, with closures first and then the earliest.
@@ -54,7 +47,9 @@
 - A SET gets `ERR full` if the latest values would take over 50,000 rooms, 5,000 ranges in one room or
   1,000,000 in all. Past nights count too, and setting them all to one value frees their ranges.
 - A REJECT gets `ERR full` if the partner's backlog has over 10,000 ranges in that room, or 2,000,000
-  in all. The range is then sent again like any that wasn't answered.
+  in all. The range is then sent again like any that wasn't answered. That quota stops only REJECT.
+- "Hold up" in rule 6 is about backlogs, replies and connections. A partner's pace isn't limited, though
+  its requests delay other writes. The remedy for abuse is to remove its token.
 - Wrong tokens from a public address bring `ERR later`, but never for a right one of 16 bytes or more.
-- A connection that's silent for 15 minutes is closed. Until then it's one of its partner's 64, even if
-  the other end has vanished.
+- A partner may have 64 connections. One that's silent for 15 minutes is closed. Until then it counts,
+  even if the other end has vanished.

@@ -78,8 +78,11 @@ connections, and `ERR down` if a change couldn't be saved. The connection is clo
 `ERR unknown` or a failed sign-in. After `ERR down` or no reply, the change may or may not have been
 saved.
 
-**If you're on the team,** send a price and wait for its `OK` before you reopen its nights. Updates
-count in the order that they arrive, so a SET that you send again is a new update.
+**If you're on the team,** send a price and wait for its `OK` before you reopen its nights.
+- Updates count in the order that they arrive, so a SET that you send again is a new update.
+- **A closure that you lift before a partner has collected it is never sent.** If you close nights,
+  change their price and reopen them, such a partner goes on selling at the old price until it takes
+  the new one.
 
 **If you're a partner,** fetch, apply, answer each range, and then fetch again.
 - A batch's ranges can be applied in any order. It's safe to repeat an answer, on any connection.
