@@ -147,6 +147,35 @@ test "if a price can't be saved, the reopening that was sent behind it isn't run
   })
 }
 
+test "a mistyped price holds the reopening behind it, until the team connects again" {
+  with_server(() => {
+    nights = "alpina/double 2030-03-01 2030-03-31 MTWTFSS"
+    for name in ["ann", "sun"] { sign_in(name, name) }
+    for value in ["price 5000", "closed"] { expect send("ann", "SET {nights} {value}") == "OK" }
+    expect send("sun", "FETCH 10") == "OK 2\n1 {nights} closed\n2 {nights} price 5000"
+    for number in 1..=2 { expect send("sun", "CONFIRM {number} alpina/double") == "OK" }
+
+    expect send("ann", "SET {nights} price 99.50\nSET {nights} open") == "ERR bad\nERR held"
+    expect send("sun", "FETCH 10") == "OK 0"
+
+    sign_in("again", "ann")
+    expect send("again", "SET {nights} price 9950\nSET {nights} open") == "OK\nOK"
+    expect send("sun", "FETCH 10") == "OK 1\n3 {nights} price 9950"
+    expect send("sun", "CONFIRM 3 alpina/double") == "OK"
+    expect send("sun", "FETCH 10") == "OK 1\n4 {nights} open"
+  })
+}
+
+test "a refused update holds any room's reopening, but no closure and no other connection" {
+  with_server(() => {
+    for connection in ["first", "second"] { sign_in(connection, "ann") }
+    expect send("first", "SET a/d 2030-03-05 2030-03-01 MTWTFSS price 1") == "ERR empty"
+    expect send("first", "SET b/d 2030-03-01 2030-03-31 MTWTFSS closed") == "OK"
+    expect send("first", "SET c/d 2030-03-01 2030-03-31 MTWTFSS open") == "ERR held"
+    expect send("second", "SET c/d 2030-03-01 2030-03-31 MTWTFSS open") == "OK"
+  })
+}
+
 test "a batch can be answered after a restart, and a rejected range returns in its own time" {
   with_server(() => {
     for name in ["ann", "sun"] { sign_in(name, name) }
