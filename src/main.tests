@@ -176,6 +176,43 @@ test "a refused update holds any room's reopening, but no closure and no other c
   })
 }
 
+// What the team may send, and the reply that it gets on a new connection.
+table Line      | verb: Str | rest: Str                                 | reply: Str {
+  price         | "SET"     | "2100-03-01 2100-03-31 MTWTFSS price 1"   | "OK"
+  min_stay      | "SET"     | "2100-03-01 2100-03-31 MTWTFSS minstay 2" | "OK"
+  closure       | "SET"     | "2100-03-01 2100-03-31 MTWTFSS closed"    | "OK"
+  reopening     | "SET"     | "2100-03-01 2100-03-31 MTWTFSS open"      | "OK"
+  bad_price     | "SET"     | "2100-03-01 2100-03-31 MTWTFSS price 1.5" | "ERR bad"
+  bad_date      | "SET"     | "2100-03-01 2100-03-32 MTWTFSS open"      | "ERR bad"
+  no_nights     | "SET"     | "2100-03-31 2100-03-01 MTWTFSS open"      | "ERR empty"
+  no_value      | " \tSET"  | "2100-03-01 2100-03-31 MTWTFSS"           | "ERR args"
+  not_an_update | "STATUS"  | "SET"                                     | "ERR args"
+}
+
+test "just the reopenings behind a connection's own refused update are held" (lines: [(u8, Line)]) {
+  with_server(() => {
+    for connection in ["ann-0", "ann-1", "ann-2"] { sign_in(connection, "ann") }
+    var has_refusal = Set<Text>(), accepted = 0
+    for index, (sender, line) in lines {
+      connection = "ann-{sender % 3}"
+      expected = if line is :reopening and has_refusal.has(connection) {
+        "ERR held"
+      } else {
+        line.reply
+      }
+
+      expect send(connection, "{line.verb} room-{index} {line.rest}") == expected
+      if expected == "OK" {
+        accepted += 1
+      } else if line is not :not_an_update {
+        has_refusal.add(connection)
+      }
+    }
+
+    expect send("ann-0", "STATUS") == "OK 2\nsky {accepted} 0 0\nsun {accepted} 0 0"
+  })
+}
+
 test "a batch can be answered after a restart, and a rejected range returns in its own time" {
   with_server(() => {
     for name in ["ann", "sun"] { sign_in(name, name) }

@@ -29,6 +29,9 @@ pub fn parse_sign_in(line: [u8]) -> (Role, Text) {
   (Role.from_name(role) else fail Refusal.denied, token)
 }
 
+// Whether a line is meant as a SET, however wrong the rest of it is.
+pub fn is_update(line: [u8]) -> Bool { line.utf8()?.words().first() == "SET" }
+
 pub fn parse(line: [u8]) -> Request {
   text = line.utf8() else fail Refusal.unknown
   words = text.words().list()

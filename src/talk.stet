@@ -7,7 +7,7 @@ import server/saved_state
 import server/slots
 import ./access { Accounts, Caller }
 import ./commands
-import ./protocol
+import ./protocol { Command }
 import ./refusal { Refusal }
 import ./state { database }
 
@@ -42,6 +42,13 @@ pub fn handle_connection(edit connection: listener.Connection, accounts: Account
 }
 
 fn serve(edit connection: listener.Connection, caller: Caller) {
+  // No reopening is run behind a refused update.
+  claim before carry_out(next) {
+    if next is :set(_, change) and change.value is :open {
+      every respond(earlier) failed _ { not protocol.is_update(earlier) }
+    }
+  }
+
   connection.send("OK\n")
   loop {
     request = next_line(edit connection)
@@ -79,12 +86,16 @@ fn respond(line: [u8], caller: Caller) -> Text {
 
   match protocol.parse(line) {
     :status => commands.status(database.state(), caller)
-    :command(command) => database.change(rules.no_caller(), (state, tx) => {
-      // When memory runs short, it's the partners' collecting that frees it.
-      if caller is :partner(_) { tx.allow_when_full() }
-      commands.run(edit state, caller, command, tx.now).text()
-    })
+    :command(command) => carry_out(command, caller)
   }
+}
+
+fn carry_out(command: Command, caller: Caller) -> Text {
+  database.change(rules.no_caller(), (state, tx) => {
+    // When memory runs short, it's the partners' collecting that frees it.
+    if caller is :partner(_) { tx.allow_when_full() }
+    commands.run(edit state, caller, command, tx.now).text()
+  })
 }
 
 // The listener calls this whenever a connection ends, unless handle_connection returned normally.
