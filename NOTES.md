@@ -1,9 +1,6 @@
 # Notes
 
 ## Open questions
-- **Should a refused price stop the lines that were sent behind it?** After `ERR bad` or `ERR full` they
-  still run, so a team that doesn't wait for each `OK` can reopen nights at their old price. The
-  alternative is to close the connection, as `ERR down` does.
 - **Should nights that have passed be dropped?** The spec says "every room and night", so they're
   kept, and sent after everything else, even if they're closures. They also count toward the quotas,
   so 1,000 rooms with daily prices fill them in under three years, and then even a closure gets
@@ -17,6 +14,7 @@
 5. An update that got OK reaches every partner, even if the server crashes.
 6. Only the team changes rates, and no partner can see, clear or hold up another's backlog. The
    replies to my fetches and answers, numbers included, don't depend on what other partners do.
+7. No reopening is accepted behind a refused update on the same connection.
 
 ## Other rules
 - A night's price, minimum stay and availability are separate, so closing a night keeps its price.
@@ -25,6 +23,8 @@
 - A closure that's lifted before it was sent is cut away, like any overwritten night.
 - A reopening that has gone out isn't recalled when the price changes. It's held like any other if it
   has to be sent again.
+- Any refused line whose first word is SET holds its connection's reopenings, and no other line does.
+  That includes a partner's `ERR denied`. A reopening that's malformed or empty is still told so.
 - Setting a value that a night already has sends it again.
 - A night counts as past once the following day has ended in UTC. Past nights get ranges of their
   own, with closures first and then the earliest.

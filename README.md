@@ -78,7 +78,9 @@ connections, and `ERR down` if a change couldn't be saved. The connection is clo
 `ERR unknown` or a failed sign-in. After `ERR down` or no reply, the change may or may not have been
 saved.
 
-**If you're on the team,** send a price and wait for its `OK` before you reopen its nights.
+**If you're on the team,** send a price before you reopen its nights, on the same connection.
+- Once a SET has been refused, every later `open` on that connection gets `ERR held`, whatever its
+  room. Closures, prices and minimum stays still run. Connect again, and send the price and the `open`.
 - Updates count in the order that they arrive, so a SET that you send again is a new update.
 - **A closure that you lift before a partner has collected it is never sent.** If you close nights,
   change their price and reopen them, such a partner goes on selling at the old price until it takes
@@ -113,7 +115,9 @@ newer one, the first and third hold again from when it confirms that range.
 
 **Each request** is proved to do just this.
 - A SET is written into the latest values and every partner's backlog. Unless it can't be saved,
-  the team's SET is refused only if the result would be over a quota.
+  the team's SET is refused only if the result would be over a quota, or as a reopening that's held.
+- Once a SET has been refused, no reopening is run on that connection. Telling that a refused line was
+  a SET is only tested.
 - A new partner's backlog has all the latest values.
 - A FETCH marks just the nights that it lists, under the partner's own next numbers, and loses no others.
   It leaves a rejected night waiting only if that's due within a day.

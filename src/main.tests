@@ -176,6 +176,14 @@ test "a refused update holds any room's reopening, but no closure and no other c
   })
 }
 
+test "an update that's denied holds a reopening like any other" {
+  with_server(() => {
+    sign_in("sun", "sun")
+    expect send("sun", "SET {march} open\nSET {march} open\nSET {march} closed")
+      == "ERR denied\nERR held\nERR denied"
+  })
+}
+
 // What the team may send, and the reply that it gets on a new connection.
 table Line      | verb: Str | rest: Str                                 | reply: Str {
   price         | "SET"     | "2100-03-01 2100-03-31 MTWTFSS price 1"   | "OK"

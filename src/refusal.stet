@@ -8,3 +8,4 @@ pub type Refusal =
   | empty    // No night is between those dates and on those weekdays.
   | missing  // The partner wasn't sent that number, or its latest batch has it for another room.
   | full     // A quota has been reached.
+  | held     // It's a reopening, and an earlier SET on this connection was refused.

@@ -49,10 +49,24 @@ fn serve(edit connection: listener.Connection, caller: Caller) {
     }
   }
 
+  // Nor is anything held without one.
+  claim before respond(holds_reopenings: holds) {
+    if holds {
+      any respond(earlier) failed _ { protocol.is_update(earlier) }
+    }
+  }
+
   connection.send("OK\n")
+  var holds_reopenings = false
   loop {
+    invariant holds_reopenings
+      or every respond(earlier) failed _ { not protocol.is_update(earlier) }
+
     request = next_line(edit connection)
-    reply = respond(request, caller) catch e {
+    reply = respond(request, caller, holds_reopenings) catch e {
+      // The update may have been the price that a later reopening was meant to have.
+      if protocol.is_update(request) { holds_reopenings = true }
+
       match e {
         // The client may be out of step, so its later lines mustn't run as commands.
         Refusal(:unknown) => return connection.send("ERR unknown\n")
@@ -80,12 +94,21 @@ fn sign_in(line: [u8], accounts: Accounts, socket: net.Conn) -> Caller {
   accounts.sign_in(socket, role, token)
 }
 
-fn respond(line: [u8], caller: Caller) -> Text {
+fn respond(line: [u8], caller: Caller, holds_reopenings: Bool) -> Text {
   // A change that the store didn't save is never passed off as a reply.
   claim if succeeds { saved_state.Database.change never failed }
 
+  // A reopening is all that's ever held.
+  claim after protocol.parse(_) returned request {
+    if request is :command(command) {
+      carry_out(command) called
+        or (holds_reopenings and command is :set(_, change) and change.value is :open)
+    }
+  }
+
   match protocol.parse(line) {
     :status => commands.status(database.state(), caller)
+    :command(:set(_, change)) if holds_reopenings and change.value is :open => fail Refusal.held
     :command(command) => carry_out(command, caller)
   }
 }

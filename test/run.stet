@@ -14,6 +14,7 @@ fn fill_room(edit team: listener.Connection) {
   check(edit team, "SET a {night(1)} {night(max_ranges_per_room - 1)} MTWTFSS open", "OK")
   check(edit team, set_price(0), "ERR full")
   check(edit team, set_price(1), "OK")
+  check(edit team, "SET b {night(0)} {night(0)} MTWTFSS open", "ERR held")
 }
 
 fn drain_room(edit partner: listener.Connection) {
