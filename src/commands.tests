@@ -179,6 +179,24 @@ test "a range that's confirmed after a newer batch may have overwritten it, so i
   expect state.ask("sun", "FETCH 9") == "OK 1\n3 a 2027-03-01 2027-03-31 MTWTFSS price 120"
 }
 
+// ## Past nights
+
+test "a room that's full of past nights can be closed once they're forgotten" {
+  var state = State.new()
+  for index in 0..5_000 {
+    night =
+      time.Date.from_day_number(time.Date { year: 2010, month: 1, day: 1 }.day_number() + index)
+    state.update("old/d {night} {night} MTWTFSS price {index}")
+  }
+
+  state.add_partner("sun")
+  closure = "SET old/d 2030-03-01 2030-03-01 MTWTFSS closed"
+  expect state.ask("team", closure) == "ERR full"
+  expect state.ask("team", "FORGET 2024-01-01") == "OK"
+  expect state.ask("team", "STATUS") == "OK 1\nsun 0 0 0"
+  expect state.ask("team", closure) == "OK"
+}
+
 // ## What a partner can learn of another
 
 test "each partner has its own numbers, and can't answer one that only another was sent" {
