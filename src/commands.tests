@@ -197,6 +197,50 @@ test "a room that's full of past nights can be closed once they're forgotten" {
   expect state.ask("team", closure) == "OK"
 }
 
+// A FETCH of single nights that the partner confirms, with the numbers left off.
+fn State.collect(edit self, name: Str, now: Moment) -> List<Text> {
+  lines =
+    @ask(name, "FETCH 1000 1", now).lines()[1..].map(line => line.words().list().map(it => copy it))
+  for words in lines {
+    expect @ask(name, "CONFIRM {words[0]} {words[1]}", now) == "OK"
+  }
+
+  lines.map(words => words[1..].join(" "))
+}
+
+test "after a FORGET, partners get just what they would have got from its date on" {
+  simulate(() => {
+    var kept = state_after([]), highest = 0, now = start + 24h * 30
+    for _ in 0..60 {
+      line = if Sim.below(2) == 0 { any_update() } else { any_request(highest) }
+      reply = kept.ask(if line.starts_with("SET") { "team" } else { "sun" }, line, now)
+      if last_number(reply) is some(number) { highest = number }
+    }
+
+    date = "2027-01-{10 + Sim.below(21)}"
+    var trimmed = copy kept
+    expect trimmed.ask("team", "FORGET {date}", now) == "OK"
+    kept.add_partner("sea")
+    trimmed.add_partner("sea")
+
+    // An answer may be late, or for nights that have gone. Retries fall due over the next day.
+    answer =
+      "{sim.one_of<Text>(["CONFIRM", "REJECT"])} {max(highest - Sim.below(6), 0)} {any_room()}"
+    _ = kept.ask("sun", answer, now)
+    _ = trimmed.ask("sun", answer, now)
+    for _ in 0..4 {
+      for name in ["sea", "sky", "sun"] {
+        expect trimmed.collect(name, now)
+          == kept.collect(name, now).filter(line => line.words().list()[1] >= date)
+      }
+
+      now += 12h
+    }
+
+    expect trimmed.ask("team", "STATUS") == "OK 3\nsea 0 0 0\nsky 0 0 0\nsun 0 0 0"
+  })
+}
+
 // ## What a partner can learn of another
 
 test "each partner has its own numbers, and can't answer one that only another was sent" {

@@ -3,6 +3,8 @@
 import sim
 import tasks
 import time
+import ./commands
+import ./protocol
 import ./nights { Nights, Weekdays }
 import ./rates { Value }
 
@@ -295,6 +297,43 @@ test "a REJECT is refused just while the partner's own backlog is over its quota
   // Confirming always works, and makes room.
   expect state.confirm("sun", 3, "a") is :in_time
   expect state.reject("sun", 1, "a", later) is :in_time
+}
+
+// Runs one of the team's lines in the year 2000.
+fn State.run_line(edit self, line: Str) {
+  :command(command) = protocol.parse(line) else panic("it isn't a command")
+  _ = commands.run(edit self, :team, command, Moment.epoch() + 24h * 11_000)
+}
+
+test "whichever quota past nights have filled, forgetting them makes room" {
+  (rooms, per_room, room) = each(
+    (1, max_ranges_per_room, "room-0"),
+    (max_rooms, 1, "new"),
+    (max_ranges / 1_000, 1_000, "new"),
+  )
+  var state = State { range_count: rooms * per_room }
+  calendar = single_nights(per_room)
+  for index in 0..rooms { state.calendars.put("room-{index}", calendar) }
+  closure = "SET {room} 2030-03-01 2030-03-01 MTWTFSS closed"
+  var draft = copy state
+  expect draft.run_line(closure) fails :full
+
+  state.run_line("FORGET 1999-01-01")
+  state.run_line(closure)
+  expect (state.calendars.size(), state.range_count) == (1, 1)
+}
+
+test "nights that are forgotten no longer count toward a partner's quotas" {
+  var state = State {}
+  state.add_partner("sun")
+  state.set("a", price_change(20_000, 20_030, 1))
+  _ = state.fetch("sun", Limits { ranges: 1, days: 99 }, Moment.epoch())
+  state.splinter("sun", max_backlog, per_room: 1_000)
+  expect state.reject("sun", 1, "a", Moment.epoch()) fails :full
+
+  state.run_line("FORGET 1999-01-01")
+  expect state.backlog_size("sun") == 1
+  expect state.reject("sun", 1, "a", Moment.epoch()) is :in_time
 }
 
 // A test's CPU time is a count of its steps, so this doesn't depend on the machine.
