@@ -1,20 +1,20 @@
 # Notes
 
 ## Open questions
-- **Should nights that have passed be dropped?** The spec says "every room and night", so they're
-  kept, and sent after everything else, even if they're closures. They also count toward the quotas,
-  so 1,000 rooms with daily prices fill them in under three years, and then even a closure gets
-  `ERR full`. Nothing removes a room.
+None.
 
 ## Rules that must always hold
-1. Once my backlog is empty, I have the latest value for every room and night.
+1. Once my backlog is empty, I have the latest value for every room and night that the team hasn't
+   forgotten.
 2. A range that's sent to me again never overwrites a newer value.
 3. I'm never told to reopen a night before I've confirmed its pending price change.
 4. I get closures first and then the nearest stays, and never more than I asked for.
-5. An update that got OK reaches every partner, even if the server crashes.
+5. An update that got OK reaches every partner, even if the server crashes, apart from the nights
+   that the team has forgotten.
 6. Only the team changes rates, and no partner can see, clear or hold up another's backlog. The
    replies to my fetches and answers, numbers included, don't depend on what other partners do.
 7. No reopening is accepted behind a refused update on the same connection.
+8. FORGET never changes a night on or after its date, or a night that isn't past.
 
 ## Other rules
 - A night's price, minimum stay and availability are separate, so closing a night keeps its price.
@@ -27,7 +27,9 @@
   That includes a partner's `ERR denied`. A reopening that's malformed or empty is still told so.
 - Setting a value that a night already has sends it again.
 - A night counts as past once the following day has ended in UTC. Past nights get ranges of their
-  own, with closures first and then the earliest.
+  own, with closures first and then the earliest. The clock alone never drops them.
+- FORGET leaves no mark, so a forgotten night may be SET again like one that never was. Its old price
+  is no longer pending, and doesn't hold a reopening.
 - Ranges that tie go in the order of their rooms' names, and then availability, price, minimum stay.
 - A range is sent with its dates trimmed to its own nights, and only the weekdays that occur in it.
 - No two ranges of a batch could be sent as one, unless that would be over the partner's limit on days
@@ -42,10 +44,11 @@
 - Each partner's ranges are numbered 1, 2, 3 and so on, and one who is removed and comes back goes on
   from its last number. In data from when partners shared a counter, a new partner starts where that
   counter stopped, and a partner's numbers from before then all count as its own.
-- Only the latest batch's rooms are kept, so a late answer is accepted for any room that has rates. It's
-  the room that a late CONFIRM names that's sent again.
+- Only the latest batch's rooms are kept, so a late answer is accepted for any room that has rates, and
+  gets `ERR missing` if the whole room has been forgotten. It's the room that a late CONFIRM names
+  that's sent again.
 - A SET gets `ERR full` if the latest values would take over 50,000 rooms, 5,000 ranges in one room or
-  1,000,000 in all. Past nights count too, and setting them all to one value frees their ranges.
+  1,000,000 in all. Past nights count until they're forgotten.
 - A REJECT gets `ERR full` if the partner's backlog has over 10,000 ranges in that room, or 2,000,000
   in all. The range is then sent again like any that wasn't answered. That quota stops only REJECT.
 - "Hold up" in rule 6 is about backlogs, replies and connections. A partner's pace isn't limited, though

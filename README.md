@@ -62,6 +62,7 @@ is on disk before it gets its reply.
 |-|-|-|
 | anyone | `AUTH team token` or `AUTH partner token` | Signs in. It has to be the first line. |
 | team | `SET room first last weekdays value` | Queues a change for every partner. |
+| team | `FORGET date` | Drops every night before that date, in every room and every backlog. The date can't be later than yesterday in UTC. |
 | partner | `FETCH ranges [days]` | Lists a batch of at most that many ranges, each spanning at most that many days. A line is a number and then SET's arguments. |
 | partner | `CONFIRM number room` | Says that the range has been applied. |
 | partner | `REJECT number room [seconds]` | Asks for its nights again after that long: 60 by default, and 86,400 at most. |
@@ -85,6 +86,8 @@ saved.
 - **A closure that you lift before a partner has collected it is never sent.** If you close nights,
   change their price and reopen them, such a partner goes on selling at the old price until it takes
   the new one.
+- Past nights count toward the quotas until you FORGET them, which works even after `ERR full`.
+  Partners aren't told, and never get those that they had yet to collect.
 
 **If you're a partner,** fetch, apply, answer each range, and then fetch again.
 - A batch's ranges can be applied in any order. It's safe to repeat an answer, on any connection.
@@ -93,6 +96,7 @@ saved.
 - Don't apply a range once you've fetched a newer batch. If you do, confirm it anyway: you get
   `OK late`, and the whole room is sent again. Your numbers are your own and only rise, so you can
   also skip a range whose number is lower than one that you've applied. Don't confirm one that you skip.
+- You can answer a range of your latest batch even if the team has forgotten its nights since.
 - An empty batch doesn't mean an empty backlog, since rejected ranges may still be waiting.
 
 ## What's proved, and what's tested

@@ -1,7 +1,7 @@
 // The changes to one room that one partner has yet to confirm. A newer change cuts its nights out
 // of every older one, so a backlog only ever holds the latest values.
 import server/store
-import ./nights { Nights }
+import ./nights { Night, Nights }
 import ./rates { Change, Value }
 
 // The longest that a partner can ask for a rejected range to wait.
@@ -53,6 +53,41 @@ pub fn Backlog.set(edit self, change: Change) {
   claim is_written(@entries, old @entries, Entry { nights: change.nights, value: change.value })
 
   @entries = written_over(@entries, Entry { nights: change.nights, value: change.value })
+}
+
+// Whether `after` is `before` without the nights before this date.
+pub spec fn is_forgotten(after: [Entry], before: [Entry], date: Night) -> Bool {
+  every night: Int, value: Value, status: Status {
+    holds(after, night, value, status) == (night >= date and holds(before, night, value, status))
+  }
+}
+
+pub fn Backlog.begins_before(self, date: Night) -> Bool {
+  claim result or is_forgotten(@entries, @entries, date)
+
+  @entries.any(entry => entry.nights.first < date)
+}
+
+// Drops the nights before this date. What's left of a range may now fit a neighbor.
+pub fn Backlog.forget(edit self, date: Night) {
+  claim is_forgotten(@entries, old @entries, date)
+
+  var kept = List<Entry>(), trimmed = List<Entry>()
+  for done, entry in @entries {
+    invariant every night: Int, value: Value, status: Status {
+      (holds(kept, night, value, status) or holds(trimmed, night, value, status))
+        == (night >= date and holds(@entries[..done], night, value, status))
+    }
+
+    if entry.nights.first >= date {
+      kept.push(entry)
+    } else if entry.nights.between(date, entry.nights.last) is some(rest) {
+      trimmed.push(Entry { ..entry, nights: rest })
+    }
+  }
+
+  add_all_joined(edit kept, trimmed)
+  @entries = kept
 }
 
 // ## Sending

@@ -113,7 +113,7 @@ pub fn end_of(night: Night) -> Moment {
 }
 
 // The earliest night that isn't past.
-fn first_on_sale(now: Moment) -> Int {
+pub fn first_on_sale(now: Moment) -> Int {
   claim every night: Int { (night < result) == is_past(night, now) }
 
   now.micros().floor_div(micros_per_day) - days_on_sale + 1

@@ -1,6 +1,7 @@
 // Carries out requests, and decides who may make each. Nothing here waits. A command edits a draft
 // of the State, which is discarded if the command is refused.
 import ./access { Caller }
+import ./batch
 import ./protocol { Command }
 import ./refusal { Refusal }
 import ./state { Numbered, State, Timing, offers_of }
@@ -8,7 +9,7 @@ import ./state { Numbered, State, Timing, offers_of }
 pub type Reply = updated | batch(List<Numbered>) | answered(Timing)
 
 pub spec fn is_allowed(caller: Caller, command: Command) -> Bool {
-  (caller is :team) == (command is :set(_, _))
+  (caller is :team) == (command is :set(_, _) | :forget(_))
 }
 
 // Whether the reply and the new state are what this command calls for.
@@ -23,6 +24,9 @@ pub spec fn is_carried_out(
   match (caller, command, reply) {
     (:team, :set(room, change), :updated) =>
       after.is_updated(before, room, change) and after.keeps_schedule(before)
+    (:team, :forget(date), :updated) => batch.is_past(date - 1, now)
+      and after.has_forgotten(before, date)
+      and after.keeps_schedule(before)
     (:partner(name), :fetch(limits), :batch(sent)) => after.is_fetched(before, name, sent, now)
       and before.is_best_batch(name, offers_of(sent), limits, now)
       and after.stays_on_schedule(before, name, now)
@@ -49,10 +53,12 @@ pub fn run(edit state: State, caller: Caller, command: Command, now: Moment) -> 
     is_carried_out(state, old state, caller, command, result, now)
   }
 
-  // A request is refused only for a quota, for a range that wasn't sent, or for its caller's role.
+  // A request is refused only for a quota, for a night that isn't past, for a range that wasn't
+  // sent, or for its caller's role.
   claim match (caller, command) {
     (:team, :set(room, change)) =>
       state.has_drafted(old state, room, change) and fails == state.is_over_quota(room)
+    (:team, :forget(date)) => succeeds == batch.is_past(date - 1, now)
     (:partner(_), :fetch(_)) => succeeds
     (:partner(name), :confirm(number, room)) =>
       succeeds == (old state).expects_answer(name, number, room)
@@ -62,7 +68,7 @@ pub fn run(edit state: State, caller: Caller, command: Command, now: Moment) -> 
     else => fails
   }
 
-  // Only the team changes rates, and that's all that it does.
+  // Only the team changes or forgets rates, and that's all that it does.
   claim (fails :denied) == not is_allowed(caller, command)
 
   // Whatever a partner asks for, it changes only its own rows.
@@ -73,12 +79,16 @@ pub fn run(edit state: State, caller: Caller, command: Command, now: Moment) -> 
       state.set(room, change)
       :updated
     }
+    (:team, :forget(date)) => {
+      state.forget(date, now)
+      :updated
+    }
     (:partner(name), :fetch(limits)) => :batch(state.fetch(name, limits, now))
     (:partner(name), :confirm(number, room)) => :answered(state.confirm(name, number, room))
     (:partner(name), :reject(number, room, delay)) =>
       :answered(state.reject(name, number, room, now + delay))
-    (:team, :fetch(_) | :confirm(_, _) | :reject(_, _, _)) | (:partner(_), :set(_, _)) =>
-      fail Refusal.denied
+    (:team, :fetch(_) | :confirm(_, _) | :reject(_, _, _))
+      | (:partner(_), :set(_, _) | :forget(_)) => fail Refusal.denied
   }
 }
 

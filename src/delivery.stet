@@ -1,6 +1,6 @@
-// Proves rules 1 to 4 of NOTES.md, in whatever order things happen. A Delivery holds the server's
-// real State, and edits it only by the calls that talk.stet and main.stet make. Beside it, it
-// tracks what one partner has for one field of one night of one room, each of which may be any.
+// Proves rules 1 to 4 and 8 of NOTES.md, in whatever order things happen. A Delivery holds the
+// server's real State, and edits it only by the calls that talk.stet and main.stet make. Beside it,
+// it tracks what one partner has for one field of one night of one room, each of which may be any.
 // None of this is built into the server.
 import ./access { Caller }
 import ./backlog { Status, holds }
@@ -15,7 +15,7 @@ data Sent { number: Int, value: Value }
 
 // What the team and the partner know, without looking at the server.
 data Outside {
-  latest: Value? = none,      // What the team last got OK for.
+  latest: Value? = none,      // What the team last got OK for, unless it's forgotten.
   at_partner: Value? = none,  // What the partner's own system has.
   newest: Sent? = none,       // The last range that the partner was sent for this night.
   is_applied: Bool = false,   // Whether it has applied that range.
@@ -128,6 +128,7 @@ fn attempt(edit state: State, caller: Caller, command: Command, now: Moment) -> 
 pub fn Delivery.request(edit self, caller: Caller, command: Command, now: Moment) {
   match command {
     :set(room, change) => @set(caller, room, change, now)
+    :forget(date) => @forget(caller, date, now)
     :fetch(limits) if caller == :partner(@cell.partner) => _ = @fetch(limits, now)
     :fetch(limits) => @fetch_as_other(caller, limits, now)
     :confirm(number, room) => @confirm(caller, number, room, now)
@@ -159,6 +160,21 @@ proof fn update_keeps_values(
   } else {
     cell.has_values(after, outside)
   }
+}
+
+fn Delivery.forget(edit self, caller: Caller, date: Night, now: Moment) {
+  // **Rule 8.** Nothing changes for a night from that date on, or for one that isn't past.
+  claim if @cell.night >= date or not batch.is_past(@cell.night, now) {
+    @outside == old @outside and every value: Value, status: Status {
+      holds(@state.calendar(@cell.room), @cell.night, value, status)
+          == holds((old @state).calendar(@cell.room), @cell.night, value, status)
+        and holds(@state.pending(@cell.partner, @cell.room), @cell.night, value, status)
+          == holds((old @state).pending(@cell.partner, @cell.room), @cell.night, value, status)
+    }
+  }
+
+  if attempt(edit @state, caller, :forget(date), now) is none { return }
+  if @cell.night < date { @outside.latest = none }
 }
 
 pub fn Delivery.fetch(edit self, limits: Limits, now: Moment) -> List<Numbered> {

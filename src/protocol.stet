@@ -12,6 +12,7 @@ pub type Request = status | command(Command)
 // A request that changes the saved data.
 pub type Command =
   | set(room: Room, change: Change)
+  | forget(date: Night)
   | fetch(Limits)
   | confirm(number: Int, room: Room)
   | reject(number: Int, room: Room, delay: Duration)
@@ -44,6 +45,7 @@ pub fn parse(line: [u8]) -> Request {
 
       :command(:set(parse_room(room), change))
     }
+    ["FORGET", date] => :command(:forget(parse_night(date)))
     ["FETCH", ranges] => :command(:fetch(limits(parse_limit(ranges), Int.max_value())))
     ["FETCH", ranges, days] => :command(:fetch(limits(parse_limit(ranges), parse_limit(days))))
     ["CONFIRM", number, room] => :command(:confirm(parse_number(number), parse_room(room)))
@@ -52,7 +54,7 @@ pub fn parse(line: [u8]) -> Request {
     ["REJECT", number, room, seconds] =>
       :command(:reject(parse_number(number), parse_room(room), parse_delay(seconds)))
     ["STATUS"] => :status
-    ["SET" | "FETCH" | "CONFIRM" | "REJECT" | "STATUS", ..] => fail Refusal.args
+    ["SET" | "FORGET" | "FETCH" | "CONFIRM" | "REJECT" | "STATUS", ..] => fail Refusal.args
     else => fail Refusal.unknown
   }
 }

@@ -1,10 +1,11 @@
 // The saved data.
-part fetching
+part fetching, forgetting
 
 import server/saved_state
 import server/store
 import ./backlog { Backlog, Entry, Status, holds }
 import ./batch { Limits, Offer }
+import ./nights { Night }
 import ./rates { Change, Room, Value }
 import ./refusal { Refusal }
 import ./schedule { Scheduled }
@@ -338,8 +339,9 @@ fn Partner.timing(self, number: Int, room: Room) -> Timing? {
   if @rooms.get(number - @first_number) == room { :in_time } else { none }
 }
 
+// A range of the latest batch can be answered even if its room has been forgotten since.
 pub spec fn State.expects_answer(self, partner: Text, number: Int, room: Room) -> Bool {
-  @has_room(room) and (@is_old(partner, number) or @is_current(partner, number, room))
+  @is_current(partner, number, room) or (@is_old(partner, number) and @has_room(room))
 }
 
 fn State.timing(self, partner: Str, number: Int, room: Room) -> Timing {
@@ -349,8 +351,8 @@ fn State.timing(self, partner: Str, number: Int, room: Room) -> Timing {
     fails :missing
   }
 
-  if not @calendars.has(room) { fail Refusal.missing }
   timing = @partners.read(partner, latest => latest.timing(number, room)) else not_enrolled()
+  if timing == :late and not @calendars.has(room) { fail Refusal.missing }
   timing else fail Refusal.missing
 }
 

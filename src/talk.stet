@@ -115,8 +115,8 @@ fn respond(line: [u8], caller: Caller, holds_reopenings: Bool) -> Text {
 
 fn carry_out(command: Command, caller: Caller) -> Text {
   database.change(rules.no_caller(), (state, tx) => {
-    // When memory runs short, it's the partners' collecting that frees it.
-    if caller is :partner(_) { tx.allow_when_full() }
+    // When memory runs short, it's collecting and forgetting that free it.
+    if caller is :partner(_) or command is :forget(_) { tx.allow_when_full() }
     commands.run(edit state, caller, command, tx.now).text()
   })
 }
