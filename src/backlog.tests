@@ -76,6 +76,22 @@ test "a rejected range comes back after its wait, without the nights that have c
   expect not backlog.can_send(change(0, 19, :price(100)))
 }
 
+test "a range that straddles a forgotten date keeps its number or its retry time" {
+  status = each(Status.waiting, Status.sent(7), Status.rejected(now + 1m))
+  var backlog = backlog_of([change(0, 9, :closed), change(0, 30, :price(100), weekends)])
+  backlog.entries = with_status(backlog.entries, status)
+  backlog.forget(11)
+  expect backlog.entries
+    == [Entry { nights: change(16, 30, :open, weekends).nights, value: :price(100), status }]
+}
+
+test "what's left after forgetting is joined" {
+  var backlog = backlog_of([change(4, 59, :closed, weekends), change(32, 59, :closed, workdays)])
+  expect backlog.entries.size == 2
+  backlog.forget(32)
+  expect backlog.changes() == [change(32, 59, :closed)]
+}
+
 test "a reopening is held for just the nights whose price is waiting, sent or rejected" {
   var backlog = backlog_of([change(10, 19, :price(100)), change(0, 19, :open)])
   expect backlog.ready() == [change(10, 19, :price(100)), change(0, 9, :open)]
@@ -166,6 +182,7 @@ test "whatever a backlog holds, the work on it grows in step with its size" {
     within_budget(edit backlog, it => it.reject(1, now))
     within_budget(edit backlog, it => it.release(now))
     within_budget(edit backlog, it => { _ = it.ready() })
+    within_budget(edit backlog, it => it.forget(Sim.below(5_000)))
   })
 }
 
@@ -178,6 +195,8 @@ test "no two entries could be joined after a step that changes many at once" {
     backlog.release(now)
     backlog.expect_joined()
     backlog_with(backlog.ready()).expect_joined()
+    backlog.forget(Sim.below(100))
+    backlog.expect_joined()
   })
 }
 

@@ -197,6 +197,52 @@ test "a room that's full of past nights can be closed once they're forgotten" {
   expect state.ask("team", closure) == "OK"
 }
 
+test "only the team may FORGET, and only nights that are past" {
+  now = each(start, start + 24h - 1us)
+  var state = state_after(["a 2027-01-01 2027-01-31 MTWTFSS closed"])
+  for (name, line, refusal) in [
+    ("team", "FORGET 2027-01-06", "bad"),
+    ("team", "FORGET 9999-12-31", "bad"),
+    ("team", "FORGET 2021-02-29", "bad"),
+    ("team", "FORGET", "args"),
+    ("team", "FORGET a 2020-01-01", "args"),
+    ("sun", "FORGET 2020-01-01", "denied"),
+    ("sun", "FORGET 2027-01-06", "denied"),
+  ] {
+    expect state.ask(name, line, now) == "ERR {refusal}"
+  }
+
+  for date in ["0000-01-01", "2027-01-05", "2027-01-05"] {
+    expect state.ask("team", "FORGET {date}", now) == "OK"
+  }
+
+  expect state.ask("sun", "FETCH 9", now) == "OK 1\n1 a 2027-01-05 2027-01-31 MTWTFSS closed"
+}
+
+test "a range of the latest batch can be answered once its room is forgotten" {
+  var state = state_after(["a/d 2020-01-01 2020-01-31 MTWTFSS price 9000"])
+  expect state.ask("sun", "FETCH 10") == "OK 1\n1 a/d 2020-01-01 2020-01-31 MTWTFSS price 9000"
+  expect state.ask("team", "FORGET 2021-01-01") == "OK"
+  expect state.ask("sun", each("REJECT 1 a/d 0", "CONFIRM 1 a/d")) == "OK"
+  expect state.ask("sun", "STATUS") == "OK 1\nsun 0 0 0"
+  expect state.ask("sun", "FETCH 10") == "OK 0"
+}
+
+test "a forgotten night can be set again, and no older answer clears it or adds to it" {
+  var state = state_after(["a 2020-01-01 2020-01-31 MTWTFSS price 9000"])
+  expect state.ask("sun", "FETCH 9") == "OK 1\n1 a 2020-01-01 2020-01-31 MTWTFSS price 9000"
+  expect state.ask("team", "FORGET 2021-01-01") == "OK"
+  again = "a 2020-01-06 2020-01-12 MTWTFSS price 9000"
+  state.update(again)
+  expect state.ask("sun", "CONFIRM 1 a") == "OK"
+  expect state.ask("sun", "FETCH 9") == "OK 1\n2 {again}"
+  expect state.ask("sun", "CONFIRM 1 a") == "OK late"
+  expect state.ask("sun", "FETCH 9") == "OK 1\n3 {again}"
+
+  expect state.ask("team", "FORGET 2021-01-01") == "OK"
+  expect state.ask("sun", "CONFIRM 2 a") == "ERR missing"
+}
+
 // A FETCH of single nights that the partner confirms, with the numbers left off.
 fn State.collect(edit self, name: Str, now: Moment) -> List<Text> {
   lines =

@@ -65,6 +65,7 @@ type ModelPartner {
 type World {
   state: State = State {},
   latest: Map<Cell, Value> = Map(),
+  forgotten: Set<Cell> = Set(),  // Those that haven't been set again.
   partners: Map<Text, ModelPartner> = Map(),
   now: Moment = Moment.epoch(),
 }
@@ -89,10 +90,28 @@ fn World.update(edit self) {
   @state.set(room, Change { nights: Nights.of(first, last, weekdays) else return, value })
   for night in listed(first, last, weekdays) {
     @latest[cell(room, night, value)] = value
+    @forgotten.swap_remove(cell(room, night, value))
     for name in @partners.keys() {
       @partners[name].pending[cell(room, night, value)] = Pending {}
     }
   }
+}
+
+fn World.forget(edit self, date: Int) {
+  if date > time.date(@now).day_number() - 1 {
+    expect @state.forget(date, @now) fails :bad
+    return
+  }
+
+  @state.forget(date, @now)
+  @forgotten.extend(@latest.keys().filter(key => key.1 < date))
+  @latest.retain((key, _) => key.1 >= date)
+  for name in @partners.keys() { @partners[name].pending.retain((key, _) => key.1 >= date) }
+
+  // Only what's left counts toward the quotas.
+  calendars = @state.calendars.all().values()
+  expect calendars.size == Set.of(@latest.keys().map(key => key.0)).size
+  expect @state.range_count == calendars.sum(calendar => calendar.entries.size)
 }
 
 // Lower is more urgent.
@@ -158,6 +177,12 @@ fn World.answer(edit self, name: Str, index: Int, delay: Duration?) {
   is_late = range.number < partner.batch_start
   unchanged = range.cells().filter(key => partner.pending.get(key)?.number == range.number)
 
+  if is_late and not @latest.any((key, _) => key.0 == room) {
+    expect @state.reject(name, range.number, room, @now) fails :missing
+    expect @state.confirm(name, range.number, room) fails :missing
+    return
+  }
+
   if delay is some(wait) {
     expect (@state.reject(name, range.number, room, @now + wait) is :late) == is_late
     if is_late { return }
@@ -176,7 +201,7 @@ fn World.answer(edit self, name: Str, index: Int, delay: Duration?) {
 fn World.step(edit self) {
   name = sim.one_of(@partners.keys())
   unanswered = @partners[name].unanswered.size
-  match Sim.below(21) {
+  match Sim.below(22) {
     0..=5 => @update()
     6..=9 => @fetch(name, Limits { ranges: 1 + Sim.below(5), days: 1 + Sim.below(night_count) })
     10..=14 if unanswered > 0 => @answer(name, unanswered - 1, none)
@@ -184,6 +209,7 @@ fn World.step(edit self) {
     16 | 17 if unanswered > 0 => @answer(name, Sim.below(unanswered), 12h * Sim.below(3))
     18 => @now += 12h * Sim.below(4)
     19 => @now = Moment.epoch() + 12h * (Sim.below(4 * night_count) - night_count)
+    20 => @forget(Sim.below(night_count + 1))
     else => @join(sim.one_of(partner_names))
   }
 
@@ -213,6 +239,7 @@ test "every batch is what the model allows, and an empty backlog means the lates
     world.now += 24h
     for name in world.partners.keys() {
       world.drain(name)
+      world.partners[name].applied.retain((key, _) => not world.forgotten.has(key))
       expect world.partners[name].applied == world.latest
     }
   })
