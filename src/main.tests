@@ -1,8 +1,8 @@
 // These tests run the real main on a simulated network, disk and clock.
 import tasks
 import server/scenarios {
-  checkpoint, close, move_clock, power_loss, send_sigterm, set_disk_fault, wait, start, stored_rows,
-  write_bytes,
+  checkpoint, close, kill, move_clock, power_loss, send_sigterm, set_disk_fault, wait, start,
+  stored_rows, write_bytes,
 }
 
 with scenarios
@@ -176,6 +176,14 @@ test "a refused update holds any room's reopening, but no closure and no other c
   })
 }
 
+test "a refused FORGET holds nothing, and a FORGET doesn't lift a hold" {
+  with_server(() => {
+    sign_in("ann", "ann")
+    expect send("ann", "FORGET 2100-01-01\nSET {march} open") == "ERR bad\nOK"
+    expect send("ann", "SET\nFORGET 2020-01-01\nSET {march} open") == "ERR args\nOK\nERR held"
+  })
+}
+
 test "an update that's denied holds a reopening like any other" {
   with_server(() => {
     sign_in("sun", "sun")
@@ -287,6 +295,57 @@ test "when a partner fetches on two connections at once, only the later batch co
   })
 }
 
+const january = "a/d 2020-01-01 2020-01-31 MTWTFSS price 9000"
+const late_january = "a/d 2020-01-15 2020-01-31 MTWTFSS price 9000"
+
+test "neither a restart nor a new partner brings a forgotten night back" {
+  with_server(() => {
+    sign_in("ann", "ann")
+    expect send("ann", "SET {january}\nFORGET 2020-01-15") == "OK\nOK"
+    kill()
+    start(["PARTNER_TOKENS=sun:sun-0123456789abcdef,sea:sea-0123456789abcdef"])
+    for name in ["sun", "sea"] {
+      sign_in(name, name)
+      expect send(name, "FETCH 10") == "OK 1\n1 {late_january}"
+    }
+  })
+}
+
+test "a FORGET that races with answers leaves just the later nights" {
+  with_server(() => {
+    for name in ["ann", "sun", "sky"] { sign_in(name, name) }
+    expect send("ann", "SET {january}") == "OK"
+    expect send("sun", "FETCH 9\nFETCH 9") == "OK 1\n1 {january}\nOK 1\n2 {january}"
+    expect send("sky", "FETCH 9") == "OK 1\n1 {january}"
+
+    requests: List<(Text, Text)> = [
+      ("ann", "FORGET 2020-01-15"),
+      ("sun", "CONFIRM 1 a/d"),
+      ("sky", "REJECT 1 a/d 0"),
+    ]
+    replies = simulate(only: [], () => tasks.map(requests, ((name, line)) => send(name, line)))
+    expect replies == ["OK", "OK late", "OK"]
+    expect send("sun", "FETCH 9") == "OK 1\n3 {late_january}"
+    expect send("sky", "FETCH 9") == "OK 1\n2 {late_january}"
+  })
+}
+
+test "a FORGET with nothing left to drop waits for the one that's still being saved" {
+  with_server(() => {
+    for connection in ["first", "second"] { sign_in(connection, "ann") }
+    expect send("first", "SET {january}") == "OK"
+    set_disk_fault(:slow(2s))
+    expect write_bytes("first", "FORGET 2021-01-01\n", 100ms).bytes().is_empty()
+    expect send("second", "FORGET 2021-01-01") == "OK"
+
+    power_loss()
+    set_disk_fault(:ok)
+    start([])
+    sign_in("reader", "ann")
+    expect send("reader", "STATUS") == "OK 2\nsky 0 0 0\nsun 0 0 0"
+  })
+}
+
 const century = 24h * 36_525
 
 test "a closure goes first again once a clock that was ahead is put right" {
@@ -333,6 +392,21 @@ test "whatever fails, an update reaches every partner or none, and one that got 
     status = send("reader", "STATUS")
     was_saved = status == "OK 2\nsky 1 0 0\nsun 1 0 0"
     was_dropped = status == "OK 2\nsky 0 0 0\nsun 0 0 0"
+    expect was_saved or (was_dropped and reply != "OK")
+  })
+}
+
+test "whatever fails, nights are forgotten everywhere or nowhere, and stay so after an OK" {
+  with_server(() => {
+    sign_in("writer", "ann")
+    expect send("writer", "SET {january}") == "OK"
+    reply = simulate(() => send("writer", "FORGET 2021-01-01"))
+
+    sign_in("reader", "ann")
+    status = send("reader", "STATUS")
+    rooms = stored_rows("calendars").size
+    was_saved = rooms == 0 and status == "OK 2\nsky 0 0 0\nsun 0 0 0"
+    was_dropped = rooms == 1 and status == "OK 2\nsky 1 0 0\nsun 1 0 0"
     expect was_saved or (was_dropped and reply != "OK")
   })
 }
