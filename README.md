@@ -135,8 +135,11 @@ newer one, the first and third hold again from when it confirms that range.
   its own role.
 - Only the team changes rates, and a partner's request changes only that partner's own data.
 - A partner's STATUS counts no other partner's backlog.
-- The reply to a CONFIRM or a REJECT doesn't depend on any other partner (src/privacy.stet). That the
-  total for its quota counts only its own ranges is only tested.
+- The reply to a CONFIRM or a REJECT depends only on the rates, the partner's own rows and the total that
+  the store's index keeps under its name (src/privacy.stet). No rival's backlog is indexed under that
+  name. That the store adds up just those backlogs is only tested, because it states its promise for
+  `sum_by` in private terms, which a proof can't relate to a table's rows. Adding them up here would
+  make every REJECT read up to 50,000 rows.
 
 **Where the proofs stop.** They run from a request that has been parsed to a reply that has yet to be
 written out, and are about calls that return. They take the store's word for its tables and indexes,

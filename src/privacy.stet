@@ -16,14 +16,15 @@ fn outcome(edit state: State, partner: Text, command: Command, now: Moment) -> O
   :replied(reply)
 }
 
-// Whether two servers have the same rates, and the same rows and total for this partner. Their
-// other partners may be anyone, and have done anything.
+// Whether two servers have the same rates, and the same rows and index total under this partner's
+// name. Their other partners may be anyone, and have done anything. The total follows from the
+// rows, but the store doesn't promise that in terms that a proof can use.
 spec fn look_alike(one: State, other: State, partner: Text) -> Bool {
   (every room: Room {
     one.has_room(room) == other.has_room(room)
       and one.pending(partner, room) == other.pending(partner, room)
   })
-    and one.backlog_size(partner) == other.backlog_size(partner)
+    and one.own_total(partner) == other.own_total(partner)
     and every number: Int, room: Room {
       one.is_old(partner, number) == other.is_old(partner, number)
         and one.is_current(partner, number, room) == other.is_current(partner, number, room)

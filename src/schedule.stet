@@ -27,6 +27,11 @@ pub data Indexes {
 
 pub Indexes is store.Indexes<(Text, Room), Scheduled> {
   fn add_keys(edit self, key: (Text, Room), row: Scheduled) {
+    // A backlog counts toward its own partner's total, and nobody else's.
+    claim every name: Text {
+      @range_count.has(name) == (name == key.0 or (old @range_count).has(name))
+    }
+
     if row.rank is some((tier, night)) { @rank.add((key.0, tier, night)) }
     if row.review_at is some(moment) { @review_at.add((key.0, moment)) }
     @reviewed_at.add((key.0, row.reviewed_at))

@@ -67,6 +67,12 @@ pub spec fn State.pending(self, partner: Text, room: Room) -> [Entry] {
   if @backlogs.row((partner, room)) is some(row) { row.backlog.entries } else { [] }
 }
 
+// The total of ranges that the store's index keeps under this partner's name. Claims use this and
+// never `backlog_size`, so that they notice if that counts anything else.
+pub spec fn State.own_total(self, partner: Text) -> Int {
+  @backlogs.sum_by(it => it.range_count, partner)
+}
+
 // The number of the next range that this partner is sent, even if it has yet to be added.
 pub spec fn State.next_number(self, partner: Text) -> Int {
   if @partners.row(partner) is some(latest) {
@@ -219,7 +225,9 @@ pub fn State.counts(self, partner: Str) -> Counts {
 }
 
 // The number of ranges in all of the partner's rooms together.
-pub fn State.backlog_size(self, partner: Text) -> Size {
+fn State.backlog_size(self, partner: Text) -> Size {
+  claim result == @own_total(partner)
+
   @backlogs.sum_by(it => it.range_count, partner)
 }
 
@@ -413,8 +421,7 @@ pub spec fn State.is_rejected(
 
 pub spec fn State.may_reject(self, partner: Text, number: Int, room: Room) -> Bool {
   @is_old(partner, number)
-    or (@backlog_size(partner) <= max_backlog
-      and @pending(partner, room).size <= max_backlog_per_room)
+    or (@own_total(partner) <= max_backlog and @pending(partner, room).size <= max_backlog_per_room)
 }
 
 pub fn State.reject(edit self, partner: Str, number: Int, room: Room, until: Moment) -> Timing {

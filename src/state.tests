@@ -326,6 +326,19 @@ test "a REJECT is refused just while the partner's own backlog is over its quota
   expect state.reject("sun", 1, "a", later) is :in_time
 }
 
+test "a rival whose backlog is over its quota doesn't get a partner's REJECT refused" {
+  var state = State {}
+  for name in ["sea", "sun"] { state.add_partner(name) }
+  state.set("a", price_change(0, 30, 1))
+  limits = Limits { ranges: 1, days: 1 }
+  expect state.fetch("sea", limits, Moment.epoch()).size == 1
+  state.splinter("sea", 2_000_000, per_room: 1_000)
+  expect state.reject("sea", 1, "a", Moment.epoch() + 1m) fails :full
+
+  expect state.fetch("sun", limits, Moment.epoch()).size == 1
+  expect state.reject("sun", 1, "a", Moment.epoch() + 1m) is :in_time
+}
+
 // Runs one of the team's lines in the year 2000.
 fn State.run_line(edit self, line: Str) {
   :command(command) = protocol.parse(line) else panic("it isn't a command")
