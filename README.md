@@ -14,8 +14,13 @@ collects batches at its own pace, with closures and the nearest stays first.
 Each variable is a list of `name:token` pairs, with commas between them. Make real tokens from 16
 random bytes. The partners are those in PARTNER_TOKENS when the server starts: a new one begins with
 all the latest values in its backlog, and one that's left out loses its backlog. There's no TLS, so
-put a tunnel or a proxy in front of it on a network that you don't trust. Allow about 200 MB of memory
-for each partner whose backlog may reach its quota. An earlier build won't open this one's data.
+put a tunnel or a proxy in front of it on a network that you don't trust. An earlier build won't open
+this one's data.
+
+Allow about 200 MB of memory for each million ranges, counting the latest values (a million at most)
+and every partner's backlog (two million at its quota). Most of that is for FORGET, which is one change
+and may write them all again. It then takes nearly a second for each million, and other changes wait.
+If memory runs out, it drops nothing and its connection is reset.
 
 The team prices March, raises its weekends, and closes two nights in August. `>` is what's sent.
 
@@ -157,7 +162,7 @@ a good one: that each range is still waiting as it's marked, and that the index 
   use the code's own definitions of those. src/state.tests has a night-by-night model that doesn't.
 - The order of ranges that tie, and that a backlog's own neighbors are all joined.
 - That the work on a backlog grows in step with its size, and the limit on a partner's connections.
-- That the server works at its quotas, by test/run.stet and slow/largest.stet.
+- That the server works at its quotas, by test/run.stet and the scripts in slow/.
 
 ## The code
 
