@@ -101,14 +101,16 @@ saved.
 - Don't apply a range once you've fetched a newer batch. If you do, confirm it anyway: you get
   `OK late`, and the whole room is sent again. Your numbers are your own and only rise, so you can
   also skip a range whose number is lower than one that you've applied. Don't confirm one that you skip.
-- You can answer a range of your latest batch even if the team has forgotten its nights since.
+- You can answer a range of your latest batch even if the team has forgotten its nights since. A late
+  answer gets `ERR missing` if the whole room has been forgotten, and there's then nothing to send again.
 - An empty batch doesn't mean an empty backlog, since rejected ranges may still be waiting.
 
 ## What's proved, and what's tested
 
 **Delivery** is proved of the server's own state and commands (src/delivery.stet), starting from no
-data. It covers any order of requests from anyone, and partners who come and go.
-- Once a partner's backlog for a room is empty, it has the latest value for every night.
+data. It covers any order of requests from anyone, and partners who come and go. A night that the team
+has forgotten counts as one that was never set.
+- Once a partner's backlog for a room is empty, it has the latest value for every night that's set.
 - Every range that's sent, including a retry, has the latest value for each of its nights.
 - A reopening is sent only when the partner already has the latest price of each of its nights.
 
@@ -127,18 +129,22 @@ newer one, the first and third hold again from when it confirms that range.
   the team's SET is refused only if the result would be over a quota, or as a reopening that's held.
 - Once a SET has been refused, no reopening is run on that connection. Telling that a refused line was
   a SET is only tested.
+- A FORGET drops just the nights before its date, from the latest values and every partner's backlog.
+  The other nights keep their values, statuses, numbers and retry times. A room with nothing left is
+  removed, and the count of ranges changes by just as much as the rooms' own do. Unless it can't be
+  saved, the team's FORGET is refused exactly when it would cover a night that isn't past.
 - A new partner's backlog has all the latest values.
 - A FETCH marks just the nights that it lists, under the partner's own next numbers, and loses no others.
   It leaves a rejected night waiting only if that's due within a day.
 - A CONFIRM clears just the nights that still have its number, or if it's late, queues the room again.
-  A REJECT sets just those nights aside. An answer to a range of the latest batch or an earlier one is
-  accepted, apart from a REJECT that's over its quota.
+  A REJECT sets just those nights aside. An answer to a range of the latest batch is accepted, and so
+  is a late one for a room that still has rates, apart from a REJECT that's over its quota.
 - The counts that STATUS is written from are all 0 exactly when the backlog is empty.
 
 **Access** is proved too.
 - A request runs as the caller that its connection signed in as, whose token was found among those of
   its own role.
-- Only the team changes rates, and a partner's request changes only that partner's own data.
+- Only the team changes or forgets rates, and a partner's request changes only that partner's own data.
 - A partner's STATUS counts no other partner's backlog.
 - The reply to a CONFIRM or a REJECT depends only on the rates, the partner's own rows and the total that
   the store's index keeps under its name (src/privacy.stet). No rival's backlog is indexed under that
@@ -162,6 +168,7 @@ a good one: that each range is still waiting as it's marked, and that the index 
   use the code's own definitions of those. src/state.tests has a night-by-night model that doesn't.
 - The order of ranges that tie, and that a backlog's own neighbors are all joined.
 - That the work on a backlog grows in step with its size, and the limit on a partner's connections.
+- That forgotten nights no longer count toward a partner's quota on its whole backlog.
 - That the server works at its quotas, by test/run.stet and the scripts in slow/.
 
 ## The code
@@ -171,7 +178,7 @@ a good one: that each range is still waiting as it's marked, and that the index 
 | nights, rates | Ranges of nights, and the values that they can be given |
 | backlog | One room's unconfirmed changes for one partner |
 | batch, picking, schedule | Which ranges go next, and which rooms to look in |
-| state, fetching | The saved tables, the quotas, and what each request does to them |
+| state, fetching, forgetting | The saved tables, the quotas, and what each request does to them |
 | protocol, commands, access, refusal | Requests, who may make them, and their replies |
 | talk, main | Connections and startup |
 | delivery, privacy, proofs/ | Proofs, which aren't built into the server |
