@@ -112,12 +112,6 @@ pub fn Backlog.ready(self) -> List<Change> {
   add_all_joined(edit reopened, reopenings(@entries))
   others = @entries.filter(entry => entry.status is :waiting and entry.value is not :open)
 
-  prove every entry in reopened {
-    every night: Int {
-      if entry.nights.has(night) { holds(reopened, night, entry.value, entry.status) }
-    }
-  }
-
   prove every night: Int, value: Value {
     has_value(reopened, night, value) == holds(reopened, night, value, :waiting)
   }

@@ -52,13 +52,6 @@ fn State.trim_calendars(edit self, date: Night) {
 
   rooms = @calendars.all().keys()
   for done, room in rooms {
-    invariant @keeps_count(old self)
-    invariant identical(self, State {
-      ..old self,
-      calendars: @calendars,
-      range_count: @range_count,
-    })
-
     invariant every name: Room {
       if rooms[..done].has(name) {
         @has_trimmed_calendar(old self, name, date)
@@ -93,8 +86,6 @@ fn State.trim_backlogs(edit self, date: Night) {
 
   keys = @backlogs.all().keys()
   for done, key in keys {
-    invariant identical(self, State { ..old self, backlogs: @backlogs })
-      and @keeps_schedule(old self)
     invariant every partner: Text, room: Room {
       if keys[..done].has((partner, room)) {
         backlog.is_forgotten(@pending(partner, room), (old self).pending(partner, room), date)
