@@ -1,20 +1,24 @@
 # Notes
 
 ## Open questions
-None.
+- A partner who sends a GRANT behind its own denied SET fits two of the ticket's sentences. It gets
+  `ERR held`, as its `open` would, and not `ERR denied`. Nothing changes either way.
 
 ## Rules that must always hold
-1. Once my backlog is empty, I have the latest value for every room and night that the team hasn't
-   forgotten.
+1. Once my backlog is empty, I have the latest values of the hotels that I sell, and every night that
+   I was sent of any other is closed. Both leave out the nights that the team has forgotten.
 2. A range that's sent to me again never overwrites a newer value.
-3. I'm never told to reopen a night before I've confirmed its pending price change.
+3. I'm never told to reopen a night before I've confirmed its pending price change. Getting a hotel
+   back never reopens a night before I've confirmed its latest price.
 4. I get closures first and then the nearest stays, and never more than I asked for.
-5. An update that got OK reaches every partner, even if the server crashes, apart from the nights
-   that the team has forgotten.
-6. Only the team changes rates, and no partner can see, clear or hold up another's backlog. The
-   replies to my fetches and answers, numbers included, don't depend on what other partners do.
-7. No reopening is accepted behind a refused update on the same connection.
+5. An update that got OK reaches every partner that sells its hotel, even if the server crashes, apart
+   from the nights that the team has forgotten.
+6. Only the team changes rates, or sees or changes who sells what, and no partner can see, clear or
+   hold up another's backlog. The replies to my fetches and answers, numbers included, don't depend on
+   what other partners do.
+7. No reopening or GRANT is accepted behind a refused update on the same connection.
 8. FORGET never changes a night on or after its date, or a night that isn't past.
+9. While I don't sell a hotel, nothing that the team sets there changes any reply that I get.
 
 ## Other rules
 - A night's price, minimum stay and availability are separate, so closing a night keeps its price.
@@ -24,7 +28,8 @@ None.
 - A reopening that has gone out isn't recalled when the price changes. It's held like any other if it
   has to be sent again.
 - Any refused line whose first word is SET holds its connection's reopenings, and no other line does.
-  That includes a partner's `ERR denied`. A reopening that's malformed or empty is still told so.
+  That includes a partner's `ERR denied`. A reopening that's malformed or empty is still told so. A
+  held GRANT gets `ERR held` even if its partner is missing or its list is full.
 - Setting a value that a night already has sends it again.
 - A night counts as past once the following day has ended in UTC. Past nights get ranges of their
   own, with closures first and then the earliest. The clock alone never drops them.
@@ -44,9 +49,17 @@ None.
 - Each partner's ranges are numbered 1, 2, 3 and so on, and one who is removed and comes back goes on
   from its last number. In data from when partners shared a counter, a new partner starts where that
   counter stopped, and a partner's numbers from before then all count as its own.
-- Only the latest batch's rooms are kept, so a late answer is accepted for any room that has rates, and
-  gets `ERR missing` if the whole room has been forgotten. It's the room that a late CONFIRM names
-  that's sent again.
+- Only the latest batch's rooms are kept, so a late answer is accepted for any room that has rates and
+  that the partner sells, or that a withdrawal has closed for it. It gets `ERR missing` once all those
+  rates or closures have been forgotten. It's the room that a late CONFIRM names that's sent again.
+- Naming a hotel takes it out from under `*` for good, even if that changes nothing at the time. `*`
+  isn't one of a partner's 50,000 hotels, and a hotel that's already named never gets `ERR full`.
+- A room whose name begins with `/`, or whose hotel is `*`, always goes by `*`.
+- A withdrawal closes the nights of all the hotel's rooms, even those that this partner was never sent,
+  if by then it has been sent any range at all. In data from when partners shared a counter, one that
+  was added before this build counts as having been sent a range unless its next number is 1.
+- A withdrawal's closures and a grant's reopenings count in the partner's backlog, but not toward the
+  quotas on the latest values. No quota on ranges refuses a GRANT or a WITHDRAW.
 - A SET gets `ERR full` if the latest values would take over 50,000 rooms, 5,000 ranges in one room or
   1,000,000 in all. Past nights count until they're forgotten.
 - A REJECT gets `ERR full` if the partner's backlog has over 10,000 ranges in that room, or 2,000,000
