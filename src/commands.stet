@@ -9,7 +9,7 @@ import ./state { Numbered, State, Timing, offers_of }
 pub type Reply = updated | batch(List<Numbered>) | answered(Timing)
 
 pub spec fn is_allowed(caller: Caller, command: Command) -> Bool {
-  (caller is :team) == (command is :set(_, _) | :forget(_))
+  (caller is :team) == (command is :set(_, _) | :forget(_) | :contract(_, _, _))
 }
 
 // Whether the reply and the new state are what this command calls for.
@@ -27,6 +27,8 @@ pub spec fn is_carried_out(
     (:team, :forget(date), :updated) => batch.is_past(date - 1, now)
       and after.has_forgotten(before, date)
       and after.keeps_schedule(before)
+    (:team, :contract(name, hotel, contract), :updated) =>
+      before.has_partner(name) and after.has_listed(before, name, hotel, contract)
     (:partner(name), :fetch(limits), :batch(sent)) => after.is_fetched(before, name, sent, now)
       and before.is_best_batch(name, offers_of(sent), limits, now)
       and after.stays_on_schedule(before, name, now)
@@ -54,11 +56,13 @@ pub fn run(edit state: State, caller: Caller, command: Command, now: Moment) -> 
   }
 
   // A request is refused only for a quota, for a night that isn't past, for a range that wasn't
-  // sent, or for its caller's role.
+  // sent, for a partner who has no token, or for its caller's role.
   claim match (caller, command) {
     (:team, :set(room, change)) =>
       state.has_drafted(old state, room, change) and fails == state.is_over_quota(room)
     (:team, :forget(date)) => succeeds == batch.is_past(date - 1, now)
+    (:team, :contract(name, hotel, _)) =>
+      succeeds == ((old state).has_partner(name) and not (old state).is_list_full(name, hotel))
     (:partner(_), :fetch(_)) => succeeds
     (:partner(name), :confirm(number, room)) =>
       succeeds == (old state).expects_answer(name, number, room)
@@ -68,7 +72,7 @@ pub fn run(edit state: State, caller: Caller, command: Command, now: Moment) -> 
     else => fails
   }
 
-  // Only the team changes or forgets rates, and that's all that it does.
+  // Only the team changes or forgets rates or says who sells what, and that's all that it does.
   claim (fails :denied) == not is_allowed(caller, command)
 
   // Whatever a partner asks for, it changes only its own rows.
@@ -83,12 +87,16 @@ pub fn run(edit state: State, caller: Caller, command: Command, now: Moment) -> 
       state.forget(date, now)
       :updated
     }
+    (:team, :contract(name, hotel, contract)) => {
+      state.set_contract(name, hotel, contract)
+      :updated
+    }
     (:partner(name), :fetch(limits)) => :batch(state.fetch(name, limits, now))
     (:partner(name), :confirm(number, room)) => :answered(state.confirm(name, number, room))
     (:partner(name), :reject(number, room, delay)) =>
       :answered(state.reject(name, number, room, now + delay))
     (:team, :fetch(_) | :confirm(_, _) | :reject(_, _, _))
-      | (:partner(_), :set(_, _) | :forget(_)) => fail Refusal.denied
+      | (:partner(_), :set(_, _) | :forget(_) | :contract(_, _, _)) => fail Refusal.denied
   }
 }
 
@@ -115,6 +123,14 @@ pub fn status(state: State, caller: Caller) -> Text {
 fn status_line(state: State, partner: Str) -> Text {
   counts = state.counts(partner)
   "{partner} {counts.waiting} {counts.sent} {counts.rejected}"
+}
+
+// Only the team sees who sells what.
+pub fn hotel_list(state: State, caller: Caller, partner: Text) -> Text {
+  claim (fails :denied) == (caller is not :team)
+
+  if caller is not :team { fail Refusal.denied }
+  listing(state.hotel_list(partner).map(((hotel, contract)) => "{hotel} {contract.name}"))
 }
 
 fn listing(lines: [Text]) -> Text {

@@ -16,6 +16,7 @@ fn State.ask(edit self, name: Str, line: Str, now: Moment = start) -> Text {
 fn respond(edit state: State, caller: Caller, line: Str, now: Moment) -> Text {
   match protocol.parse(line) {
     :status => status(state, caller)
+    :hotels(partner) => hotel_list(state, caller, partner)
     :command(command) => run(edit state, caller, command, now).text()
   }
 }
@@ -285,6 +286,64 @@ test "after a FORGET, partners get just what they would have got from its date o
 
     expect trimmed.ask("team", "STATUS") == "OK 3\nsea 0 0 0\nsky 0 0 0\nsun 0 0 0"
   })
+}
+
+// ## Who sells what
+
+fn State.tell(edit self, lines: [Str]) {
+  for line in lines { expect @ask("team", line) == "OK" }
+}
+
+test "a partner's list has `*` first, and then the hotels that were named for it in byte order" {
+  var state = state_after([])
+  state.add_partner("sunny")
+  state.tell(["GRANT sun b", "WITHDRAW sun a", "GRANT sun !", "GRANT sun Z", "WITHDRAW sunny c"])
+  expect state.ask("team", "HOTELS sun")
+    == "OK 5\n* granted\n! granted\nZ granted\na withdrawn\nb granted"
+  state.tell(["WITHDRAW sun *", "GRANT sun a"])
+  expect state.ask("team", "HOTELS sun")
+    == "OK 5\n* withdrawn\n! granted\nZ granted\na granted\nb granted"
+  expect state.ask("team", "HOTELS sky") == "OK 1\n* granted"
+}
+
+test "a refused GRANT, WITHDRAW or HOTELS is told why, and changes no list" {
+  verb = each("GRANT", "WITHDRAW")
+  var state = state_after([])
+  state.remove_partner("sky")
+  for (name, line, refusal) in [
+    ("team", "{verb} sun alpina/double", "bad"),
+    ("team", "{verb} sun /", "bad"),
+    ("team", "{verb} sun é", "bad"),
+    ("team", "{verb} sun {"a".repeat(129)}", "bad"),
+    ("team", "{verb} sun", "args"),
+    ("team", "{verb} sun alpina bella", "args"),
+    ("team", "HOTELS", "args"),
+    ("team", "HOTELS sun sky", "args"),
+    ("team", "{verb} snu alpina", "missing"),
+    ("team", "{verb} sky *", "missing"),
+    ("team", "HOTELS sky", "missing"),
+    ("sun", "{verb} sun alpina", "denied"),
+    ("sun", "{verb} snu alpina", "denied"),
+    ("sun", "HOTELS sun", "denied"),
+    ("sun", "HOTELS snu", "denied"),
+    ("sun", "{verb} sun alpina/double", "bad"),
+  ] {
+    expect state.ask(name, line) == "ERR {refusal}"
+  }
+
+  expect state.ask("team", "HOTELS sun") == "OK 1\n* granted"
+  state.tell(["{verb} sun {"a".repeat(128)}"])
+}
+
+test "a partner can have 50,000 hotels named, besides `*`" {
+  var state = state_after([])
+  if each(false, true) { state.tell(["WITHDRAW sun *"]) }
+  for index in 1..50_000 { state.set_contract("sun", "hotel-{index}", :granted) }
+  state.tell(["WITHDRAW sun last"])
+  for verb in ["GRANT", "WITHDRAW"] {
+    expect state.ask("team", "{verb} sun another") == "ERR full"
+    state.tell(["{verb} sun last", "{verb} sun *", "{verb} sky another"])
+  }
 }
 
 // ## What a partner can learn of another

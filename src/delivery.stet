@@ -129,6 +129,7 @@ pub fn Delivery.request(edit self, caller: Caller, command: Command, now: Moment
   match command {
     :set(room, change) => @set(caller, room, change, now)
     :forget(date) => @forget(caller, date, now)
+    :contract(_, _, _) => _ = attempt(edit @state, caller, command, now)
     :fetch(limits) if caller == :partner(@cell.partner) => _ = @fetch(limits, now)
     :fetch(limits) => @fetch_as_other(caller, limits, now)
     :confirm(number, room) => @confirm(caller, number, room, now)

@@ -3,16 +3,18 @@ import time
 import ./access { Role }
 import ./backlog { max_retry_delay }
 import ./batch { Limit, Limits, Offer }
+import ./hotels { Contract, Hotel }
 import ./nights { Night, Nights, Weekdays }
 import ./rates { Change, MinStay, Price, Room, Value }
 import ./refusal { Refusal }
 
-pub type Request = status | command(Command)
+pub type Request = status | hotels(partner: Text) | command(Command)
 
 // A request that changes the saved data.
 pub type Command =
   | set(room: Room, change: Change)
   | forget(date: Night)
+  | contract(partner: Text, hotel: Hotel, contract: Contract)
   | fetch(Limits)
   | confirm(number: Int, room: Room)
   | reject(number: Int, room: Room, delay: Duration)
@@ -46,6 +48,9 @@ pub fn parse(line: [u8]) -> Request {
       :command(:set(parse_room(room), change))
     }
     ["FORGET", date] => :command(:forget(parse_night(date)))
+    ["GRANT", partner, hotel] => :command(:contract(partner, parse_hotel(hotel), :granted))
+    ["WITHDRAW", partner, hotel] => :command(:contract(partner, parse_hotel(hotel), :withdrawn))
+    ["HOTELS", partner] => :hotels(partner)
     ["FETCH", ranges] => :command(:fetch(limits(parse_limit(ranges), Int.max_value())))
     ["FETCH", ranges, days] => :command(:fetch(limits(parse_limit(ranges), parse_limit(days))))
     ["CONFIRM", number, room] => :command(:confirm(parse_number(number), parse_room(room)))
@@ -54,12 +59,15 @@ pub fn parse(line: [u8]) -> Request {
     ["REJECT", number, room, seconds] =>
       :command(:reject(parse_number(number), parse_room(room), parse_delay(seconds)))
     ["STATUS"] => :status
-    ["SET" | "FORGET" | "FETCH" | "CONFIRM" | "REJECT" | "STATUS", ..] => fail Refusal.args
+    ["SET" | "FORGET" | "GRANT" | "WITHDRAW" | "HOTELS", ..]
+      | ["FETCH" | "CONFIRM" | "REJECT" | "STATUS", ..] => fail Refusal.args
     else => fail Refusal.unknown
   }
 }
 
 fn parse_room(word: Str) -> Room { Room.of(word) else fail Refusal.bad }
+
+fn parse_hotel(word: Str) -> Hotel { Hotel.of(word) else fail Refusal.bad }
 
 fn parse_nights(first: Str, last: Str, weekdays: Str) -> Nights {
   Nights.of(parse_night(first), parse_night(last), parse_weekdays(weekdays)) else fail Refusal.empty

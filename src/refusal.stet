@@ -6,6 +6,6 @@ pub type Refusal =
   | args     // The command has the wrong number of arguments.
   | bad      // An argument is malformed or out of range.
   | empty    // No night is between those dates and on those weekdays.
-  | missing  // The partner wasn't sent that number for that room, or the room has been forgotten.
+  | missing  // There's no such partner, or no such range or room for this partner to answer.
   | full     // A quota has been reached.
   | held     // It's a reopening, and an earlier SET on this connection was refused.

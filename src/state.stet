@@ -1,10 +1,11 @@
 // The saved data.
-part fetching, forgetting
+part fetching, forgetting, selling
 
 import server/saved_state
 import server/store
 import ./backlog { Backlog, Entry, Status, holds }
 import ./batch { Limits, Offer }
+import ./hotels { Contract, Hotel }
 import ./nights { Night }
 import ./rates { Change, Room, Value }
 import ./refusal { Refusal }
@@ -14,6 +15,7 @@ import ./schedule { Scheduled }
 const max_rooms = 50_000
 const max_ranges = 1_000_000  // In all of the calendars together.
 const max_ranges_per_room = 5_000
+const max_hotels = 50_000  // That are named for one partner.
 
 // A partner splits its own backlog by rejecting short ranges, so that has quotas too.
 const max_backlog = 2 * max_ranges
@@ -34,6 +36,9 @@ pub type State {
 
   // By partner and room. An empty backlog has no row.
   backlogs: store.Table<(Text, Room), Scheduled, store.InMemory, schedule.Indexes> = store.Table(),
+
+  // By partner and hotel, which may be `*`. A partner who is removed keeps its rows.
+  contracts: store.Table<(Text, Text), Contract> = store.Table(),
 
   // The next number of each partner who was removed, so that its numbers still rise if it's back.
   former_partners: store.Table<Text, Int> = store.Table(),

@@ -26,6 +26,7 @@ pub fn handle_connection(edit connection: listener.Connection, accounts: Account
   // Every request is carried out as the caller that this connection signed in as.
   claim before commands.run(caller: who) { Accounts.sign_in returned who }
   claim before commands.status(caller: who) { Accounts.sign_in returned who }
+  claim before commands.hotel_list(caller: who) { Accounts.sign_in returned who }
 
   line = next_line(edit connection)
   caller = sign_in(line, accounts, connection.socket) catch refusal {
@@ -108,6 +109,7 @@ fn respond(line: [u8], caller: Caller, holds_reopenings: Bool) -> Text {
 
   match protocol.parse(line) {
     :status => commands.status(database.state(), caller)
+    :hotels(partner) => commands.hotel_list(database.state(), caller, partner)
     :command(:set(_, change)) if holds_reopenings and change.value is :open => fail Refusal.held
     :command(command) => carry_out(command, caller)
   }
