@@ -189,6 +189,35 @@ test "an update that's denied holds a reopening like any other" {
     sign_in("sun", "sun")
     expect send("sun", "SET {march} open\nSET {march} open\nSET {march} closed")
       == "ERR denied\nERR held\nERR denied"
+    expect send("sun", "GRANT sun a\nWITHDRAW sun a") == "ERR held\nERR denied"
+  })
+}
+
+test "a refused update holds a GRANT but no WITHDRAW, and neither holds anything itself" {
+  with_server(() => {
+    for name in ["ann", "sun"] { sign_in(name, name) }
+    for (line, reply) in [
+      ("GRANT sun alpina/double", "ERR bad"),
+      ("GRANT sun", "ERR args"),
+      ("WITHDRAW snu alpina", "ERR missing"),
+      ("GRANT sun bella", "OK"),
+      ("SET {march} open", "OK"),
+      ("SET bella/single 2030-03-01 2030-03-31 MTWTFSS price 75.00", "ERR bad"),
+      ("GRANT sky bella", "ERR held"),
+      ("GRANT sky bella/single", "ERR bad"),
+      ("HOTELS sky", "OK 1\n* granted"),
+      ("WITHDRAW sky bella", "OK"),
+      ("HOTELS sky", "OK 2\n* granted\nbella withdrawn"),
+    ] {
+      expect send("ann", line) == reply
+    }
+
+    for line in ["HOTELS sun", "GRANT sun alpina", "WITHDRAW snu alpina"] {
+      expect send("sun", line) == "ERR denied"
+    }
+
+    sign_in("again", "ann")
+    expect send("again", "GRANT sky bella") == "OK"
   })
 }
 

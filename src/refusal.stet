@@ -8,4 +8,4 @@ pub type Refusal =
   | empty    // No night is between those dates and on those weekdays.
   | missing  // There's no such partner, or no such range or room for this partner to answer.
   | full     // A quota has been reached.
-  | held     // It's a reopening, and an earlier SET on this connection was refused.
+  | held     // It's an `open` or a GRANT, and an earlier SET on this connection was refused.

@@ -42,10 +42,14 @@ pub fn handle_connection(edit connection: listener.Connection, accounts: Account
   }
 }
 
+spec fn is_reopening(command: Command) -> Bool {
+  command is :contract(_, _, :granted) or (command is :set(_, change) and change.value is :open)
+}
+
 fn serve(edit connection: listener.Connection, caller: Caller) {
   // No reopening is run behind a refused update.
   claim before carry_out(next) {
-    if next is :set(_, change) and change.value is :open {
+    if is_reopening(next) {
       every respond(earlier) failed _ { not protocol.is_update(earlier) }
     }
   }
@@ -102,8 +106,7 @@ fn respond(line: [u8], caller: Caller, holds_reopenings: Bool) -> Text {
   // A reopening is all that's ever held.
   claim after protocol.parse(_) returned request {
     if request is :command(command) {
-      carry_out(command) called
-        or (holds_reopenings and command is :set(_, change) and change.value is :open)
+      carry_out(command) called or (holds_reopenings and is_reopening(command))
     }
   }
 
@@ -111,6 +114,7 @@ fn respond(line: [u8], caller: Caller, holds_reopenings: Bool) -> Text {
     :status => commands.status(database.state(), caller)
     :hotels(partner) => commands.hotel_list(database.state(), caller, partner)
     :command(:set(_, change)) if holds_reopenings and change.value is :open => fail Refusal.held
+    :command(:contract(_, _, :granted)) if holds_reopenings => fail Refusal.held
     :command(command) => carry_out(command, caller)
   }
 }
