@@ -2,7 +2,7 @@
 // of every older one, so a backlog only ever holds the latest values.
 import server/store
 import ./nights { Night, Nights }
-import ./rates { Change, Value }
+import ./rates { Change, Field, Value }
 
 // The longest that a partner can ask for a rejected range to wait.
 pub const max_retry_delay = 24h
@@ -53,6 +53,44 @@ pub fn Backlog.set(edit self, change: Change) {
   claim is_written(@entries, old @entries, Entry { nights: change.nights, value: change.value })
 
   @entries = written_over(@entries, Entry { nights: change.nights, value: change.value })
+}
+
+pub spec fn has_night(entries: [Entry], night: Int) -> Bool {
+  any entry in entries { entry.nights.has(night) }
+}
+
+// Returns the nights that have a value of any kind.
+pub fn Backlog.nights(self) -> List<Nights> {
+  claim every night: Int {
+    nights.is_in_any(result, night) == has_night(@entries, night)
+  }
+
+  nights.union(@entries.map(entry => entry.nights))
+}
+
+pub spec fn has_field(entries: [Entry], night: Int, field: Field) -> Bool {
+  any entry in entries { entry.nights.has(night) and entry.value.field() == field }
+}
+
+// Queues a value for those of these nights that have none in its field. The ranges mustn't overlap.
+pub fn Backlog.fill(edit self, ranges: [Nights], filler: Value) {
+  claim every night: Int, value: Value, status: Status {
+    holds(@entries, night, value, status)
+      == (holds(old @entries, night, value, status)
+        or (value == filler
+          and status is :waiting
+          and nights.is_in_any(ranges, night)
+          and not has_field(old @entries, night, filler.field())))
+  }
+
+  claim if ranges.is_empty() { @entries == old @entries }
+
+  if ranges.is_empty() { return }
+  var blank: List<Nights> = copy ranges
+  taken = nights_where(@entries, entry => entry.value.field() == filler.field())
+  nights.cut_all(edit blank, taken.sorted_by(range => range.first))
+  added = blank.sorted_by(range => range.first).map(range => Entry { nights: range, value: filler })
+  add_all_joined(edit @entries, added)
 }
 
 // Whether `after` is `before` without the nights before this date.

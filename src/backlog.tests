@@ -52,6 +52,24 @@ test "equal values are joined across dates and across weekdays" {
     == [change(4, 31, :closed)]
 }
 
+test "filling leaves alone the nights that have a value in that field, and joins the rest" {
+  var backlog =
+    backlog_of([change(0, 30, :price(100)), change(10, 12, :closed), change(31, 40, :open)])
+  backlog.fill([change(0, 30, :open).nights], :open)
+  expect backlog.changes() == [
+    change(0, 9, :open),
+    change(0, 30, :price(100)),
+    change(10, 12, :closed),
+    change(13, 40, :open),
+  ]
+}
+
+fn Backlog.closures(self) -> Backlog {
+  var closures = Backlog()
+  closures.fill(@nights(), :closed)
+  closures
+}
+
 const now = Moment.epoch()
 
 test "a confirmation clears only the nights that haven't changed since they were sent" {
@@ -128,6 +146,22 @@ test "no two entries overlap or could be joined" (drafts: List<Draft>) {
   }
 }
 
+test "nights that one range can hold are closed by one, however their values are split" (
+  whole: Draft,
+  drafts: List<Draft>,
+) {
+  range = Nights.of(whole.first, 24 + whole.last, whole.weekdays else every_day) else return
+  var backlog = backlog_of([Change { nights: range, value: :price(0) }])
+  for draft in drafts {
+    weekdays = draft.weekdays else every_day
+    part = Nights.of(draft.first, 2 * draft.last, weekdays) else continue
+    if not part.without(range).is_empty() { continue }
+    backlog.set(Change { nights: part, value: :price(draft.price) })
+  }
+
+  expect backlog.closures().changes() == [Change { nights: range, value: :closed }]
+}
+
 // ## Large backlogs
 
 fn any_change(first: Int, last: Int) -> Change? {
@@ -186,6 +220,14 @@ test "whatever a backlog holds, the work on it grows in step with its size" {
   })
 }
 
+test "whatever a room holds, the work of closing and reopening it grows in step with its size" {
+  simulate(() => {
+    var backlog = any_backlog(1_000)
+    within_budget(edit backlog, it => { _ = it.closures() })
+    within_budget(edit backlog, it => it.fill(it.nights(), :open))
+  })
+}
+
 test "no two entries could be joined after a step that changes many at once" {
   simulate(() => {
     var backlog = any_backlog(100)
@@ -196,6 +238,9 @@ test "no two entries could be joined after a step that changes many at once" {
     backlog.expect_joined()
     backlog_with(backlog.ready()).expect_joined()
     backlog.forget(Sim.below(100))
+    backlog.expect_joined()
+    backlog.closures().expect_joined()
+    backlog.fill(backlog.nights(), :open)
     backlog.expect_joined()
   })
 }

@@ -69,3 +69,9 @@ test "two ranges are joined whenever one range can hold just their nights" (a: D
   expect one.joined(other)
     == if tightest(nights).list() == nights { tightest(nights) } else { none }
 }
+
+test "a union has each night of its ranges once" (drafts: List<Draft>) {
+  ranges = drafts.filter_map(draft => draft.range())
+  nights = Set.of(ranges.flat_map(it => it.list())).keys().sorted()
+  expect union(ranges).flat_map(piece => piece.list()).sorted() == nights
+}
