@@ -27,8 +27,10 @@ pub spec fn is_carried_out(
     (:team, :forget(date), :updated) => batch.is_past(date - 1, now)
       and after.has_forgotten(before, date)
       and after.keeps_schedule(before)
-    (:team, :contract(name, hotel, contract), :updated) =>
-      before.has_partner(name) and after.has_listed(before, name, hotel, contract)
+    (:team, :contract(name, hotel, contract), :updated) => before.has_partner(name)
+      and after.has_listed(before, name, hotel, contract)
+      and after.has_switched(before, name)
+      and after.keeps_schedule(before)
     (:partner(name), :fetch(limits), :batch(sent)) => after.is_fetched(before, name, sent, now)
       and before.is_best_batch(name, offers_of(sent), limits, now)
       and after.stays_on_schedule(before, name, now)

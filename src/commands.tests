@@ -346,6 +346,61 @@ test "a partner can have 50,000 hotels named, besides `*`" {
   }
 }
 
+const march = "2030-03-01 2030-03-31 MTWTFSS"
+
+// The partners are sea and sun.
+fn two_hotels() -> State {
+  var state = State.new()
+  for partner in ["sea", "sun"] { state.add_partner(partner) }
+  state.update("alpina/double {march} price 9000")
+  state.update("alpina/double {march} open")
+  state.update("bella/single {march} price 7000")
+  state
+}
+
+// Expects sun's next batch to be just these ranges, and confirms them.
+fn State.deliver(edit self, lines: [Str]) {
+  expect @ask("sun", "FETCH 10").lines()[1..] == lines
+  for line in lines {
+    expect @ask("sun", "CONFIRM {line.words().list()[..2].join(" ")}") == "OK"
+  }
+}
+
+test "a partner that's set up before it collects gets just its own hotels" {
+  var state = two_hotels()
+  state.tell(["GRANT sun alpina", "WITHDRAW sun *"])
+  expect state.ask("team", "HOTELS sun") == "OK 2\n* withdrawn\nalpina granted"
+  expect state.ask("team", "HOTELS sea") == "OK 1\n* granted"
+  expect state.ask("team", "STATUS") == "OK 2\nsea 3 0 0\nsun 2 0 0"
+  state.deliver(["1 alpina/double {march} price 9000"])
+  state.deliver(["2 alpina/double {march} open"])
+  state.update("alpinahof/double {march} closed")
+  expect state.ask("sun", "STATUS") == "OK 1\nsun 0 0 0"
+  for line in ["CONFIRM 1 bella/single", "CONFIRM 1 nowhere/single", "REJECT 1 bella/single"] {
+    expect state.ask("sun", line) == "ERR missing"
+  }
+}
+
+test "a hotel has just the rooms whose names have it before the first slash" {
+  var state = state_after([])
+  rooms: List<Text> = ["*", "*/x", "/a", "a", "a-b/x", "a/", "a/x/y", "ab", "b/a"]
+  for room in rooms { state.update("{room} {march} closed") }
+  state.tell(["WITHDRAW sun a", "WITHDRAW sky *", "GRANT sky a"])
+  for (name, sold) in [("sun", "* */x /a a-b/x ab b/a"), ("sky", "a a/ a/x/y")] {
+    lines = state.ask(name, "FETCH 10").lines()[1..].map(line => Text(line.words().list()[1]))
+    expect lines.join(" ") == sold
+  }
+}
+
+test "a GRANT or WITHDRAW leaves alone the hotels that a partner goes on selling" {
+  var state = two_hotels()
+  expect state.ask("sun", "FETCH 10").starts_with("OK 2\n")
+  expect state.ask("sun", "REJECT 2 bella/single") == "OK"
+  state.tell(["GRANT sun *", "GRANT sun alpina", "GRANT sun bella", "WITHDRAW sun *"])
+  state.tell(["GRANT sun alpina", "GRANT sun *", "WITHDRAW sun alp"])
+  expect state.ask("team", "STATUS") == "OK 2\nsea 3 0 0\nsun 1 1 1"
+}
+
 // ## What a partner can learn of another
 
 test "each partner has its own numbers, and can't answer one that only another was sent" {

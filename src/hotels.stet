@@ -9,3 +9,8 @@ pub type Hotel = Text
 pub const others: Hotel = "*"
 
 pub type Contract = granted | withdrawn
+
+// A room's hotel is its name before the first `/`, or its whole name if it has none.
+pub fn of(room: Room) -> Text { room.cut('/').0 }
+
+expect of("alpina/double/sea-view") == "alpina" and of("old") == "old" and of("/a") == ""

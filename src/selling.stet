@@ -1,7 +1,25 @@
-// Keeps the list of hotels that each partner sells.
+// Keeps the list of hotels that each partner sells, and decides what it gets of each room.
 part of state
 
 // ## Lists
+
+pub spec fn State.sells(self, partner: Text, room: Room) -> Bool {
+  match (@contracts.row((partner, hotels.of(room))), @contracts.row((partner, hotels.others))) {
+    (some(named), _) => named is :granted
+    (none, some(others)) => others is :granted
+    (none, none) => true
+  }
+}
+
+fn State.contract(self, partner: Text, hotel: Text) -> Contract {
+  @contracts.get((partner, hotel)) else @contracts.get((partner, hotels.others)) else :granted
+}
+
+fn State.is_seller(self, partner: Text, room: Room) -> Bool {
+  claim result == @sells(partner, room)
+
+  @contract(partner, hotels.of(room)) is :granted
+}
 
 // Whether naming this hotel would take the partner's list over its quota.
 pub spec fn State.is_list_full(self, partner: Text, hotel: Hotel) -> Bool {
@@ -15,20 +33,51 @@ fn State.named_count(self, partner: Text) -> Int {
   @contracts.count_under(partner) - if @contracts.has((partner, hotels.others)) { 1 } else { 0 }
 }
 
-fn State.contract_for_others(self, partner: Text) -> Contract {
-  @contracts.get((partner, hotels.others)) else :granted
-}
-
 // Returns `*`, and then the named hotels in order.
 pub fn State.hotel_list(self, partner: Text) -> List<(Text, Contract)> {
   if not @partners.has(partner) { fail Refusal.missing }
 
-  var list: List<(Text, Contract)> = [(hotels.others, @contract_for_others(partner))]
+  var list: List<(Text, Contract)> = [(hotels.others, @contract(partner, hotels.others))]
   for ((_, hotel), contract) in @contracts.all().under(partner).to_list() {
     if hotel != hotels.others { list.push((hotel, contract)) }
   }
 
   list
+}
+
+// ## What a partner gets of a room
+
+// Whether the partner's backlog for this room is all that it should have of it, and nothing else.
+pub spec fn State.is_queued(self, partner: Text, room: Room) -> Bool {
+  if @sells(partner, room) {
+    @pending(partner, room) == @calendar(room)
+  } else {
+    @pending(partner, room).is_empty()
+  }
+}
+
+// Replaces the partner's backlog for this room with all that it should have of it.
+fn State.queue_room(edit self, partner: Text, room: Room) {
+  claim @is_queued(partner, room) and @is_same_elsewhere(old self, partner, room)
+  claim @keeps_schedule(old self)
+
+  var whole = Backlog()
+  if @is_seller(partner, room) {
+    whole = @calendars.get(room) else panic("the caller found the room")
+  }
+
+  @put_backlog(partner, room, whole)
+}
+
+// Whether there's anything of this room for the partner to have.
+pub spec fn State.shows_room(self, partner: Text, room: Room) -> Bool {
+  @sells(partner, room) and @has_room(room)
+}
+
+fn State.is_shown(self, partner: Text, room: Room) -> Bool {
+  claim result == @shows_room(partner, room)
+
+  @is_seller(partner, room) and @calendars.has(room)
 }
 
 // ## GRANT and WITHDRAW
@@ -47,18 +96,50 @@ pub spec fn State.has_listed(
   }
 }
 
+// Whether the backlog has been replaced for just the rooms that the partner has started or stopped
+// selling.
+pub spec fn State.has_switched(self, before: State, partner: Text) -> Bool {
+  identical(self, State { ..before, contracts: @contracts, backlogs: @backlogs })
+    and every name: Text, room: Room {
+      if name == partner and @has_room(room) and @sells(name, room) != before.sells(name, room) {
+        @is_queued(name, room)
+      } else {
+        identical(@backlogs.row((name, room)), before.backlogs.row((name, room)))
+      }
+    }
+}
+
 pub fn State.set_contract(edit self, partner: Text, hotel: Hotel, contract: Contract) {
   claim if not (old self).has_partner(partner) {
     fails :missing
   } else if (old self).is_list_full(partner, hotel) {
     fails :full
   } else {
-    succeeds and @has_listed(old self, partner, hotel, contract)
+    succeeds
+      and @has_listed(old self, partner, hotel, contract)
+      and @has_switched(old self, partner)
   }
+
+  claim @keeps_schedule(old self)
 
   if not @partners.has(partner) { fail Refusal.missing }
   is_new = hotel != hotels.others and not @contracts.has((partner, hotel))
   if is_new and @named_count(partner) >= max_hotels { fail Refusal.full }
 
+  is_change = @contract(partner, hotel) != contract
   @contracts.put((partner, hotel), contract)
+  if not is_change { return }
+  for room in @rooms_under(partner, hotel) { @queue_room(partner, room) }
+}
+
+// Returns the rooms that this line of the partner's list decides.
+fn State.rooms_under(self, partner: Text, hotel: Hotel) -> List<Room> {
+  if hotel != hotels.others {
+    return @calendars.all().with_prefix(hotel).keys().filter(room => hotels.of(room) == hotel)
+  }
+
+  @calendars.all().keys().filter(room => {
+    its = hotels.of(room)
+    its == hotels.others or not @contracts.has((partner, its))
+  })
 }

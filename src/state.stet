@@ -144,7 +144,7 @@ pub spec fn State.keeps_schedule(self, before: State) -> Bool {
 
 pub fn State.partner_names(self) -> List<Text> { @partners.all().keys() }
 
-// A new partner has every room's latest values in its backlog. A known one is left alone.
+// A new partner's backlog has all that it should have of every room. A known one is left alone.
 pub fn State.add_partner(edit self, partner: Str) {
   claim @has_partner(partner) and @is_same_for_others(old self, partner)
   claim @keeps_schedule(old self) and @next_number(partner) == (old self).next_number(partner)
@@ -152,8 +152,11 @@ pub fn State.add_partner(edit self, partner: Str) {
     identical(self, old self)
   } else {
     @first_number(partner) == @next_number(partner) and every room: Room {
-      @pending(partner, room)
-        == if @has_room(room) { @calendar(room) } else { (old self).pending(partner, room) }
+      if @has_room(room) {
+        @is_queued(partner, room)
+      } else {
+        @pending(partner, room) == (old self).pending(partner, room)
+      }
     }
   }
 
@@ -164,11 +167,14 @@ pub fn State.add_partner(edit self, partner: Str) {
   rooms = @calendars.all().keys()
   for done, room in rooms {
     invariant every name: Room {
-      @pending(partner, name)
-        == if rooms[..done].has(name) { @calendar(name) } else { (old self).pending(partner, name) }
+      if rooms[..done].has(name) {
+        @is_queued(partner, name)
+      } else {
+        @pending(partner, name) == (old self).pending(partner, name)
+      }
     }
 
-    @queue_calendar(partner, room)
+    @queue_room(partner, room)
   }
 }
 
@@ -243,6 +249,10 @@ fn State.backlog(self, partner: Str, room: Room) -> Backlog {
 fn State.edit_backlog<E>(edit self, partner: Str, room: Room, make_edit: fn(edit Backlog) fails E) {
   var pending = @backlog(partner, room)
   make_edit(edit pending)
+  @put_backlog(partner, room, pending)
+}
+
+fn State.put_backlog(edit self, partner: Str, room: Room, take pending: Backlog) {
   if pending.entries.is_empty() {
     @backlogs.remove((partner, room))
   } else {
@@ -250,17 +260,8 @@ fn State.edit_backlog<E>(edit self, partner: Str, room: Room, make_edit: fn(edit
   }
 }
 
-// Replaces the partner's backlog for this room with all of the room's latest values.
-fn State.queue_calendar(edit self, partner: Text, room: Room) {
-  claim @pending(partner, room) == @calendar(room) and @is_same_elsewhere(old self, partner, room)
-  claim @keeps_schedule(old self)
-
-  calendar = @calendars.get(room) else panic("the caller found the room")
-  @backlogs.put((partner, room), Scheduled { backlog: calendar })
-}
-
-// Whether a change has been written into its room's calendar and every partner's backlog for that
-// room, and nowhere else.
+// Whether a change has been written into its room's calendar and that room's backlog for every
+// partner that sells it, and nowhere else.
 pub spec fn State.is_updated(self, before: State, room: Room, change: Change) -> Bool {
   entry = Entry { nights: change.nights, value: change.value }
   backlog.is_written(@calendar(room), before.calendar(room), entry)
@@ -274,7 +275,7 @@ pub spec fn State.is_updated(self, before: State, room: Room, change: Change) ->
       backlogs: @backlogs,
     })
     and every partner: Text, other: Room {
-      if other == room and @has_partner(partner) {
+      if other == room and @has_partner(partner) and @sells(partner, room) {
         backlog.is_written(@pending(partner, room), before.pending(partner, room), entry)
       } else {
         identical(@backlogs.row((partner, other)), before.backlogs.row((partner, other)))
@@ -295,7 +296,7 @@ pub spec fn State.is_over_quota(self, room: Room) -> Bool {
     or @calendar(room).size > max_ranges_per_room
 }
 
-// Records a change from the team, and queues it for every partner.
+// Records a change from the team, and queues it for every partner that sells its hotel.
 pub fn State.set(edit self, room: Room, change: Change) {
   claim if succeeds {
     @is_updated(old self, room, change) and @keeps_schedule(old self)
@@ -316,7 +317,7 @@ pub fn State.set(edit self, room: Room, change: Change) {
   }
 
   spec before = self
-  partners = @partner_names()
+  partners = @partner_names().filter(partner => @is_seller(partner, room))
   for done, partner in partners {
     invariant identical(self, State { ..before, backlogs: @backlogs }) and @keeps_schedule(before)
     invariant every name: Text, other: Room {
@@ -352,9 +353,9 @@ fn Partner.timing(self, number: Int, room: Room) -> Timing? {
   if @rooms.get(number - @first_number) == room { :in_time } else { none }
 }
 
-// A range of the latest batch can be answered even if its room has been forgotten since.
+// A range of the latest batch can be answered even if its room has been forgotten or withdrawn.
 pub spec fn State.expects_answer(self, partner: Text, number: Int, room: Room) -> Bool {
-  @is_current(partner, number, room) or (@is_old(partner, number) and @has_room(room))
+  @is_current(partner, number, room) or (@is_old(partner, number) and @shows_room(partner, room))
 }
 
 fn State.timing(self, partner: Str, number: Int, room: Room) -> Timing {
@@ -365,7 +366,7 @@ fn State.timing(self, partner: Str, number: Int, room: Room) -> Timing {
   }
 
   timing = @partners.read(partner, latest => latest.timing(number, room)) else not_enrolled()
-  if timing == :late and not @calendars.has(room) { fail Refusal.missing }
+  if timing == :late and not @is_shown(partner, room) { fail Refusal.missing }
   timing else fail Refusal.missing
 }
 
@@ -380,7 +381,7 @@ pub spec fn State.is_confirmed(
 ) -> Bool {
   @is_same_elsewhere(before, partner, room)
     and if before.is_old(partner, number) {
-      @pending(partner, room) == @calendar(room)
+      @is_queued(partner, room)
     } else {
       backlog.is_confirmed(@pending(partner, room), before.pending(partner, room), number)
     }
@@ -400,7 +401,7 @@ pub fn State.confirm(edit self, partner: Str, number: Int, room: Room) -> Timing
   timing = @timing(partner, number, room)
   match timing {
     :in_time => @edit_backlog(partner, room, pending => pending.confirm(number))
-    :late => @queue_calendar(partner, room)
+    :late => @queue_room(partner, room)
   }
 
   timing
