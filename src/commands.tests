@@ -392,6 +392,68 @@ test "a hotel has just the rooms whose names have it before the first slash" {
   }
 }
 
+// Sun has confirmed everything, as ranges 1 to 3.
+fn all_collected() -> State {
+  var state = two_hotels()
+  state.deliver(["1 alpina/double {march} price 9000", "2 bella/single {march} price 7000"])
+  state.deliver(["3 alpina/double {march} open"])
+  state
+}
+
+// Sun has then lost alpina, and confirmed its closure as range 4.
+fn alpina_closed() -> State {
+  var state = all_collected()
+  state.update("alpina/double {march} price 9500")
+  state.tell(["WITHDRAW sun alpina"])
+  state.update("alpina/double 2030-04-01 2030-04-30 MTWTFSS price 8000")
+  state.deliver(["4 alpina/double {march} closed"])
+  state
+}
+
+test "a withdrawal closes the nights that then have a value, and a second one closes no more" {
+  var state = alpina_closed()
+  state.tell(["WITHDRAW sun alpina"])
+  expect state.ask("team", "STATUS") == "OK 2\nsea 4 0 0\nsun 0 0 0"
+
+  state.tell(["WITHDRAW sun *"])
+  state.deliver(["5 bella/single {march} closed"])
+}
+
+test "a late CONFIRM for a withdrawn room queues the same closures again" {
+  var state = alpina_closed()
+  expect state.ask("sun", "REJECT 3 alpina/double") == "OK late"
+  expect state.ask("sun", "STATUS") == "OK 1\nsun 0 0 0"
+  expect state.ask("sun", "CONFIRM 3 alpina/double") == "OK late"
+  state.deliver(["5 alpina/double {march} closed"])
+
+  state.update("alpina/suite {march} price 1")
+  expect state.ask("sun", "CONFIRM 3 alpina/suite") == "ERR missing"
+}
+
+test "an answer to the latest batch doesn't touch the closure that has replaced its range" {
+  var state = two_hotels()
+  expect state.ask("sun", "FETCH 10")
+    == "OK 2\n1 alpina/double {march} price 9000\n2 bella/single {march} price 7000"
+  state.tell(["WITHDRAW sun alpina"])
+  expect state.ask("sun", each("CONFIRM 1 alpina/double", "REJECT 1 alpina/double")) == "OK"
+  expect state.ask("sun", "CONFIRM 2 bella/single") == "OK"
+  state.deliver(["3 alpina/double {march} closed"])
+}
+
+test "a partner is closed only once it has been sent a range, even if it was away in between" {
+  var state = two_hotels()
+  expect state.ask("sea", "FETCH 1") == "OK 1\n1 alpina/double {march} price 9000"
+  for name in ["sea", "sun"] {
+    state.remove_partner(name)
+    state.add_partner(name)
+    state.tell(["WITHDRAW {name} *"])
+  }
+
+  expect state.ask("sun", "FETCH 10") == "OK 0"
+  expect state.ask("sea", "FETCH 10")
+    == "OK 2\n2 alpina/double {march} closed\n3 bella/single {march} closed"
+}
+
 test "a GRANT or WITHDRAW leaves alone the hotels that a partner goes on selling" {
   var state = two_hotels()
   expect state.ask("sun", "FETCH 10").starts_with("OK 2\n")

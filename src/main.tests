@@ -375,6 +375,44 @@ test "a FORGET with nothing left to drop waits for the one that's still being sa
   })
 }
 
+const alpina = "alpina/double 2030-03-01 2030-03-31 MTWTFSS"
+const bella = "bella/single 2030-03-01 2030-03-31 MTWTFSS"
+
+// Signs in ann and sun, sets two hotels' rates, and has sun confirm them as ranges 1 to 3.
+fn collect_two_hotels() {
+  for name in ["ann", "sun"] { sign_in(name, name) }
+  for change in ["{alpina} price 9000", "{alpina} open", "{bella} price 7000"] {
+    expect send("ann", "SET {change}") == "OK"
+  }
+
+  expect send("sun", "FETCH 10") == "OK 2\n1 {alpina} price 9000\n2 {bella} price 7000"
+  expect send("sun", "CONFIRM 1 alpina/double\nCONFIRM 2 bella/single") == "OK\nOK"
+  expect send("sun", "FETCH 10") == "OK 1\n3 {alpina} open"
+  expect send("sun", "CONFIRM 3 alpina/double") == "OK"
+}
+
+test "a partner who comes back keeps its list, and begins with its own values and closures" {
+  with_server(() => {
+    collect_two_hotels()
+    april = "alpina/double 2030-04-01 2030-04-30 MTWTFSS"
+    for line in ["SET {alpina} price 9500", "WITHDRAW sun alpina", "SET {april} price 8000"] {
+      expect send("ann", line) == "OK"
+    }
+
+    expect send("sun", "FETCH 10") == "OK 1\n4 {alpina} closed"
+    expect send("sun", "CONFIRM 4 alpina/double") == "OK"
+    for tokens in ["PARTNER_TOKENS=sky:sky-0123456789abcdef", partner_tokens] {
+      kill()
+      start([tokens])
+    }
+
+    sign_in("reader", "ann")
+    sign_in("again", "sun")
+    expect send("reader", "HOTELS sun") == "OK 2\n* granted\nalpina withdrawn"
+    expect send("again", "FETCH 10") == "OK 2\n5 {alpina} closed\n6 {bella} price 7000"
+  })
+}
+
 const century = 24h * 36_525
 
 test "a closure goes first again once a clock that was ahead is put right" {

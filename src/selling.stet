@@ -47,12 +47,20 @@ pub fn State.hotel_list(self, partner: Text) -> List<(Text, Contract)> {
 
 // ## What a partner gets of a room
 
+// Whether a withdrawal has closed this night for the partner.
+pub spec fn State.was_closed(self, partner: Text, room: Room, night: Int) -> Bool {
+  @closed_nights.row((partner, room)) is some(ranges) and nights.is_in_any(ranges, night)
+}
+
 // Whether the partner's backlog for this room is all that it should have of it, and nothing else.
 pub spec fn State.is_queued(self, partner: Text, room: Room) -> Bool {
   if @sells(partner, room) {
     @pending(partner, room) == @calendar(room)
   } else {
-    @pending(partner, room).is_empty()
+    every night: Int, value: Value, status: Status {
+      holds(@pending(partner, room), night, value, status)
+        == (value is :closed and status is :waiting and @was_closed(partner, room, night))
+    }
   }
 }
 
@@ -61,9 +69,12 @@ fn State.queue_room(edit self, partner: Text, room: Room) {
   claim @is_queued(partner, room) and @is_same_elsewhere(old self, partner, room)
   claim @keeps_schedule(old self)
 
+  closed = @closed_nights.get((partner, room)) else []
   var whole = Backlog()
   if @is_seller(partner, room) {
     whole = @calendars.get(room) else panic("the caller found the room")
+  } else {
+    whole.fill(closed, :closed)
   }
 
   @put_backlog(partner, room, whole)
@@ -71,13 +82,17 @@ fn State.queue_room(edit self, partner: Text, room: Room) {
 
 // Whether there's anything of this room for the partner to have.
 pub spec fn State.shows_room(self, partner: Text, room: Room) -> Bool {
-  @sells(partner, room) and @has_room(room)
+  if @sells(partner, room) {
+    @has_room(room)
+  } else {
+    @closed_nights.row((partner, room)) is not none
+  }
 }
 
 fn State.is_shown(self, partner: Text, room: Room) -> Bool {
   claim result == @shows_room(partner, room)
 
-  @is_seller(partner, room) and @calendars.has(room)
+  if @is_seller(partner, room) { @calendars.has(room) } else { @closed_nights.has((partner, room)) }
 }
 
 // ## GRANT and WITHDRAW
@@ -96,15 +111,37 @@ pub spec fn State.has_listed(
   }
 }
 
-// Whether the backlog has been replaced for just the rooms that the partner has started or stopped
-// selling.
+// Whether the room's backlog has been replaced. If the partner has stopped selling it and has ever
+// been sent a range, that's by closures for just the nights that have a value.
+pub spec fn State.has_switched_room(self, before: State, partner: Text, room: Room) -> Bool {
+  @is_queued(partner, room)
+    and if not @sells(partner, room) and @was_sent_any(partner) {
+      every night: Int {
+        @was_closed(partner, room, night) == backlog.has_night(@calendar(room), night)
+      }
+    } else {
+      identical(@closed_nights.row((partner, room)), before.closed_nights.row((partner, room)))
+    }
+}
+
+pub spec fn State.has_same_rows(self, before: State, partner: Text, room: Room) -> Bool {
+  identical(@backlogs.row((partner, room)), before.backlogs.row((partner, room)))
+    and identical(@closed_nights.row((partner, room)), before.closed_nights.row((partner, room)))
+}
+
+// Whether that's so of just the rooms that the partner has started or stopped selling.
 pub spec fn State.has_switched(self, before: State, partner: Text) -> Bool {
-  identical(self, State { ..before, contracts: @contracts, backlogs: @backlogs })
+  identical(self, State {
+    ..before,
+    contracts: @contracts,
+    closed_nights: @closed_nights,
+    backlogs: @backlogs,
+  })
     and every name: Text, room: Room {
       if name == partner and @has_room(room) and @sells(name, room) != before.sells(name, room) {
-        @is_queued(name, room)
+        @has_switched_room(before, name, room)
       } else {
-        identical(@backlogs.row((name, room)), before.backlogs.row((name, room)))
+        @has_same_rows(before, name, room)
       }
     }
 }
@@ -129,7 +166,24 @@ pub fn State.set_contract(edit self, partner: Text, hotel: Hotel, contract: Cont
   is_change = @contract(partner, hotel) != contract
   @contracts.put((partner, hotel), contract)
   if not is_change { return }
-  for room in @rooms_under(partner, hotel) { @queue_room(partner, room) }
+  for room in @rooms_under(partner, hotel) { @switch_room(partner, room) }
+}
+
+fn State.switch_room(edit self, partner: Text, room: Room) {
+  claim @has_switched_room(old self, partner, room) and @keeps_schedule(old self)
+  claim identical(self, State { ..old self, closed_nights: @closed_nights, backlogs: @backlogs })
+  claim every name: Text, other: Room {
+    (name == partner and other == room) or @has_same_rows(old self, name, other)
+  }
+
+  // Nights that an earlier withdrawal closed still have their values, so they're among these.
+  if not @is_seller(partner, room) and @has_collected(partner) {
+    closed =
+      @calendars.read(room, calendar => calendar.nights()) else panic("the caller found the room")
+    @closed_nights.put((partner, room), closed)
+  }
+
+  @queue_room(partner, room)
 }
 
 // Returns the rooms that this line of the partner's list decides.
