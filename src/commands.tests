@@ -454,6 +454,43 @@ test "a partner is closed only once it has been sent a range, even if it was awa
     == "OK 2\n2 alpina/double {march} closed\n3 bella/single {march} closed"
 }
 
+test "a hotel that's granted again is reopened for that partner alone, once it has the price" {
+  var state = all_collected()
+  state.tell(["WITHDRAW sun bella"])
+  state.deliver(["4 bella/single {march} closed"])
+  state.tell(["SET bella/single {march} price 7500", "GRANT sun bella"])
+  expect state.ask("sun", "FETCH 10") == "OK 1\n5 bella/single {march} price 7500"
+  expect state.ask("sun", "REJECT 5 bella/single 0") == "OK"
+  state.deliver(["6 bella/single {march} price 7500"])
+  state.deliver(["7 bella/single {march} open"])
+
+  expect state.collect("sea", start).filter(line => line.starts_with("bella")).size == 31
+  expect state.collect("sea", start).all(line => line.starts_with("alpina"))
+  expect state.ask("team", "STATUS") == "OK 2\nsea 0 0 0\nsun 0 0 0"
+}
+
+test "a reopening comes with its room each time, for the closed nights that the team left unset" {
+  var state = all_collected()
+  april = "2030-04-01 2030-04-30 MTWTFSS"
+  state.tell([
+    "WITHDRAW sun bella",
+    "SET bella/single {april} minstay 2",
+    "SET bella/single 2030-03-01 2030-03-10 MTWTFSS closed",
+    "GRANT sun bella",
+    "SET bella/single 2030-03-21 2030-03-31 MTWTFSS closed",
+  ])
+  for next in [4, 9, 14] {
+    state.deliver([
+      "{next} bella/single 2030-03-01 2030-03-10 MTWTFSS closed",
+      "{next + 1} bella/single 2030-03-21 2030-03-31 MTWTFSS closed",
+      "{next + 2} bella/single {march} price 7000",
+      "{next + 3} bella/single {april} minstay 2",
+    ])
+    state.deliver(["{next + 4} bella/single 2030-03-11 2030-03-20 MTWTFSS open"])
+    expect state.ask("sun", "CONFIRM 2 bella/single") == "OK late"
+  }
+}
+
 test "a GRANT or WITHDRAW leaves alone the hotels that a partner goes on selling" {
   var state = two_hotels()
   expect state.ask("sun", "FETCH 10").starts_with("OK 2\n")

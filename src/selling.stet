@@ -52,14 +52,26 @@ pub spec fn State.was_closed(self, partner: Text, room: Room, night: Int) -> Boo
   @closed_nights.row((partner, room)) is some(ranges) and nights.is_in_any(ranges, night)
 }
 
+// Whether a withdrawal has closed this night, and the team has set it neither open nor closed.
+pub spec fn State.may_reopen(self, partner: Text, room: Room, night: Int) -> Bool {
+  @was_closed(partner, room, night) and not backlog.has_field(@calendar(room), night, :availability)
+}
+
 // Whether the partner's backlog for this room is all that it should have of it, and nothing else.
 pub spec fn State.is_queued(self, partner: Text, room: Room) -> Bool {
-  if @sells(partner, room) {
-    @pending(partner, room) == @calendar(room)
+  pending = @pending(partner, room)
+  if not @sells(partner, room) {
+    every night: Int, value: Value, status: Status {
+      holds(pending, night, value, status)
+        == (value is :closed and status is :waiting and @was_closed(partner, room, night))
+    }
+  } else if @closed_nights.row((partner, room)) is none {
+    pending == @calendar(room)
   } else {
     every night: Int, value: Value, status: Status {
-      holds(@pending(partner, room), night, value, status)
-        == (value is :closed and status is :waiting and @was_closed(partner, room, night))
+      holds(pending, night, value, status)
+        == (holds(@calendar(room), night, value, status)
+          or (value is :open and status is :waiting and @may_reopen(partner, room, night)))
     }
   }
 }
@@ -73,6 +85,7 @@ fn State.queue_room(edit self, partner: Text, room: Room) {
   var whole = Backlog()
   if @is_seller(partner, room) {
     whole = @calendars.get(room) else panic("the caller found the room")
+    whole.fill(closed, :open)
   } else {
     whole.fill(closed, :closed)
   }
