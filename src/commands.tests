@@ -491,6 +491,35 @@ test "a reopening comes with its room each time, for the closed nights that the 
   }
 }
 
+const old_january = "old 2020-01-01 2020-01-31 MTWTFSS"
+const old_late_january = "old 2020-01-15 2020-01-31 MTWTFSS"
+
+test "FORGET drops the past nights of a withdrawal's closures, even while the partner is away" {
+  is_away = each(false, true)
+  var state = all_collected()
+  state.tell(["SET {old_january} minstay 2", "WITHDRAW sun old"])
+  if is_away { state.remove_partner("sun") }
+  state.tell(["FORGET 2020-01-15"])
+  state.add_partner("sun")
+  if is_away {
+    expect state.ask("sun", "FETCH 10").ends_with("\n6 {old_late_january} closed")
+  } else {
+    state.deliver(["4 {old_late_january} closed"])
+  }
+}
+
+test "a closed night that's forgotten is as if it had never been closed" {
+  var state = all_collected()
+  state.tell(["SET {old_january} minstay 2", "WITHDRAW sun old", "FORGET 2020-01-15"])
+  state.tell(["SET {old_january} minstay 3", "GRANT sun old"])
+  state.deliver(["4 {old_january} minstay 3", "5 {old_late_january} open"])
+
+  state.tell(["WITHDRAW sun old", "FORGET 2020-02-01", "SET {old_january} minstay 4"])
+  expect state.ask("sun", "CONFIRM 1 old") == "ERR missing"
+  state.tell(["GRANT sun old"])
+  state.deliver(["6 {old_january} minstay 4"])
+}
+
 test "a GRANT or WITHDRAW leaves alone the hotels that a partner goes on selling" {
   var state = two_hotels()
   expect state.ask("sun", "FETCH 10").starts_with("OK 2\n")

@@ -1,17 +1,35 @@
 // Drops past nights when the team asks, so that they no longer count toward the quotas.
 part of state
 
-// Whether just the nights before this date have gone, from every calendar and every backlog.
+// Whether just the nights before this date have gone, from every calendar, backlog and withdrawal.
 pub spec fn State.has_forgotten(self, before: State, date: Night) -> Bool {
   identical(self, State {
     ..before,
     calendars: @calendars,
     range_count: @range_count,
     backlogs: @backlogs,
+    closed_nights: @closed_nights,
   })
     and (every room: Room { @has_trimmed_calendar(before, room, date) })
     and every partner: Text, room: Room {
       backlog.is_forgotten(@pending(partner, room), before.pending(partner, room), date)
+        and @has_trimmed_closed(before, partner, room, date)
+    }
+}
+
+// A room that's left with no closed night has no row.
+pub spec fn State.has_trimmed_closed(
+  self,
+  before: State,
+  partner: Text,
+  room: Room,
+  date: Night,
+) -> Bool {
+  (every night: Int {
+    @was_closed(partner, room, night) == (night >= date and before.was_closed(partner, room, night))
+  })
+    and if @closed_nights.row((partner, room)) is some(ranges) and ranges.is_empty() {
+      identical(@closed_nights.row((partner, room)), before.closed_nights.row((partner, room)))
     }
 }
 
@@ -43,6 +61,7 @@ pub fn State.forget(edit self, date: Night, now: Moment) {
   if date > batch.first_on_sale(now) { fail Refusal.bad }
   @trim_calendars(date)
   @trim_backlogs(date)
+  @trim_all_closed(date)
 }
 
 fn State.trim_calendars(edit self, date: Night) {
@@ -104,5 +123,42 @@ fn State.trim_backlog(edit self, partner: Text, room: Room, date: Night) {
 
   if @backlog(partner, room).begins_before(date) {
     @edit_backlog(partner, room, pending => pending.forget(date))
+  }
+}
+
+// This covers the partners who have been removed too, since they may come back.
+fn State.trim_all_closed(edit self, date: Night) {
+  claim every partner: Text, room: Room { @has_trimmed_closed(old self, partner, room, date) }
+  claim identical(self, State { ..old self, closed_nights: @closed_nights })
+
+  keys = @closed_nights.all().keys()
+  for done, key in keys {
+    invariant every partner: Text, room: Room {
+      if keys[..done].has((partner, room)) {
+        @has_trimmed_closed(old self, partner, room, date)
+      } else {
+        identical(
+          @closed_nights.row((partner, room)),
+          (old self).closed_nights.row((partner, room)),
+        )
+      }
+    }
+
+    @trim_closed(key.0, key.1, date)
+  }
+}
+
+fn State.trim_closed(edit self, partner: Text, room: Room, date: Night) {
+  claim @has_trimmed_closed(old self, partner, room, date)
+  claim @closed_nights.differs_only_at(old @closed_nights, (partner, room))
+  claim identical(self, State { ..old self, closed_nights: @closed_nights })
+
+  closed = @closed_nights.get((partner, room)) else panic("the caller found the row")
+  if closed.all(range => range.first >= date) { return }
+  left = closed.filter_map(range => range.between(date, range.last))
+  if left.is_empty() {
+    @closed_nights.remove((partner, room))
+  } else {
+    @closed_nights.put((partner, room), left)
   }
 }
