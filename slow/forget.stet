@@ -3,7 +3,7 @@
 import tasks
 import time
 import server/listener
-import ../test/driver { as_client, check, fetch, night, with_server }
+import ../test/driver { as_client, check, check_backlog, fetch, night, with_server }
 
 const max_rooms = 50_000
 const weeks = 1_000_000 / max_rooms
@@ -26,12 +26,6 @@ fn forget(edit team: listener.Connection, date: time.Date) {
   began = Clock.monotonic()
   check(edit team, "FORGET {date}", "OK")
   Console.print("FORGET {date} took {Clock.monotonic() - began}")
-}
-
-fn check_backlog(edit partner: listener.Connection, name: Str, waiting: Int) {
-  check(edit partner, "STATUS", "OK 1")
-  counts = partner.read_line(1_024).utf8_lossy()
-  if counts != "{name} {waiting} 0 0" { panic("STATUS listed {counts}") }
 }
 
 fn main() {

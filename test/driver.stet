@@ -43,6 +43,12 @@ pub fn fetch(edit client: listener.Connection, limits: Str) -> List<Text> {
   lines
 }
 
+pub fn check_backlog(edit partner: listener.Connection, name: Str, waiting: Int) {
+  check(edit partner, "STATUS", "OK 1")
+  counts = read_reply(edit partner)
+  if counts != "{name} {waiting} 0 0" { panic("STATUS listed {counts}") }
+}
+
 // An answer repeats a range's first two words.
 pub fn number_and_room(line: Str) -> Text { line.words().list()[..2].join(" ") }
 
