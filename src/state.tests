@@ -9,7 +9,8 @@ import ./nights { Nights, Weekdays }
 import ./rates { Value }
 
 const partner_names: List<Text> = ["sky", "sun"]
-const room_names: List<Room> = ["a", "b", "c", "d"]
+const room_names: List<Room> = ["a", "a/b", "c", "cd/a"]
+const hotel_names: List<Hotel> = ["*", "a", "c", "cd"]
 const night_count = 24
 
 // A room, a night and the name of a field.
@@ -23,6 +24,12 @@ fn cell(room: Str, night: Int, value: Value) -> Cell {
   }
 
   (room, night, field)
+}
+
+table hotel_of(room: Str) -> Str {
+  "a" or "a/b" => "a"
+  "c"          => "c"
+  else         => "cd"
 }
 
 fn listed(first: Int, last: Int, weekdays: Weekdays) -> List<Int> {
@@ -60,20 +67,68 @@ type ModelPartner {
   unanswered: List<Numbered> = [],
   batch_start: Int = 0,
   highest_number: Int = 0,
+  hotels: Map<Text, Bool> = Map(),
+  closed: Set<Cell> = Set(),     // What a withdrawal has closed.
+  forgotten: Set<Cell> = Set(),  // What hasn't been queued again since a FORGET.
+}
+
+fn ModelPartner.sells(self, room: Str) -> Bool {
+  @hotels.get(hotel_of(room)) else @hotels.get("*") else true
 }
 
 type World {
   state: State = State {},
   latest: Map<Cell, Value> = Map(),
-  forgotten: Set<Cell> = Set(),  // Those that haven't been set again.
   partners: Map<Text, ModelPartner> = Map(),
   now: Moment = Moment.epoch(),
 }
 
+// The value that a partner should end up with.
+fn World.due(self, name: Str, key: Cell) -> Value? {
+  partner = @partners[name]
+  if partner.sells(key.0) and @latest.has(key) { return @latest[key] }
+  if not partner.closed.has(key) { return none }
+  if partner.sells(key.0) { :open } else { :closed }
+}
+
+fn World.due_cells(self, name: Str, room: Str) -> List<Cell> {
+  (@latest.keys() + @partners[name].closed.keys()).filter(
+    key => key.0 == room and @due(name, key) is not none
+  )
+}
+
+fn World.queue_room(edit self, name: Str, room: Str) {
+  @partners[name].pending.retain((key, _) => key.0 != room)
+  for key in @due_cells(name, room) { @partners[name].queue(key) }
+}
+
+fn ModelPartner.queue(edit self, key: Cell) {
+  @pending[key] = Pending {}
+  @forgotten.swap_remove(key)
+}
+
+// A partner who is already there leaves, and comes back.
 fn World.join(edit self, name: Str) {
-  if @partners.has(name) { return }
+  if @partners.has(name) { @state.remove_partner(name) } else { @partners[name] = ModelPartner {} }
   @state.add_partner(name)
-  @partners[name] = ModelPartner { pending: Map.of(@latest.keys(), key => (key, Pending {})) }
+  @partners[name].batch_start = @partners[name].highest_number + 1
+  for room in room_names { @queue_room(name, room) }
+}
+
+fn World.set_contract(edit self, name: Str, hotel: Hotel, is_granted: Bool) {
+  @state.set_contract(name, hotel, if is_granted { :granted } else { :withdrawn })
+  sold = room_names.filter(room => @partners[name].sells(room))
+  @partners[name].hotels[hotel] = is_granted
+  for room in room_names {
+    if @partners[name].sells(room) == sold.has(room) { continue }
+    if sold.has(room) and @partners[name].highest_number > 0 {
+      for key in @latest.keys() {
+        if key.0 == room { @partners[name].closed.add(cell(room, key.1, :closed)) }
+      }
+    }
+
+    @queue_room(name, room)
+  }
 }
 
 fn World.update(edit self) {
@@ -90,9 +145,8 @@ fn World.update(edit self) {
   @state.set(room, Change { nights: Nights.of(first, last, weekdays) else return, value })
   for night in listed(first, last, weekdays) {
     @latest[cell(room, night, value)] = value
-    @forgotten.swap_remove(cell(room, night, value))
     for name in @partners.keys() {
-      @partners[name].pending[cell(room, night, value)] = Pending {}
+      if @partners[name].sells(room) { @partners[name].queue(cell(room, night, value)) }
     }
   }
 }
@@ -104,9 +158,14 @@ fn World.forget(edit self, date: Int) {
   }
 
   @state.forget(date, @now)
-  @forgotten.extend(@latest.keys().filter(key => key.1 < date))
+  for name in @partners.keys() {
+    edit partner = @partners[name]
+    partner.forgotten.extend((@latest.keys() + partner.closed.keys()).filter(key => key.1 < date))
+    partner.pending.retain((key, _) => key.1 >= date)
+    partner.closed.retain(key => key.1 >= date)
+  }
+
   @latest.retain((key, _) => key.1 >= date)
-  for name in @partners.keys() { @partners[name].pending.retain((key, _) => key.1 >= date) }
 
   // Only what's left counts toward the quotas.
   calendars = @state.calendars.all().values()
@@ -115,14 +174,14 @@ fn World.forget(edit self, date: Int) {
 }
 
 // Lower is more urgent.
-fn World.urgency(self, key: Cell) -> (Bool, Bool, Int) {
+fn World.urgency(self, name: Str, key: Cell) -> (Bool, Bool, Int) {
   yesterday = time.date(@now).day_number() - 1
-  (key.1 < yesterday, @latest[key] != :closed, key.1)
+  (key.1 < yesterday, @due(name, key) != :closed, key.1)
 }
 
 fn World.may_send(self, name: Str, key: Cell) -> Bool {
   pending = @partners[name].pending
-  is_held = @latest[key] == :open and pending.has((key.0, key.1, "price"))
+  is_held = @due(name, key) == :open and pending.has((key.0, key.1, "price"))
   pending.get(key) is some(it) and it.not_before is none and not is_held
 }
 
@@ -133,37 +192,37 @@ fn World.fetch(edit self, name: Str, limits: Limits) {
     if not (@now < until <= @now + 24h) { @partners[name].pending[key] = Pending {} }
   }
 
-  var ready = Set.of(@latest.keys().filter(key => @may_send(name, key)))
+  var ready = Set.of(@partners[name].pending.keys().filter(key => @may_send(name, key)))
   sent = @state.fetch(name, limits, @now)
   expect sent.size <= limits.ranges
 
   for range in sent {
     cells = range.cells()
     expect cells[cells.size - 1].1 - cells[0].1 < limits.days
-    expect ready.all(key => @urgency(cells[0]) <= @urgency(key))
+    expect ready.all(key => @urgency(name, cells[0]) <= @urgency(name, key))
     expect range.number == @partners[name].highest_number + 1
     @partners[name].highest_number = range.number
     for key in cells {
       // Only a latest value is sent, only once in a batch, and no reopening before its price.
-      expect ready.has(key) and @latest[key] == range.offer.change.value
+      expect ready.has(key) and @due(name, key) == range.offer.change.value
       ready.swap_remove(key)
       @partners[name].pending[key] = Pending { number: range.number }
     }
   }
 
   expect sent.size == limits.ranges or ready.is_empty()
-  @expect_joined(sent, limits.days)
+  @expect_joined(name, sent, limits.days)
   if sent.first() is some(range) { @partners[name].batch_start = range.number }
   @partners[name].unanswered.extend(sent)
 }
 
-fn World.expect_joined(self, sent: [Numbered], days: Int) {
+fn World.expect_joined(self, name: Str, sent: [Numbered], days: Int) {
   for index, one in sent {
     for other in sent[..index] {
       if one.offer.room != other.offer.room { continue }
       if one.offer.change.value != other.offer.change.value { continue }
       cells = (one.cells() + other.cells()).sorted()
-      is_partly_past = @urgency(cells[0]).0 != @urgency(cells[cells.size - 1]).0
+      is_partly_past = @urgency(name, cells[0]).0 != @urgency(name, cells[cells.size - 1]).0
       expect is_partly_past or not fit_one_range(cells.map(key => key.1), days)
     }
   }
@@ -171,13 +230,14 @@ fn World.expect_joined(self, sent: [Numbered], days: Int) {
 
 // Applies and confirms a range, or rejects it. It may be from any earlier batch.
 fn World.answer(edit self, name: Str, index: Int, delay: Duration?) {
-  edit partner = @partners[name]
-  range = partner.unanswered.remove(index)
+  range = @partners[name].unanswered.remove(index)
   room = range.offer.room
+  is_missing = @due_cells(name, room).is_empty()
+  edit partner = @partners[name]
   is_late = range.number < partner.batch_start
   unchanged = range.cells().filter(key => partner.pending.get(key)?.number == range.number)
 
-  if is_late and not @latest.any((key, _) => key.0 == room) {
+  if is_late and is_missing {
     expect @state.reject(name, range.number, room, @now) fails :missing
     expect @state.confirm(name, range.number, room) fails :missing
     return
@@ -193,15 +253,13 @@ fn World.answer(edit self, name: Str, index: Int, delay: Duration?) {
   for key in range.cells() { partner.applied[key] = range.offer.change.value }
   expect (@state.confirm(name, range.number, room) is :late) == is_late
   for key in unchanged { partner.pending.swap_remove(key) }
-  for key in @latest.keys() {
-    if is_late and key.0 == room { partner.pending[key] = Pending {} }
-  }
+  if is_late { @queue_room(name, room) }
 }
 
 fn World.step(edit self) {
   name = sim.one_of(@partners.keys())
   unanswered = @partners[name].unanswered.size
-  match Sim.below(22) {
+  match Sim.below(25) {
     0..=5 => @update()
     6..=9 => @fetch(name, Limits { ranges: 1 + Sim.below(5), days: 1 + Sim.below(night_count) })
     10..=14 if unanswered > 0 => @answer(name, unanswered - 1, none)
@@ -210,6 +268,7 @@ fn World.step(edit self) {
     18 => @now += 12h * Sim.below(4)
     19 => @now = Moment.epoch() + 12h * (Sim.below(4 * night_count) - night_count)
     20 => @forget(Sim.below(night_count + 1))
+    21..=23 => @set_contract(name, sim.one_of(hotel_names), Sim.below(3) > 0)
     else => @join(sim.one_of(partner_names))
   }
 
@@ -228,6 +287,22 @@ fn World.drain(edit self, name: Str) {
   expect @state.backlogs_of(name).count() == 0
 }
 
+fn World.expect_delivered(self, name: Str) {
+  partner = @partners[name]
+  for room in room_names {
+    for key in @due_cells(name, room) { expect partner.applied.get(key) == @due(name, key) }
+  }
+
+  for key, value in partner.applied {
+    if partner.forgotten.has(key) { continue }
+    if partner.sells(key.0) {
+      expect @due(name, key) == value
+    } else {
+      expect partner.applied.get(cell(key.0, key.1, :closed)) == :closed
+    }
+  }
+}
+
 test "every batch is what the model allows, and an empty backlog means the latest values" {
   simulate(() => {
     var world = World {}
@@ -239,8 +314,7 @@ test "every batch is what the model allows, and an empty backlog means the lates
     world.now += 24h
     for name in world.partners.keys() {
       world.drain(name)
-      world.partners[name].applied.retain((key, _) => not world.forgotten.has(key))
-      expect world.partners[name].applied == world.latest
+      world.expect_delivered(name)
     }
   })
 }
