@@ -262,6 +262,7 @@ test "after a FORGET, partners get just what they would have got from its date o
       line = if Sim.below(2) == 0 { any_update() } else { any_request(highest) }
       reply = kept.ask(if line.starts_with("SET") { "team" } else { "sun" }, line, now)
       if last_number(reply) is some(number) { highest = number }
+      if Sim.below(10) == 0 { kept.tell([any_contract("sun")]) }
     }
 
     date = "2027-01-{10 + Sim.below(21)}"
@@ -564,6 +565,10 @@ fn any_update() -> Text {
   "SET {any_room()} 2027-01-{first} 2027-01-{first + Sim.below(10)} {weekdays} {value}"
 }
 
+fn any_contract(partner: Str) -> Text {
+  "{sim.one_of<Text>(["GRANT", "WITHDRAW"])} {partner} {sim.one_of<Text>(["*", "a", "b"])}"
+}
+
 // Answers name numbers on both sides of the highest that this partner has been sent.
 fn any_request(highest: Int) -> Text {
   number = max(highest + 2 - Sim.below(8), 0)
@@ -596,6 +601,40 @@ test "a partner gets the same replies with rivals as it would alone" {
       } else if Sim.below(10) == 0 {
         crowded.remove_partner(name)
         crowded.add_partner(name)
+      }
+
+      if name != "team" and Sim.below(8) == 0 {
+        contract = any_contract(name)
+        crowded.tell([contract])
+        if name == "sea" { alone.tell([contract]) }
+      }
+    }
+  })
+}
+
+test "a partner gets the same replies whatever the team sets in a hotel that it has lost" {
+  simulate(() => {
+    var quiet = state_after([]), busy = copy quiet, highest = 0, now = start + 24h * 30
+    lost_at = Sim.below(40)
+    for step in 0..100 {
+      now += 6h * Sim.below(2)
+      (name, line): (Text, Text) = match Sim.below(12) {
+        _ if step == lost_at => ("team", "WITHDRAW sun c")
+        0..=2 => ("team", any_update())
+        3 => ("team", any_contract("sun"))
+        4 => ("team", "FORGET 2027-01-{10 + Sim.below(21)}")
+        else => ("sun", any_request(highest))
+      }
+
+      reply = busy.ask(name, line, now)
+      if name == "team" and step > lost_at and line.starts_with("SET c ") { continue }
+      expect quiet.ask(name, line, now) == reply
+      if last_number(reply) is some(number) { highest = number }
+      if Sim.below(20) == 0 {
+        quiet.remove_partner("sun")
+        quiet.add_partner("sun")
+        busy.remove_partner("sun")
+        busy.add_partner("sun")
       }
     }
   })

@@ -413,6 +413,43 @@ test "a partner who comes back keeps its list, and begins with its own values an
   })
 }
 
+test "a withdrawal that races with a price and an answer leaves just the closure" {
+  with_server(() => {
+    collect_two_hotels()
+    sign_in("other", "ann")
+    expect send("ann", "SET {alpina} price 9500") == "OK"
+    expect send("sun", "FETCH 10") == "OK 1\n4 {alpina} price 9500"
+
+    requests: List<(Text, Text)> = [
+      ("ann", "WITHDRAW sun alpina"),
+      ("other", "SET {alpina} price 9900"),
+      ("sun", each("CONFIRM 4 alpina/double", "REJECT 4 alpina/double")),
+    ]
+    replies = simulate(only: [], () => tasks.map(requests, ((name, line)) => send(name, line)))
+    expect replies == ["OK", "OK", "OK"]
+    expect send("sun", "FETCH 10") == "OK 1\n5 {alpina} closed"
+  })
+}
+
+test "a grant that races with a price and the closure's answer sends that price before it reopens" {
+  with_server(() => {
+    collect_two_hotels()
+    sign_in("other", "ann")
+    expect send("ann", "WITHDRAW sun bella") == "OK"
+    expect send("sun", "FETCH 10") == "OK 1\n4 {bella} closed"
+
+    requests: List<(Text, Text)> = [
+      ("ann", "GRANT sun bella"),
+      ("other", "SET {bella} price 7500"),
+      ("sun", "CONFIRM 4 bella/single"),
+    ]
+    replies = simulate(only: [], () => tasks.map(requests, ((name, line)) => send(name, line)))
+    expect replies == ["OK", "OK", "OK"]
+    expect send("sun", "FETCH 10") == "OK 1\n5 {bella} price 7500"
+    expect send("sun", "CONFIRM 5 bella/single\nFETCH 10") == "OK\nOK 1\n6 {bella} open"
+  })
+}
+
 const century = 24h * 36_525
 
 test "a closure goes first again once a clock that was ahead is put right" {
@@ -474,6 +511,20 @@ test "whatever fails, nights are forgotten everywhere or nowhere, and stay so af
     rooms = stored_rows("calendars").size
     was_saved = rooms == 0 and status == "OK 2\nsky 0 0 0\nsun 0 0 0"
     was_dropped = rooms == 1 and status == "OK 2\nsky 1 0 0\nsun 1 0 0"
+    expect was_saved or (was_dropped and reply != "OK")
+  })
+}
+
+test "whatever fails, a list and its backlog change together, and stay so after an OK" {
+  with_server(() => {
+    collect_two_hotels()
+    reply = simulate(() => send("ann", "WITHDRAW sun bella"))
+
+    sign_in("reader", "ann")
+    sign_in("again", "sun")
+    found = (send("reader", "HOTELS sun"), send("again", "FETCH 10"))
+    was_saved = found == ("OK 2\n* granted\nbella withdrawn", "OK 1\n4 {bella} closed")
+    was_dropped = found == ("OK 1\n* granted", "OK 0")
     expect was_saved or (was_dropped and reply != "OK")
   })
 }
