@@ -56,7 +56,7 @@ pub fn Backlog.set(edit self, change: Change) {
 }
 
 pub spec fn has_night(entries: [Entry], night: Int) -> Bool {
-  any entry in entries { entry.nights.has(night) }
+  any value: Value, status: Status { holds(entries, night, value, status) }
 }
 
 // Returns the nights that have a value of any kind.
@@ -65,11 +65,19 @@ pub fn Backlog.nights(self) -> List<Nights> {
     nights.is_in_any(result, night) == has_night(@entries, night)
   }
 
+  prove every entry in @entries {
+    every night: Int {
+      if entry.nights.has(night) { holds(@entries, night, entry.value, entry.status) }
+    }
+  }
+
   nights.union(@entries.map(entry => entry.nights))
 }
 
 pub spec fn has_field(entries: [Entry], night: Int, field: Field) -> Bool {
-  any entry in entries { entry.nights.has(night) and entry.value.field() == field }
+  any value: Value, status: Status {
+    holds(entries, night, value, status) and value.field() == field
+  }
 }
 
 // Queues a value for those of these nights that have none in its field. The ranges mustn't overlap.
@@ -88,8 +96,23 @@ pub fn Backlog.fill(edit self, ranges: [Nights], filler: Value) {
   if ranges.is_empty() { return }
   var blank: List<Nights> = copy ranges
   taken = nights_where(@entries, entry => entry.value.field() == filler.field())
-  nights.cut_all(edit blank, taken.sorted_by(range => range.first))
-  added = blank.sorted_by(range => range.first).map(range => Entry { nights: range, value: filler })
+  prove every entry in @entries {
+    every night: Int {
+      if entry.nights.has(night) { holds(@entries, night, entry.value, entry.status) }
+    }
+  }
+
+  prove every night: Int {
+    nights.is_in_any(taken, night) == has_field(@entries, night, filler.field())
+  }
+
+  nights.cut_all(edit blank, nights.by_date(taken))
+  added = nights.by_date(blank).map(range => Entry { nights: range, value: filler })
+  prove every night: Int, value: Value, status: Status {
+    holds(added, night, value, status)
+      == (value == filler and status is :waiting and nights.is_in_any(blank, night))
+  }
+
   add_all_joined(edit @entries, added)
 }
 

@@ -153,6 +153,12 @@ pub fn cut_all(edit ranges: List<Nights>, holes: [Nights]) {
   ranges.append(near)
 }
 
+pub fn by_date(ranges: [Nights]) -> List<Nights> {
+  claim every night: Int { is_in_any(result, night) == is_in_any(ranges, night) }
+
+  ranges.sorted_by(range => range.first)
+}
+
 // Returns the nights of all these ranges, as ranges whose dates don't overlap. It cuts the gaps out
 // of their whole span, so the result doesn't keep the ranges' own splits by weekday.
 pub fn union(ranges: [Nights]) -> List<Nights> {
@@ -162,8 +168,8 @@ pub fn union(ranges: [Nights]) -> List<Nights> {
   last = ranges.max_by(range => range.last)?.last else return []
   span = Nights.of(first, last, [true; 7]) else panic("a range has its own first night")
   var gaps: List<Nights> = [span], covered: List<Nights> = [span]
-  cut_all(edit gaps, ranges.sorted_by(range => range.first))
-  cut_all(edit covered, gaps.sorted_by(gap => gap.first))
+  cut_all(edit gaps, by_date(ranges))
+  cut_all(edit covered, by_date(gaps))
   covered
 }
 

@@ -1,5 +1,5 @@
-// Proves that the reply to a partner's answer says nothing of any other partner. None of this is
-// built into the server.
+// Proves that the reply to a partner's answer says nothing of any other partner, or of a hotel that
+// it doesn't sell. None of this is built into the server.
 import ./commands { Reply }
 import ./protocol { Command }
 import ./rates { Room }
@@ -16,12 +16,14 @@ fn outcome(edit state: State, partner: Text, command: Command, now: Moment) -> O
   :replied(reply)
 }
 
-// Whether two servers have the same rates, and the same rows and index total under this partner's
-// name. Their other partners may be anyone, and have done anything. The total follows from the
-// rows, but the store doesn't promise that in terms that a proof can use.
+// Whether two servers have the same rooms in the hotels that this partner sells, and the same rows
+// and index total under its name. Their other partners and hotels may be any, with any history. The
+// total follows from the rows, but the store doesn't promise that in terms that a proof can use.
 spec fn look_alike(one: State, other: State, partner: Text) -> Bool {
   (every room: Room {
-    one.has_room(room) == other.has_room(room)
+    one.sells(partner, room) == other.sells(partner, room)
+      and (if one.sells(partner, room) { one.has_room(room) == other.has_room(room) })
+      and one.has_closed_room(partner, room) == other.has_closed_room(partner, room)
       and one.pending(partner, room) == other.pending(partner, room)
   })
     and one.own_total(partner) == other.own_total(partner)

@@ -3,8 +3,13 @@ part of state
 
 // ## Lists
 
+// What the team last said of this hotel for this partner, if it has ever been named.
+pub spec fn State.contract_of(self, partner: Text, hotel: Text) -> Contract? {
+  @contracts.row((partner, hotel))
+}
+
 pub spec fn State.sells(self, partner: Text, room: Room) -> Bool {
-  match (@contracts.row((partner, hotels.of(room))), @contracts.row((partner, hotels.others))) {
+  match (@contract_of(partner, hotels.of(room)), @contract_of(partner, hotels.others)) {
     (some(named), _) => named is :granted
     (none, some(others)) => others is :granted
     (none, none) => true
@@ -52,6 +57,10 @@ pub spec fn State.was_closed(self, partner: Text, room: Room, night: Int) -> Boo
   @closed_nights.row((partner, room)) is some(ranges) and nights.is_in_any(ranges, night)
 }
 
+pub spec fn State.has_closed_room(self, partner: Text, room: Room) -> Bool {
+  @closed_nights.row((partner, room)) is not none
+}
+
 // Whether a withdrawal has closed this night, and the team has set it neither open nor closed.
 pub spec fn State.may_reopen(self, partner: Text, room: Room, night: Int) -> Bool {
   @was_closed(partner, room, night) and not backlog.has_field(@calendar(room), night, :availability)
@@ -65,7 +74,7 @@ pub spec fn State.is_queued(self, partner: Text, room: Room) -> Bool {
       holds(pending, night, value, status)
         == (value is :closed and status is :waiting and @was_closed(partner, room, night))
     }
-  } else if @closed_nights.row((partner, room)) is none {
+  } else if not @has_closed_room(partner, room) {
     pending == @calendar(room)
   } else {
     every night: Int, value: Value, status: Status {
@@ -95,11 +104,7 @@ fn State.queue_room(edit self, partner: Text, room: Room) {
 
 // Whether there's anything of this room for the partner to have.
 pub spec fn State.shows_room(self, partner: Text, room: Room) -> Bool {
-  if @sells(partner, room) {
-    @has_room(room)
-  } else {
-    @closed_nights.row((partner, room)) is not none
-  }
+  if @sells(partner, room) { @has_room(room) } else { @has_closed_room(partner, room) }
 }
 
 fn State.is_shown(self, partner: Text, room: Room) -> Bool {
@@ -179,7 +184,44 @@ pub fn State.set_contract(edit self, partner: Text, hotel: Hotel, contract: Cont
   is_change = @contract(partner, hotel) != contract
   @contracts.put((partner, hotel), contract)
   if not is_change { return }
-  for room in @rooms_under(partner, hotel) { @switch_room(partner, room) }
+  rooms = @rooms_under(partner, hotel)
+  prove every name: Text, room: Room {
+    (name == partner and rooms.has(room))
+      == (@has_room(room) and @sells(name, room) != (old self).sells(name, room))
+  }
+
+  @switch_rooms(partner, rooms)
+}
+
+fn State.switch_rooms(edit self, partner: Text, rooms: [Room]) {
+  claim identical(self, State { ..old self, closed_nights: @closed_nights, backlogs: @backlogs })
+  claim @keeps_schedule(old self)
+  claim every name: Text, room: Room {
+    if name == partner and rooms.has(room) {
+      @has_switched_room(old self, name, room)
+    } else {
+      @has_same_rows(old self, name, room)
+    }
+  }
+
+  for done, next in rooms {
+    invariant identical(self, State {
+      ..old self,
+      closed_nights: @closed_nights,
+      backlogs: @backlogs,
+    })
+
+    invariant @keeps_schedule(old self)
+    invariant every name: Text, room: Room {
+      if name == partner and rooms[..done].has(room) {
+        @has_switched_room(old self, name, room)
+      } else {
+        @has_same_rows(old self, name, room)
+      }
+    }
+
+    @switch_room(partner, next)
+  }
 }
 
 fn State.switch_room(edit self, partner: Text, room: Room) {
@@ -201,6 +243,13 @@ fn State.switch_room(edit self, partner: Text, room: Room) {
 
 // Returns the rooms that this line of the partner's list decides.
 fn State.rooms_under(self, partner: Text, hotel: Hotel) -> List<Room> {
+  claim every room: Room {
+    result.has(room)
+      == (@has_room(room)
+        and (hotels.of(room) == hotel
+          or (hotel == hotels.others and @contract_of(partner, hotels.of(room)) is none)))
+  }
+
   if hotel != hotels.others {
     return @calendars.all().with_prefix(hotel).keys().filter(room => hotels.of(room) == hotel)
   }
