@@ -108,11 +108,6 @@ pub fn Backlog.fill(edit self, ranges: [Nights], filler: Value) {
 
   nights.cut_all(edit blank, nights.by_date(taken))
   added = nights.by_date(blank).map(range => Entry { nights: range, value: filler })
-  prove every night: Int, value: Value, status: Status {
-    holds(added, night, value, status)
-      == (value == filler and status is :waiting and nights.is_in_any(blank, night))
-  }
-
   add_all_joined(edit @entries, added)
 }
 

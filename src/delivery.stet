@@ -127,12 +127,6 @@ proof fn settled_has_due(cell: Cell, state: State, outside: Outside) {
   require cell.is_settled(state, outside) and cell.has_values(state, outside)
 
   claim cell.due(outside) is none or outside.at_partner == cell.due(outside)
-
-  prove if cell.due(outside) is some(value) {
-    every status: Status {
-      not holds(state.pending(cell.partner, cell.room), cell.night, value, status)
-    }
-  }
 }
 
 // A room that's queued again has what's due, whatever the backlog and the partner had before.
@@ -150,8 +144,6 @@ proof fn queuing_keeps_values(
   require after.was_closed(cell.partner, cell.room, cell.night) == outside.terms.was_closed
   claim cell.has_values(after, outside)
 
-  prove backlog.has_field(after.calendar(cell.room), cell.night, cell.field)
-    == (outside.latest is not none)
   prove if cell.due(outside) is some(value) {
     holds(after.pending(cell.partner, cell.room), cell.night, value, :waiting)
   }

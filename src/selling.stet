@@ -183,14 +183,7 @@ pub fn State.set_contract(edit self, partner: Text, hotel: Hotel, contract: Cont
 
   is_change = @contract(partner, hotel) != contract
   @contracts.put((partner, hotel), contract)
-  if not is_change { return }
-  rooms = @rooms_under(partner, hotel)
-  prove every name: Text, room: Room {
-    (name == partner and rooms.has(room))
-      == (@has_room(room) and @sells(name, room) != (old self).sells(name, room))
-  }
-
-  @switch_rooms(partner, rooms)
+  if is_change { @switch_rooms(partner, @rooms_under(partner, hotel)) }
 }
 
 fn State.switch_rooms(edit self, partner: Text, rooms: [Room]) {
@@ -205,13 +198,6 @@ fn State.switch_rooms(edit self, partner: Text, rooms: [Room]) {
   }
 
   for done, next in rooms {
-    invariant identical(self, State {
-      ..old self,
-      closed_nights: @closed_nights,
-      backlogs: @backlogs,
-    })
-
-    invariant @keeps_schedule(old self)
     invariant every name: Text, room: Room {
       if name == partner and rooms[..done].has(room) {
         @has_switched_room(old self, name, room)
