@@ -59,7 +59,8 @@
   if by then it has been sent any range at all. In data from when partners shared a counter, one that
   was added before this build counts as having been sent a range unless its next number is 1.
 - A withdrawal's closures and a grant's reopenings count in the partner's backlog, but not toward the
-  quotas on the latest values. No quota on ranges refuses a GRANT or a WITHDRAW.
+  quotas on the latest values. No quota on ranges refuses a GRANT or a WITHDRAW, so in a crowded room
+  one can put the backlog over REJECT's quota until the partner has confirmed some of it.
 - A SET gets `ERR full` if the latest values would take over 50,000 rooms, 5,000 ranges in one room or
   1,000,000 in all. Past nights count until they're forgotten.
 - A REJECT gets `ERR full` if the partner's backlog has over 10,000 ranges in that room, or 2,000,000

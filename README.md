@@ -3,7 +3,8 @@
 A TCP server between a tour operator's contracting team and its sales partners. The team sets
 prices, minimum stays and closures over ranges of nights. The server keeps a backlog on disk for each
 partner, cuts overwritten nights out of it and joins neighbors with equal values. Each partner
-collects batches at its own pace, with closures and the nearest stays first.
+collects batches at its own pace, with closures and the nearest stays first, for just the hotels that
+it sells.
 
 ## Running it
 
@@ -13,14 +14,16 @@ collects batches at its own pace, with closures and the nearest stays first.
 
 Each variable is a list of `name:token` pairs, with commas between them. Make real tokens from 16
 random bytes. The partners are those in PARTNER_TOKENS when the server starts: a new one begins with
-all the latest values in its backlog, and one that's left out loses its backlog. There's no TLS, so
-put a tunnel or a proxy in front of it on a network that you don't trust. An earlier build won't open
-this one's data.
+all the latest values in its backlog, and one that's left out loses its backlog but keeps its list of
+hotels. There's no TLS, so put a tunnel or a proxy in front of it on a network that you don't trust.
+An earlier build won't open this one's data.
 
-Allow about 200 MB of memory for each million ranges, counting the latest values (a million at most)
-and every partner's backlog (two million at its quota). Most of that is for FORGET, which is one change
-and may write them all again. It then takes nearly a second for each million, and other changes wait.
-If memory runs out, it drops nothing and its connection is reset.
+Allow about 200 MB of memory for each million ranges, counting the latest values (a million at most),
+every partner's backlog (two million at its quota) and the closures that withdrawals have made, which
+are kept until they're forgotten. Most of that is for FORGET, which is one change and may write them
+all again. It then takes nearly a second for each million, and other changes wait. If memory runs out,
+it drops nothing and its connection is reset. A GRANT or a WITHDRAW is one change too, and takes up to
+about two seconds if it covers a million ranges.
 
 The team prices March, raises its weekends, and closes two nights in August. `>` is what's sent.
 
@@ -66,14 +69,20 @@ is on disk before it gets its reply.
 | Who | Request | What it does |
 |-|-|-|
 | anyone | `AUTH team token` or `AUTH partner token` | Signs in. It has to be the first line. |
-| team | `SET room first last weekdays value` | Queues a change for every partner. |
+| team | `SET room first last weekdays value` | Queues a change for every partner that sells the room's hotel. |
 | team | `FORGET date` | Drops every night before that date, in every room and every backlog. The date can't be later than yesterday in UTC. |
+| team | `GRANT partner hotel` | Says that the partner sells the hotel. |
+| team | `WITHDRAW partner hotel` | Says that it doesn't. |
+| team | `HOTELS partner` | Lists `*` and then each hotel that has been named for the partner, in byte order, with `granted` or `withdrawn`. |
 | partner | `FETCH ranges [days]` | Lists a batch of at most that many ranges, each spanning at most that many days. A line is a number and then SET's arguments. |
 | partner | `CONFIRM number room` | Says that the range has been applied. |
 | partner | `REJECT number room [seconds]` | Asks for its nights again after that long: 60 by default, and 86,400 at most. |
 | both | `STATUS` | Lists `partner waiting sent rejected`, as counts of ranges. A partner sees only itself, and `0 0 0` is an empty backlog. |
 
 - `room` is one word of up to 128 ASCII characters that names a hotel's room type.
+- `hotel` is a room's name before the first `/`, or its whole name if it has none. `*` stands for every
+  hotel that has never been named for that partner, and starts as granted. A partner can have 50,000
+  named.
 - `first` and `last` are nights, as YYYY-MM-DD, and both are included.
 - `weekdays` is `MTWTFSS`, with a dash for each day that's left out.
 - `value` is `price n` in the currency's smallest unit, `minstay n` in nights, `closed` or `open`.
@@ -85,14 +94,24 @@ connections, and `ERR down` if a change couldn't be saved. The connection is clo
 saved.
 
 **If you're on the team,** send a price before you reopen its nights, on the same connection.
-- Once a SET has been refused, every later `open` on that connection gets `ERR held`, whatever its
-  room. Closures, prices and minimum stays still run. Connect again, and send the price and the `open`.
+- Once a SET has been refused, every later `open` or GRANT on that connection gets `ERR held`, whatever
+  its room. Closures, prices, minimum stays and withdrawals still run. Connect again, and send the
+  price and the `open`.
 - Updates count in the order that they arrive, so a SET that you send again is a new update.
 - **A closure that you lift before a partner has collected it is never sent.** If you close nights,
   change their price and reopen them, such a partner goes on selling at the old price until it takes
   the new one.
 - Past nights count toward the quotas until you FORGET them, which works even after `ERR full`.
   Partners aren't told, and never get those that they had yet to collect.
+
+**To say who sells what,** give a new partner its list before you hand over its token. GRANT its hotels
+first and then WITHDRAW `*`, so that a partner who is already selling them never loses them.
+- When a partner stops selling a hotel, its backlog for those rooms is replaced by `closed` for every
+  night that then has a value. One that has never been sent any range gets no closures.
+- When it starts, that backlog is replaced by all the latest values. A night that a withdrawal closed,
+  and that you've set neither `open` nor `closed`, is reopened for that partner once it has the price.
+- A partner who is removed and comes back begins with the values of the hotels that it sells, and the
+  closures of those that were withdrawn.
 
 **If you're a partner,** fetch, apply, answer each range, and then fetch again.
 - A batch's ranges can be applied in any order. It's safe to repeat an answer, on any connection.
@@ -103,16 +122,22 @@ saved.
   also skip a range whose number is lower than one that you've applied. Don't confirm one that you skip.
 - You can answer a range of your latest batch even if the team has forgotten its nights since. A late
   answer gets `ERR missing` if the whole room has been forgotten, and there's then nothing to send again.
+- If you lose a hotel, you get its closures and nothing more. A late CONFIRM queues them again, and a
+  late answer for any other room that you don't sell gets `ERR missing`.
 - An empty batch doesn't mean an empty backlog, since rejected ranges may still be waiting.
 
 ## What's proved, and what's tested
 
 **Delivery** is proved of the server's own state and commands (src/delivery.stet), starting from no
 data. It covers any order of requests from anyone, and partners who come and go. A night that the team
-has forgotten counts as one that was never set.
-- Once a partner's backlog for a room is empty, it has the latest value for every night that's set.
-- Every range that's sent, including a retry, has the latest value for each of its nights.
-- A reopening is sent only when the partner already has the latest price of each of its nights.
+has forgotten counts as one that was never set, sent or closed.
+- Once a partner's backlog for a room is empty, it has the latest value for every night that's set, if
+  it sells the hotel. If it doesn't, every night that it was sent is closed. If it has got the hotel
+  back, a night that a withdrawal closed is open, unless the team has closed it.
+- Every range that's sent, including a retry, has the latest value for each of its nights, or is one of
+  those closures or reopenings. A partner is sent only closures of a hotel that it doesn't sell.
+- A reopening is sent only when the partner already has the latest price of each of its nights, even
+  if it has just got the hotel back.
 
 That assumes a partner who confirms only what it has applied. If it applies an old range on top of a
 newer one, the first and third hold again from when it confirms that range.
@@ -125,32 +150,40 @@ newer one, the first and third hold again from when it confirms that range.
 - joined: no two ranges could be sent as one, within the limit on days and with past nights apart.
 
 **Each request** is proved to do just this.
-- A SET is written into the latest values and every partner's backlog. Unless it can't be saved,
-  the team's SET is refused only if the result would be over a quota, or as a reopening that's held.
-- Once a SET has been refused, no reopening is run on that connection. Telling that a refused line was
-  a SET is only tested.
-- A FORGET drops just the nights before its date, from the latest values and every partner's backlog.
-  The other nights keep their values, statuses, numbers and retry times. A room with nothing left is
-  removed, and the count of ranges changes by just as much as the rooms' own do. Unless it can't be
-  saved, the team's FORGET is refused exactly when it would cover a night that isn't past.
-- A new partner's backlog has all the latest values.
+- A SET is written into the latest values and the backlog of every partner that sells its hotel, and
+  changes nothing of any other partner's. Unless it can't be saved, the team's SET is refused only if
+  the result would be over a quota, or as a reopening that's held.
+- Once a SET has been refused, no `open` or GRANT is run on that connection. Telling that a refused
+  line was a SET is only tested.
+- A GRANT or a WITHDRAW changes one line of one list, and replaces that partner's backlog for just the
+  rooms that it starts or stops selling, as described above. Unless it's held or can't be saved, the
+  team's is refused exactly when the partner is missing or the hotel would be one too many.
+- A FORGET drops just the nights before its date, from the latest values, every partner's backlog and
+  what withdrawals have closed. The other nights keep their values, statuses, numbers and retry times.
+  A room with nothing left is removed, and the count of ranges changes by just as much as the rooms'
+  own do. Unless it can't be saved, the team's FORGET is refused exactly when it would cover a night
+  that isn't past.
+- A partner who is new or comes back has the latest values and reopenings of the hotels that it sells
+  in its backlog, and the closures of the others.
 - A FETCH marks just the nights that it lists, under the partner's own next numbers, and loses no others.
   It leaves a rejected night waiting only if that's due within a day.
 - A CONFIRM clears just the nights that still have its number, or if it's late, queues the room again.
   A REJECT sets just those nights aside. An answer to a range of the latest batch is accepted, and so
-  is a late one for a room that still has rates, apart from a REJECT that's over its quota.
+  is a late one for a room that still has rates and that the partner sells, or that still has a
+  withdrawal's closures, apart from a REJECT that's over its quota. Any other gets `ERR missing`.
 - The counts that STATUS is written from are all 0 exactly when the backlog is empty.
 
 **Access** is proved too.
 - A request runs as the caller that its connection signed in as, whose token was found among those of
   its own role.
-- Only the team changes or forgets rates, and a partner's request changes only that partner's own data.
+- Only the team changes or forgets rates, or changes or lists who sells what. A partner's request
+  changes only that partner's own data.
 - A partner's STATUS counts no other partner's backlog.
-- The reply to a CONFIRM or a REJECT depends only on the rates, the partner's own rows and the total that
-  the store's index keeps under its name (src/privacy.stet). No rival's backlog is indexed under that
-  name. That the store adds up just those backlogs is only tested, because it states its promise for
-  `sum_by` in private terms, which a proof can't relate to a table's rows. Adding them up here would
-  make every REJECT read up to 50,000 rows.
+- The reply to a CONFIRM or a REJECT depends only on the rooms of the hotels that the partner sells,
+  its own rows and the total that the store's index keeps under its name (src/privacy.stet). No rival's
+  backlog is indexed under that name. That the store adds up just those backlogs is only tested,
+  because it states its promise for `sum_by` in private terms, which a proof can't relate to a table's
+  rows. Adding them up here would make every REJECT read up to 50,000 rows.
 
 **Where the proofs stop.** They run from a request that has been parsed to a reply that has yet to be
 written out, and are about calls that return. They take the store's word for its tables and indexes,
@@ -161,24 +194,28 @@ a good one: that each range is still waiting as it's marked, and that the index 
 - That a partner's FETCH and STATUS replies don't depend on any other partner. src/commands.tests
   gives one the same requests alone and among rivals. How long a reply takes isn't compared, and
   partners share the server's time, memory and connections.
+- That those replies don't depend on what the team sets in a hotel that the partner doesn't sell.
+  src/commands.tests gives it the same requests with and without such updates.
 - That changes survive a crash or a failing disk, and that connections and startup use the commands
   as src/delivery.stet does. src/main.tests runs the whole server through races and faults.
-- Reading and writing the protocol, the cap of 1,000 ranges, and STATUS's exact counts.
-- Which values share a field, which weekday a date is, and when a retry falls due, since the claims
-  use the code's own definitions of those. src/state.tests has a night-by-night model that doesn't.
+- Reading and writing the protocol, the cap of 1,000 ranges, STATUS's exact counts and HOTELS's lines.
+- Which values share a field, which hotel a room is in, which weekday a date is, and when a retry falls
+  due, since the claims use the code's own definitions of those. src/state.tests has a night-by-night
+  model that doesn't.
+- Who counts as having been sent a range, in data from when partners shared a counter.
 - The order of ranges that tie, and that a backlog's own neighbors are all joined.
 - That the work on a backlog grows in step with its size, and the limit on a partner's connections.
 - That forgotten nights no longer count toward a partner's quota on its whole backlog.
-- That the server works at its quotas, by test/run.stet and the scripts in slow/.
+- That the server works at its quotas, by the scripts in test/ and slow/.
 
 ## The code
 
 | In src/ | Has |
 |-|-|
-| nights, rates | Ranges of nights, and the values that they can be given |
+| nights, rates, hotels | Ranges of nights, the values that they can be given, and each room's hotel |
 | backlog | One room's unconfirmed changes for one partner |
 | batch, picking, schedule | Which ranges go next, and which rooms to look in |
-| state, fetching, forgetting | The saved tables, the quotas, and what each request does to them |
+| state, fetching, forgetting, selling | The saved tables, the quotas, and what each request does to them |
 | protocol, commands, access, refusal | Requests, who may make them, and their replies |
 | talk, main | Connections and startup |
 | delivery, privacy, proofs/ | Proofs, which aren't built into the server |
