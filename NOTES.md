@@ -1,8 +1,10 @@
 # Notes
 
 ## Open questions
-- A partner who sends a GRANT behind its own denied SET fits two of the ticket's sentences. It gets
-  `ERR held`, as its `open` would, and not `ERR denied`. Nothing changes either way.
+- The ticket for SHOW doesn't limit which rooms a partner may look up, but rule 9 does. So a partner
+  gets `OK 0` for a hotel that it doesn't sell, just as for no such room. Is that what's wanted?
+- A partner's SHOW lists an `open` that its FETCH still holds back, beside the night's latest price.
+  That's taken as a lookup, and not as being told to reopen under rule 3. Is that right?
 
 ## Rules that must always hold
 1. Once my backlog is empty, I have the latest values of the hotels that I sell, and every night that
@@ -19,6 +21,10 @@
 7. No reopening or GRANT is accepted behind a refused update on the same connection.
 8. FORGET never changes a night on or after its date, or a night that isn't past.
 9. While I don't sell a hotel, nothing that the team sets there changes any reply that I get.
+10. Looking something up changes nothing: every other request gets the reply that it would have got
+    anyway.
+11. The team's SHOW gives just the latest accepted value of each kind, for every unforgotten night
+    that it asks about.
 
 ## Other rules
 - A night's price, minimum stay and availability are separate, so closing a night keeps its price.
@@ -30,6 +36,9 @@
 - Any refused line whose first word is SET holds its connection's reopenings, and no other line does.
   That includes a partner's `ERR denied`. A reopening that's malformed or empty is still told so. A
   held GRANT gets `ERR held` even if its partner is missing or its list is full.
+- A partner's GRANT behind its own denied SET gets `ERR held`, as its `open` does, and not `ERR denied`.
+- SHOW lists only what the team has set, and never a withdrawal's closures or a grant's reopenings.
+- A SHOW with a bad room gets `ERR bad` even if its dates are also the wrong way round.
 - Setting a value that a night already has sends it again.
 - A night counts as past once the following day has ended in UTC. Past nights get ranges of their
   own, with closures first and then the earliest. The clock alone never drops them.
