@@ -2,7 +2,9 @@
 // of the State, which is discarded if the command is refused.
 import ./access { Caller }
 import ./batch
+import ./lookup { NightRates, Span }
 import ./protocol { Command }
+import ./rates { Room }
 import ./refusal { Refusal }
 import ./state { Numbered, State, Timing, offers_of }
 
@@ -133,6 +135,16 @@ pub fn hotel_list(state: State, caller: Caller, partner: Text) -> Text {
 
   if caller is not :team { fail Refusal.denied }
   listing(state.hotel_list(partner).map(((hotel, contract)) => "{hotel} {contract.name}"))
+}
+
+pub fn show(state: State, caller: Caller, room: Room, span: Span) -> Text {
+  listing(visible_rates(state, caller, room, span).map(protocol.night_line))
+}
+
+// To a partner, a room of a hotel that it doesn't sell is like one that doesn't exist.
+pub fn visible_rates(state: State, caller: Caller, room: Room, span: Span) -> List<NightRates> {
+  if caller is :partner(name) and not state.is_seller(name, room) { return [] }
+  state.latest_rates(room, span)
 }
 
 fn listing(lines: [Text]) -> Text {

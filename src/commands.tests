@@ -17,6 +17,7 @@ fn respond(edit state: State, caller: Caller, line: Str, now: Moment) -> Text {
   match protocol.parse(line) {
     :status => status(state, caller)
     :hotels(partner) => hotel_list(state, caller, partner)
+    :show(room, span) => show(state, caller, room, span)
     :command(command) => run(edit state, caller, command, now).text()
   }
 }
@@ -528,6 +529,102 @@ test "a GRANT or WITHDRAW leaves alone the hotels that a partner goes on selling
   state.tell(["GRANT sun *", "GRANT sun alpina", "GRANT sun bella", "WITHDRAW sun *"])
   state.tell(["GRANT sun alpina", "GRANT sun *", "WITHDRAW sun alp"])
   expect state.ask("team", "STATUS") == "OK 2\nsea 3 0 0\nsun 1 1 1"
+}
+
+// ## Looking up rates
+
+// March 1, 2030 is a Friday.
+fn march_rates() -> State {
+  state_after([
+    "alpina/double {march} price 9000",
+    "alpina/double 2030-03-01 2030-03-31 ----FS- price 12000",
+    "alpina/double 2030-03-02 2030-03-03 MTWTFSS minstay 2",
+    "alpina/double 2030-03-03 2030-03-03 MTWTFSS closed",
+  ])
+}
+
+const show_first_nights = "SHOW alpina/double 2030-02-27 2030-03-04"
+const first_nights = """
+  OK 4
+  2030-03-01 price 12000
+  2030-03-02 price 12000 minstay 2
+  2030-03-03 price 9000 minstay 2 closed
+  2030-03-04 price 9000
+  """
+
+test "the team and a partner see the latest values, whether or not they've been collected" {
+  name = each("team", "sun")
+  var state = march_rates()
+  expect state.ask(name, show_first_nights) == first_nights
+  _ = state.collect("sun", start)
+  expect state.ask("sun", "STATUS") == "OK 1\nsun 0 0 0"
+  expect state.ask(name, show_first_nights) == first_nights
+}
+
+test "a night's line has just the kinds of value that it has" {
+  var state = march_rates()
+  state.update("alpina/double 2030-03-31 2030-04-01 MTWTFSS open")
+  expect state.ask(each("team", "sun"), "SHOW alpina/double 2030-03-30 2030-04-02")
+    == "OK 3\n2030-03-30 price 12000\n2030-03-31 price 9000 open\n2030-04-01 open"
+}
+
+test "past nights show until they're forgotten" {
+  var state = march_rates()
+  state.update("old 2020-01-01 2020-01-03 MTWTFSS minstay 7")
+  expect state.ask("team", "SHOW old 2020-01-01 2020-12-31")
+    == "OK 3\n2020-01-01 minstay 7\n2020-01-02 minstay 7\n2020-01-03 minstay 7"
+  state.tell(["FORGET 2020-01-03"])
+  expect state.ask("team", "SHOW old 2020-01-01 2020-12-31") == "OK 1\n2020-01-03 minstay 7"
+}
+
+test "a SHOW of unset nights, of a hotel or of no such room lists nothing" {
+  var state = march_rates()
+  line = each(
+    "SHOW alpina/double 2030-05-01 2030-05-31",
+    "SHOW alpina 2030-03-01 2030-03-31",
+    "SHOW nowhere/single 2030-03-01 2030-03-31",
+  )
+  expect state.ask(each("team", "sun"), line) == "OK 0"
+}
+
+test "a SHOW may span 1,000 nights, from the first date that there is to the last" {
+  var state = state_after(["a 0000-01-01 9999-12-31 MTWTFSS price 0"])
+  (first, last) = each(("0000-01-01", "0002-09-26"), ("9997-04-06", "9999-12-31"))
+  reply = state.ask("team", "SHOW a {first} {last}")
+  expect reply.starts_with("OK 1000\n{first} price 0\n") and reply.ends_with("\n{last} price 0")
+}
+
+test "a refused SHOW is told why, whoever sends it and whatever they sell" {
+  var state = march_rates()
+  state.tell(["WITHDRAW sky *"])
+  name = each("team", "sun", "sky")
+  for (line, refusal) in [
+    ("SHOW", "args"),
+    ("SHOW alpina/double 2030-03-01", "args"),
+    ("SHOW alpina/double {march}", "args"),
+    ("SHOW é 2030-03-01 2030-03-01", "bad"),
+    ("SHOW é 2030-03-02 2030-03-01", "bad"),
+    ("SHOW {"a".repeat(129)} 2030-03-01 2030-03-01", "bad"),
+    ("SHOW alpina/double 2030-02-30 2030-03-01", "bad"),
+    ("SHOW alpina/double 2030-03-01 2030-3-2", "bad"),
+    ("SHOW alpina/double 2030-03-01 2032-11-25", "bad"),
+    ("SHOW nowhere 0000-01-01 9999-12-31", "bad"),
+    ("SHOW alpina/double 2030-03-02 2030-03-01", "empty"),
+    ("SHOW nowhere 9999-12-31 0000-01-01", "empty"),
+  ] {
+    expect state.ask(name, line) == "ERR {refusal}"
+  }
+}
+
+test "a partner sees a hotel's rates only while it sells it, and only what the team has set" {
+  var state = march_rates()
+  _ = state.collect("sun", start)
+  state.tell([each("WITHDRAW sun alpina", "WITHDRAW sun *")])
+  expect state.ask("sun", show_first_nights) == "OK 0"
+  for name in ["team", "sky"] { expect state.ask(name, show_first_nights) == first_nights }
+
+  state.tell(["GRANT sun alpina"])
+  expect state.ask("sun", show_first_nights) == first_nights
 }
 
 // ## What a partner can learn of another

@@ -41,6 +41,10 @@ pub spec fn is_in_any(ranges: [Nights], night: Int) -> Bool {
 
 fn weekday_of(night: Int) -> Int { (night + 3).floor_mod(7) }
 
+pub fn Nights.includes(self, night: Int) -> Bool {
+  @first <= night <= @last and @weekdays[weekday_of(night)]
+}
+
 // Returns none if no night from `first` to `last` falls on one of the weekdays.
 pub fn Nights.of(first: Int, last: Int, weekdays: Weekdays) -> Nights? {
   claim every night: Int {

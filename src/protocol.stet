@@ -1,14 +1,15 @@
-// Reads requests, and writes the ranges of a batch. README.md describes both.
+// Reads requests, and writes the lines of a batch or a lookup. README.md describes them.
 import time
 import ./access { Role }
 import ./backlog { max_retry_delay }
 import ./batch { Limit, Limits, Offer }
 import ./hotels { Contract, Hotel }
+import ./lookup { NightRates, Span }
 import ./nights { Night, Nights, Weekdays }
 import ./rates { Change, MinStay, Price, Room, Value }
 import ./refusal { Refusal }
 
-pub type Request = status | hotels(partner: Text) | command(Command)
+pub type Request = status | hotels(partner: Text) | show(room: Room, span: Span) | command(Command)
 
 // A request that changes the saved data.
 pub type Command =
@@ -21,6 +22,7 @@ pub type Command =
 
 const weekday_letters = "MTWTFSS"
 const max_batch_size = 1_000
+const max_shown_nights = 1_000
 const default_retry_delay = 1m
 
 // ## Requests
@@ -59,8 +61,9 @@ pub fn parse(line: [u8]) -> Request {
     ["REJECT", number, room, seconds] =>
       :command(:reject(parse_number(number), parse_room(room), parse_delay(seconds)))
     ["STATUS"] => :status
+    ["SHOW", room, first, last] => :show(parse_room(room), parse_span(first, last))
     ["SET" | "FORGET" | "GRANT" | "WITHDRAW" | "HOTELS", ..]
-      | ["FETCH" | "CONFIRM" | "REJECT" | "STATUS", ..] => fail Refusal.args
+      | ["FETCH" | "CONFIRM" | "REJECT" | "STATUS" | "SHOW", ..] => fail Refusal.args
     else => fail Refusal.unknown
   }
 }
@@ -71,6 +74,13 @@ fn parse_hotel(word: Str) -> Hotel { Hotel.of(word) else fail Refusal.bad }
 
 fn parse_nights(first: Str, last: Str, weekdays: Str) -> Nights {
   Nights.of(parse_night(first), parse_night(last), parse_weekdays(weekdays)) else fail Refusal.empty
+}
+
+fn parse_span(first_date: Str, last_date: Str) -> Span {
+  (first, last) = (parse_night(first_date), parse_night(last_date))
+  if last < first { fail Refusal.empty }
+  if last - first + 1 > max_shown_nights { fail Refusal.bad }
+  Span { first, last }
 }
 
 fn parse_night(word: Str) -> Night {
@@ -116,13 +126,22 @@ fn parse_delay(seconds: Str) -> Duration {
 
 fn parse_number(word: Str) -> Int { word.parse_digits(10) else fail Refusal.bad }
 
-// ## Batches
+// ## Replies
 
 // After its number, a range is written just as SET's arguments are.
 pub fn range_line(number: Int, offer: Offer) -> Text {
   range = offer.change.nights
   dates = "{time.Date.from_day_number(range.first)} {time.Date.from_day_number(range.last)}"
   "{number} {offer.room} {dates} {weekdays_text(range.weekdays)} {value_text(offer.change.value)}"
+}
+
+pub fn night_line(row: NightRates) -> Text {
+  var line = "{time.Date.from_day_number(row.night)}"
+  for slot in [row.price, row.min_stay, row.availability] {
+    if slot is some(value) { line.add(" {value_text(value)}") }
+  }
+
+  line
 }
 
 fn weekdays_text(weekdays: Weekdays) -> Text {

@@ -20,7 +20,7 @@ fn State.contract(self, partner: Text, hotel: Text) -> Contract {
   @contracts.get((partner, hotel)) else @contracts.get((partner, hotels.others)) else :granted
 }
 
-fn State.is_seller(self, partner: Text, room: Room) -> Bool {
+pub fn State.is_seller(self, partner: Text, room: Room) -> Bool {
   claim result == @sells(partner, room)
 
   @contract(partner, hotels.of(room)) is :granted

@@ -6,6 +6,7 @@ import server/store
 import ./backlog { Backlog, Entry, Status, holds }
 import ./batch { Limits, Offer }
 import ./hotels { Contract, Hotel }
+import ./lookup { NightRates, Span }
 import ./nights { Night, Nights }
 import ./rates { Change, Room, Value }
 import ./refusal { Refusal }
@@ -374,6 +375,12 @@ fn State.queue(edit self, partner: Text, room: Room, change: Change) {
   claim @is_same_elsewhere(old self, partner, room) and @keeps_schedule(old self)
 
   @edit_backlog(partner, room, pending => pending.set(change))
+}
+
+// ## Lookups
+
+pub fn State.latest_rates(self, room: Room, span: Span) -> List<NightRates> {
+  @calendars.read(room, calendar => lookup.by_night(calendar.entries, span)) else []
 }
 
 // ## Answers

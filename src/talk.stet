@@ -113,6 +113,7 @@ fn respond(line: [u8], caller: Caller, holds_reopenings: Bool) -> Text {
   match protocol.parse(line) {
     :status => commands.status(database.state(), caller)
     :hotels(partner) => commands.hotel_list(database.state(), caller, partner)
+    :show(room, span) => commands.show(database.state(), caller, room, span)
     :command(:set(_, change)) if holds_reopenings and change.value is :open => fail Refusal.held
     :command(:contract(_, _, :granted)) if holds_reopenings => fail Refusal.held
     :command(command) => carry_out(command, caller)
