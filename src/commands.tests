@@ -666,14 +666,20 @@ fn any_contract(partner: Str) -> Text {
   "{sim.one_of<Text>(["GRANT", "WITHDRAW"])} {partner} {sim.one_of<Text>(["*", "a", "b"])}"
 }
 
+fn any_lookup() -> Text {
+  first = 10 + Sim.below(10)
+  "SHOW {any_room()} 2027-01-{first} 2027-01-{first + Sim.below(10)}"
+}
+
 // Answers name numbers on both sides of the highest that this partner has been sent.
 fn any_request(highest: Int) -> Text {
   number = max(highest + 2 - Sim.below(8), 0)
-  match Sim.below(10) {
+  match Sim.below(11) {
     0..=2 => "FETCH {1 + Sim.below(4)} {1 + Sim.below(10)}"
     3..=5 => "CONFIRM {number} {any_room()}"
     6 | 7 => "REJECT {number} {any_room()} {43_200 * Sim.below(3)}"
     8 => "STATUS"
+    9 => any_lookup()
     else => any_update()
   }
 }

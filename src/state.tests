@@ -256,6 +256,34 @@ fn World.answer(edit self, name: Str, index: Int, delay: Duration?) {
   if is_late { @queue_room(name, room) }
 }
 
+// The team sees every room, and a partner sees those that it sells.
+fn World.expect_shown(self, name: Str) {
+  room = sim.one_of(room_names)
+  first = Sim.below(night_count + 2) - 1
+  last = first + Sim.below(night_count)
+  lines = listed(first, last, [true; 7]).filter_map(night => @shown_line(room, night))
+  reply = (["OK {lines.size}"] + lines).join("\n")
+
+  span = Span { first, last }
+  expect commands.show(@state, :team, room, span) == reply
+  expect commands.show(@state, :partner(name), room, span)
+    == if @partners[name].sells(room) { reply } else { "OK 0" }
+}
+
+fn World.shown_line(self, room: Str, night: Int) -> Text? {
+  words = ["price", "minimum stay", "availability"].filter_map(field => {
+    match try @latest.get((room, night, field)) {
+      :price(amount) => "price {amount}"
+      :min_stay(count) => "minstay {count}"
+      :closed => "closed"
+      :open => "open"
+    }
+  })
+
+  if words.is_empty() { return none }
+  "{time.Date.from_day_number(night)} {words.join(" ")}"
+}
+
 fn World.step(edit self) {
   name = sim.one_of(@partners.keys())
   unanswered = @partners[name].unanswered.size
@@ -273,6 +301,7 @@ fn World.step(edit self) {
   }
 
   expect (@state.backlogs_of(name).count() == 0) == @partners[name].pending.is_empty()
+  @expect_shown(name)
 }
 
 // A partner who confirms everything has an empty backlog within two batches: prices, then
