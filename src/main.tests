@@ -232,6 +232,8 @@ table Line      | verb: Str | rest: Str                                 | reply:
   no_nights     | "SET"     | "2100-03-31 2100-03-01 MTWTFSS open"      | "ERR empty"
   no_value      | " \tSET"  | "2100-03-01 2100-03-31 MTWTFSS"           | "ERR args"
   not_an_update | "STATUS"  | "SET"                                     | "ERR args"
+  lookup        | "SHOW"    | "2100-03-01 2100-03-31"                   | "OK 0"
+  bad_lookup    | "SHOW"    | "2100-03-01 2100-03-32"                   | "ERR bad"
 }
 
 test "just the reopenings behind a connection's own refused update are held" (lines: [(u8, Line)]) {
@@ -249,7 +251,7 @@ test "just the reopenings behind a connection's own refused update are held" (li
       expect send(connection, "{line.verb} room-{index} {line.rest}") == expected
       if expected == "OK" {
         accepted += 1
-      } else if line is not :not_an_update {
+      } else if line is not (:not_an_update | :lookup | :bad_lookup) {
         has_refusal.add(connection)
       }
     }
@@ -447,6 +449,108 @@ test "a grant that races with a price and the closure's answer sends that price 
     expect replies == ["OK", "OK", "OK"]
     expect send("sun", "FETCH 10") == "OK 1\n5 {bella} price 7500"
     expect send("sun", "CONFIRM 5 bella/single\nFETCH 10") == "OK\nOK 1\n6 {bella} open"
+  })
+}
+
+// Signs in ann and sun, and sets a room's rates. March 1, 2030 is a Friday.
+fn set_march_rates() {
+  for name in ["ann", "sun"] { sign_in(name, name) }
+  for change in [
+    "{alpina} price 9000",
+    "alpina/double 2030-03-01 2030-03-31 ----FS- price 12000",
+    "alpina/double 2030-03-02 2030-03-03 MTWTFSS minstay 2",
+    "alpina/double 2030-03-03 2030-03-03 MTWTFSS closed",
+  ] {
+    expect send("ann", "SET {change}") == "OK"
+  }
+}
+
+const show_first_nights = "SHOW alpina/double 2030-02-27 2030-03-04"
+const first_nights = """
+  OK 4
+  2030-03-01 price 12000
+  2030-03-02 price 12000 minstay 2
+  2030-03-03 price 9000 minstay 2 closed
+  2030-03-04 price 9000
+  """
+
+const fourth = "alpina/double 2030-03-04 2030-03-04"
+
+test "a SHOW lists the same values after a restart" {
+  with_server(() => {
+    set_march_rates()
+    expect send("ann", show_first_nights) == first_nights
+    kill()
+    start([])
+    sign_in("again", "ann")
+    expect send("again", show_first_nights) == first_nights
+  })
+}
+
+test "a partner's SHOW leaves its batch alone, and needs no write" {
+  with_server(() => {
+    set_march_rates()
+    expect send("sun", "FETCH 1") == "OK 1\n1 alpina/double 2030-03-03 2030-03-03 ------S closed"
+    expect send("sun", "STATUS") == "OK 1\nsun 3 1 0"
+    set_disk_fault(:full, optional: true)  // Nothing should run into it.
+    expect send("sun", show_first_nights) == first_nights
+    set_disk_fault(:ok)
+    expect send("sun", "STATUS") == "OK 1\nsun 3 1 0"
+    expect send("sun", "CONFIRM 1 alpina/double") == "OK"
+  })
+}
+
+test "a refused SHOW holds nothing" {
+  with_server(() => {
+    set_march_rates()
+    expect send("ann", "SHOW alpina/double 2030-03-01 2032-11-24").starts_with("OK 31\n")
+    for (line, reply) in [
+      ("SHOW alpina/double 2030-03-01 2032-11-25", "ERR bad"),
+      ("SHOW alpina/double", "ERR args"),
+      ("SHOW alpina/double 2030-02-30 2030-03-01", "ERR bad"),
+      ("SHOW alpina/double 2030-03-02 2030-03-01", "ERR empty"),
+      ("SET alpina/double 2030-03-03 2030-03-03 MTWTFSS open", "OK"),
+      ("GRANT sun alpina", "OK"),
+    ] {
+      expect send("ann", line) == reply
+    }
+  })
+}
+
+test "a SHOW isn't held behind a refused update, and doesn't lift the hold" {
+  with_server(() => {
+    set_march_rates()
+    expect send("ann", "SET {fourth} MTWTFSS price 95.00") == "ERR bad"
+    expect send("ann", "SHOW {fourth}") == "OK 1\n2030-03-04 price 9000"
+    expect send("ann", "SET {fourth} MTWTFSS open") == "ERR held"
+    expect send("ann", "SHOW {fourth}") == "OK 1\n2030-03-04 price 9000"
+  })
+}
+
+test "a value shows once it has been saved, and not before" {
+  with_server(() => {
+    set_march_rates()
+    set_disk_fault(:slow(2s))
+    expect write_bytes("ann", "SET {fourth} MTWTFSS price 1\n", 100ms).bytes().is_empty()
+    expect send("sun", "SHOW {fourth}") == "OK 1\n2030-03-04 price 9000"
+    wait(10s)
+    expect send("sun", "SHOW {fourth}") == "OK 1\n2030-03-04 price 1"
+  })
+}
+
+test "a SHOW that races with a withdrawal never lists a price that was set after it" {
+  with_server(() => {
+    set_march_rates()
+    replies = simulate(only: [], () => tasks.map_index(2, index => {
+      if index == 0 { return send("sun", "SHOW {fourth}") }
+      expect send("ann", "WITHDRAW sun alpina") == "OK"
+      expect send("ann", "SET {fourth} MTWTFSS price 1") == "OK"
+      send("ann", "SHOW {fourth}")
+    }))
+
+    expect replies[0] is "OK 0" | "OK 1\n2030-03-04 price 9000"
+    expect replies[1] == "OK 1\n2030-03-04 price 1"
+    expect send("sun", "SHOW {fourth}") == "OK 0"
   })
 }
 
