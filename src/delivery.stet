@@ -1,4 +1,4 @@
-// Proves rules 1 to 4 and 8 of NOTES.md, in whatever order things happen. A Delivery holds the
+// Proves rules 1 to 4, 8 and 11 of NOTES.md, in whatever order things happen. A Delivery holds the
 // server's real State, and edits it only by the calls that talk.stet and main.stet make. Beside it,
 // it tracks what one partner has for one field of one night of one room, each of which may be any.
 // None of this is built into the server.
@@ -7,6 +7,7 @@ import ./backlog { Status, holds }
 import ./batch { Limits }
 import ./commands { Reply }
 import ./hotels { Contract, Hotel }
+import ./lookup { NightRates, Span }
 import ./nights { Night }
 import ./protocol { Command }
 import ./rates { Change, Field, Room, Value }
@@ -507,6 +508,30 @@ fn Delivery.reject(
   now: Moment,
 ) {
   _ = attempt(edit @state, caller, :reject(number, room, delay), now)
+}
+
+pub fn Delivery.show(self, caller: Caller, span: Span) -> List<NightRates> {
+  // **Rule 11.** The team sees just the latest accepted value, and so does a partner that sells the
+  // hotel.
+  claim if caller is :team or (caller == :partner(@cell.partner) and @outside.terms.sells()) {
+    (every row in result {
+      if row.night == @cell.night { row.get(@cell.field) == @outside.latest }
+    })
+      and if span.first <= @cell.night <= span.last and @outside.latest is not none {
+        any row in result { row.night == @cell.night }
+      }
+  }
+
+  // A partner that doesn't sell it sees nothing.
+  claim if caller == :partner(@cell.partner) and not @outside.terms.sells() { result.is_empty() }
+
+  prove every entry in @state.calendar(@cell.room) {
+    if entry.nights.has(@cell.night) {
+      holds(@state.calendar(@cell.room), @cell.night, entry.value, entry.status)
+    }
+  }
+
+  commands.visible_rates(@state, caller, @cell.room, span)
 }
 
 // ## What the partner does by itself

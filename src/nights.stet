@@ -42,6 +42,8 @@ pub spec fn is_in_any(ranges: [Nights], night: Int) -> Bool {
 fn weekday_of(night: Int) -> Int { (night + 3).floor_mod(7) }
 
 pub fn Nights.includes(self, night: Int) -> Bool {
+  claim result == @has(night)
+
   @first <= night <= @last and @weekdays[weekday_of(night)]
 }
 

@@ -380,6 +380,8 @@ fn State.queue(edit self, partner: Text, room: Room, change: Change) {
 // ## Lookups
 
 pub fn State.latest_rates(self, room: Room, span: Span) -> List<NightRates> {
+  claim lookup.is_listing(result, @calendar(room), span)
+
   @calendars.read(room, calendar => lookup.by_night(calendar.entries, span)) else []
 }
 

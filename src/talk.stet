@@ -27,6 +27,7 @@ pub fn handle_connection(edit connection: listener.Connection, accounts: Account
   claim before commands.run(caller: who) { Accounts.sign_in returned who }
   claim before commands.status(caller: who) { Accounts.sign_in returned who }
   claim before commands.hotel_list(caller: who) { Accounts.sign_in returned who }
+  claim before commands.visible_rates(caller: who) { Accounts.sign_in returned who }
 
   line = next_line(edit connection)
   caller = sign_in(line, accounts, connection.socket) catch refusal {
@@ -109,6 +110,14 @@ fn respond(line: [u8], caller: Caller, holds_reopenings: Bool) -> Text {
       carry_out(command) called or (holds_reopenings and is_reopening(command))
     }
   }
+
+  // A SHOW is always answered, and never changes the saved data.
+  claim if protocol.parse returned :show(_, _) {
+    succeeds and saved_state.Database.change never called
+  }
+
+  // No lookup skips the check on who may see a room.
+  claim never uses state.State.latest_rates except [commands.visible_rates]
 
   match protocol.parse(line) {
     :status => commands.status(database.state(), caller)
