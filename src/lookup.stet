@@ -64,9 +64,6 @@ fn NightRates.put(edit self, value: Value) {
 fn NightRates.is_blank(self) -> Bool {
   claim result == every field: Field { @get(field) is none }
 
-  prove @get(:price) == @price
-    and @get(:min_stay) == @min_stay
-    and @get(:availability) == @availability
   @price is none and @min_stay is none and @availability is none
 }
 
@@ -97,33 +94,19 @@ pub fn by_night(entries: [Entry], span: Span) -> List<NightRates> {
 fn write(edit rows: List<NightRates>, span: Span, entry: Entry) {
   require rows.size == span.last - span.first + 1
 
-  claim is_written_before(span.last + 1, rows, old rows, span, entry)
+  claim rows.size == (old rows).size and every index in 0..rows.size {
+    rows[index].night == (old rows)[index].night and every field: Field {
+      rows[index].get(field)
+        == if entry.nights.has(span.first + index) and field == entry.value.field() {
+          some(entry.value)
+        } else {
+          (old rows)[index].get(field)
+        }
+    }
+  }
 
   range = entry.nights
   for night in max(range.first, span.first)..min(range.last, span.last) + 1 {
-    invariant is_written_before(night, rows, old rows, span, entry)
-
     if range.includes(night) { rows[night - span.first].put(entry.value) }
-  }
-}
-
-// Whether the entry has been written into just its own nights before `end`.
-spec fn is_written_before(
-  end: Int,
-  after: [NightRates],
-  before: [NightRates],
-  span: Span,
-  entry: Entry,
-) -> Bool {
-  after.size == before.size and every index in 0..after.size {
-    night = span.first + index
-    after[index].night == before[index].night and every field: Field {
-      after[index].get(field)
-        == if night < end and entry.nights.has(night) and field == entry.value.field() {
-          some(entry.value)
-        } else {
-          before[index].get(field)
-        }
-    }
   }
 }
