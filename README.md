@@ -61,6 +61,14 @@ other nights are reopened.
     OK 1
     sun 1 1 1
 
+Either of them can look up a room's latest values, whether or not they've been collected.
+
+    > SHOW alpina/double 2030-02-27 2030-03-03
+    OK 3
+    2030-03-01 price 12000 open
+    2030-03-02 price 12000 open
+    2030-03-03 price 9000 open
+
 ## The protocol
 
 A request is one line of words. The reply is `OK`, `ERR word`, or `OK n` followed by n lines. A change
@@ -78,6 +86,7 @@ is on disk before it gets its reply.
 | partner | `CONFIRM number room` | Says that the range has been applied. |
 | partner | `REJECT number room [seconds]` | Asks for its nights again after that long: 60 by default, and 86,400 at most. |
 | both | `STATUS` | Lists `partner waiting sent rejected`, as counts of ranges. A partner sees only itself, and `0 0 0` is an empty backlog. |
+| both | `SHOW room first last` | Lists each night that has a value, earliest first, over a span of at most 1,000 nights. A line is the date, and then whichever of `price n`, `minstay n` and `closed` or `open` the night has. |
 
 - `room` is one word of up to 128 ASCII characters that names a hotel's room type.
 - `hotel` is a room's name before the first `/`, or its whole name if it has none. `*` stands for every
@@ -86,6 +95,11 @@ is on disk before it gets its reply.
 - `first` and `last` are nights, as YYYY-MM-DD, and both are included.
 - `weekdays` is `MTWTFSS`, with a dash for each day that's left out.
 - `value` is `price n` in the currency's smallest unit, `minstay n` in nights, `closed` or `open`.
+
+A SHOW changes nothing, is never held, and holds nothing if it's refused. A value shows as soon as its
+SET has got `OK`, and until it's replaced or forgotten. The reply is `OK 0` if there's nothing to list,
+if there's no such room, or if a partner asks about a hotel that it doesn't sell. A span of over 1,000
+nights gets `ERR bad`, and one whose `last` is before its `first` gets `ERR empty`.
 
 src/refusal.stet explains most of the `ERR` words, and such a request changes nothing. There's also
 `ERR long` for a line over 1,024 bytes, `ERR busy` if the server is full or the partner already has 64
@@ -125,6 +139,8 @@ first and then WITHDRAW `*`, so that a partner who is already selling them never
 - If you lose a hotel, you get its closures and nothing more. A late CONFIRM queues them again, and a
   late answer for any other room that you don't sell gets `ERR missing`.
 - An empty batch doesn't mean an empty backlog, since rejected ranges may still be waiting.
+- Use SHOW to check your system, and not to update it. It may list values that you have yet to fetch,
+  and it leaves out the closures and reopenings that come from losing or regaining a hotel.
 
 ## What's proved, and what's tested
 
@@ -172,6 +188,9 @@ newer one, the first and third hold again from when it confirms that range.
   is a late one for a room that still has rates and that the partner sells, or that still has a
   withdrawal's closures, apart from a REJECT that's over its quota. Any other gets `ERR missing`.
 - The counts that STATUS is written from are all 0 exactly when the backlog is empty.
+- A SHOW lists just the nights of its span that have a value, earliest first, with the latest accepted
+  value of each kind and nothing that's forgotten. Once it has been read as a SHOW, it's never refused
+  or held, and doesn't change the saved data. No line but a SET holds a reopening.
 
 **Access** is proved too.
 - A request runs as the caller that its connection signed in as, whose token was found among those of
@@ -179,6 +198,7 @@ newer one, the first and third hold again from when it confirms that range.
 - Only the team changes or forgets rates, or changes or lists who sells what. A partner's request
   changes only that partner's own data.
 - A partner's STATUS counts no other partner's backlog.
+- A partner's SHOW lists nothing of a hotel that it doesn't sell.
 - The reply to a CONFIRM or a REJECT depends only on the rooms of the hotels that the partner sells,
   its own rows and the total that the store's index keeps under its name (src/privacy.stet). No rival's
   backlog is indexed under that name. That the store adds up just those backlogs is only tested,
@@ -198,7 +218,9 @@ a good one: that each range is still waiting as it's marked, and that the index 
   src/commands.tests gives it the same requests with and without such updates.
 - That changes survive a crash or a failing disk, and that connections and startup use the commands
   as src/delivery.stet does. src/main.tests runs the whole server through races and faults.
-- Reading and writing the protocol, the cap of 1,000 ranges, STATUS's exact counts and HOTELS's lines.
+- Reading and writing the protocol, the cap of 1,000 ranges, STATUS's exact counts, HOTELS's lines,
+  and SHOW's lines and its limit of 1,000 nights.
+- That a SHOW lists a value once its SET has got `OK`, and not before it has been saved.
 - Which values share a field, which hotel a room is in, which weekday a date is, and when a retry falls
   due, since the claims use the code's own definitions of those. src/state.tests has a night-by-night
   model that doesn't.
@@ -215,6 +237,7 @@ a good one: that each range is still waiting as it's marked, and that the index 
 | nights, rates, hotels | Ranges of nights, the values that they can be given, and each room's hotel |
 | backlog | One room's unconfirmed changes for one partner |
 | batch, picking, schedule | Which ranges go next, and which rooms to look in |
+| lookup | A room's values night by night, for SHOW |
 | state, fetching, forgetting, selling | The saved tables, the quotas, and what each request does to them |
 | protocol, commands, access, refusal | Requests, who may make them, and their replies |
 | talk, main | Connections and startup |
