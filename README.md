@@ -151,26 +151,27 @@ has forgotten counts as one that was never set, sent or closed.
   it sells the hotel. If it doesn't, every night that it was sent is closed. If it has got the hotel
   back, a night that a withdrawal closed is open, unless the team has closed it.
 - Every range that's sent, including a retry, has the latest value for each of its nights, or is one of
-  those closures or reopenings. A partner is sent only closures of a hotel that it doesn't sell.
-- A reopening is sent only when the partner already has the latest price of each of its nights, even
-  if it has just got the hotel back.
+  those closures or reopenings. If a partner doesn't sell a hotel, it's sent nothing of it but closures.
+- A night that has a price is reopened only when the partner already has the latest one, even if it
+  has just got the hotel back. A night that has no price doesn't wait for one.
 
 That assumes a partner who confirms only what it has applied. If it applies an old range on top of a
-newer one, the first and third hold again from when it confirms that range.
+newer one, the first and third of these may fail until it confirms the old range.
 
 **Each batch** is proved to be
 - within the limits on the number of ranges and their span.
-- in order, with closures and then the nearest stays first, and past nights last.
+- in order of each range's first night, with closures first and past nights last.
 - complete: a night that could be sent, in any room, is left out only if the batch is full of ranges
   that are at least as urgent. That holds even if the clock has been set back.
-- joined: no two ranges could be sent as one, within the limit on days and with past nights apart.
+- joined in pairs: no two ranges could be sent as one, within the limit on days and with past nights
+  apart. Three or more that could be sent as one may still come separately.
 
 **Each request** is proved to do just this.
 - A SET is written into the latest values and the backlog of every partner that sells its hotel, and
   changes nothing of any other partner's. Unless it can't be saved, the team's SET is refused only if
   the result would be over a quota, or as a reopening that's held.
-- Once a SET has been refused, no `open` or GRANT is run on that connection. Telling that a refused
-  line was a SET is only tested.
+- Once a SET has been refused, no `open` or GRANT is run on that connection, and nothing else causes
+  such a hold. Telling whether a refused line was a SET is only tested.
 - A GRANT or a WITHDRAW changes one line of one list, and replaces that partner's backlog for just the
   rooms that it starts or stops selling, as described above. Unless it's held or can't be saved, the
   team's is refused exactly when the partner is missing or the hotel would be one too many.
@@ -182,33 +183,35 @@ newer one, the first and third hold again from when it confirms that range.
 - A partner who is new or comes back has the latest values and reopenings of the hotels that it sells
   in its backlog, and the closures of the others.
 - A FETCH marks just the nights that it lists, under the partner's own next numbers, and loses no others.
-  It leaves a rejected night waiting only if that's due within a day.
-- A CONFIRM clears just the nights that still have its number, or if it's late, queues the room again.
-  A REJECT sets just those nights aside. An answer to a range of the latest batch is accepted, and so
-  is a late one for a room that still has rates and that the partner sells, or that still has a
-  withdrawal's closures, apart from a REJECT that's over its quota. Any other gets `ERR missing`.
+  After it, every night that's still set aside as rejected is due again within a day.
+- A CONFIRM clears just the nights that still have its number, and a REJECT sets just those aside. A
+  late CONFIRM queues the whole room again, and a late REJECT changes nothing.
+- An answer to a range of the latest batch is accepted, unless it's a REJECT that's over its quota. A
+  late answer is accepted if the room still has rates, or for a hotel that the partner doesn't sell, if
+  it still has a withdrawal's closures. Any other answer gets `ERR missing`.
 - The counts that STATUS is written from are all 0 exactly when the backlog is empty.
 - A SHOW lists just the nights of its span that have a value, earliest first, with the latest accepted
   value of each kind and nothing that's forgotten. Once it has been read as a SHOW, it's never refused
-  or held, and doesn't change the saved data. No line but a SET holds a reopening.
+  or held, and doesn't change the saved data.
 
 **Access** is proved too.
 - A request runs as the caller that its connection signed in as, whose token was found among those of
-  its own role.
+  its own role. Reading the tokens at startup is only tested.
 - Only the team changes or forgets rates, or changes or lists who sells what. A partner's request
   changes only that partner's own data.
-- A partner's STATUS counts no other partner's backlog.
+- A partner's STATUS looks up the counts under no name but its own. That those counts never take in
+  another partner's ranges is only tested.
 - A partner's SHOW lists nothing of a hotel that it doesn't sell.
-- The reply to a CONFIRM or a REJECT depends only on the rooms of the hotels that the partner sells,
-  its own rows and the total that the store's index keeps under its name (src/privacy.stet). No rival's
-  backlog is indexed under that name. That the store adds up just those backlogs is only tested,
-  because it states its promise for `sum_by` in private terms, which a proof can't relate to a table's
-  rows. Adding them up here would make every REJECT read up to 50,000 rows.
+- The reply to a CONFIRM or a REJECT doesn't depend on other partners, or on the rates of a hotel that
+  the partner doesn't sell (src/privacy.stet). One part is only tested: that the total behind REJECT's
+  quota adds up just the partner's own backlog. The store keeps that total, so that a REJECT needn't
+  read up to 50,000 rows, and a proof can't relate it to those rows.
 
 **Where the proofs stop.** They run from a request that has been parsed to a reply that has yet to be
-written out, and are about calls that return. They take the store's word for its tables and indexes,
-and for discarding a refused change. Two checks run on every FETCH, and are only tested never to stop
-a good one: that each range is still waiting as it's marked, and that the index gave no room twice.
+written out. They don't say that a request finishes: one that runs out of memory gets no reply, even
+if it's a FETCH or a FORGET. They take the store's word for its tables and indexes, and for discarding
+a refused change. Two checks run on every FETCH: that each range is still waiting as it's marked, and
+that no room was picked twice. That they never stop a good FETCH is only tested.
 
 **Only tested:**
 - That a partner's FETCH and STATUS replies don't depend on any other partner. src/commands.tests
@@ -216,8 +219,9 @@ a good one: that each range is still waiting as it's marked, and that the index 
   partners share the server's time, memory and connections.
 - That those replies don't depend on what the team sets in a hotel that the partner doesn't sell.
   src/commands.tests gives it the same requests with and without such updates.
-- That changes survive a crash or a failing disk, and that connections and startup use the commands
-  as src/delivery.stet does. src/main.tests runs the whole server through races and faults.
+- That changes survive a crash or a failing disk, that connections hand the proved code just what was
+  asked for, and that startup adds and removes the right partners. src/main.tests runs the whole server
+  through races and faults.
 - Reading and writing the protocol, the cap of 1,000 ranges, STATUS's exact counts, HOTELS's lines,
   and SHOW's lines and its limit of 1,000 nights.
 - That a SHOW lists a value once its SET has got `OK`, and not before it has been saved.
@@ -225,7 +229,7 @@ a good one: that each range is still waiting as it's marked, and that the index 
   due, since the claims use the code's own definitions of those. src/state.tests has a night-by-night
   model that doesn't.
 - Who counts as having been sent a range, in data from when partners shared a counter.
-- The order of ranges that tie, and that a backlog's own neighbors are all joined.
+- The order of ranges that tie, and that no two ranges in a backlog could be joined.
 - That the work on a backlog grows in step with its size, and the limit on a partner's connections.
 - That forgotten nights no longer count toward a partner's quota on its whole backlog.
 - That the server works at its quotas, by the scripts in test/ and slow/.
