@@ -73,3 +73,70 @@ Each of these was seen. The first five follow README.md or NOTES.md, but could h
    opened with 34 of 50 updates, and only a line in the server's log. After a clean stop, it's refused.
    A SET sent just as the data folder was swapped for a copy got `OK`, and wasn't in the copy. From
    half a second later, it got `ERR down`. Both are the server library's ways.
+
+## 2027-01-07, a second look, of e6c68d1
+
+Two more bugs were found. The first gives a wrong answer, but only in data from the first release.
+The code hasn't changed since the review above, so its findings stand, and weren't tried again.
+
+**Tried on the built server, and found right:**
+- 40 random runs that began on a build of 0d3e653, 94bf0d7 or f768102 and were upgraded to this one,
+  with kills, open batches, and partners who come and go. Numbers only rose, no night was reopened
+  before its price, and every partner ended with the latest values.
+- Going back to those builds. They refuse data that this build created, or that has a withdrawal. They
+  do open their own data after a SET, a FETCH and a CONFIRM here, though README.md says that they
+  won't. No harm was seen.
+- The server's clock a year ahead and then put right, with and without a restart, and an hour behind,
+  a day ahead and in 1969. Order, retries and FORGET's limit all followed it.
+- Six hand-overs by `STET_TAKE_OVER` under load, with a change of partners, and a log that couldn't
+  grow and then could. No update that got `OK` was lost, and the one that got `ERR down` didn't show.
+- The timeouts of 30 seconds and 15 minutes in real time, with all 64 of a partner's connections in
+  use, and 64 connections that flood SHOW and don't read.
+- A room of 5,000 ranges withdrawn, granted and drained, 150,000 ranges in 50,000 rooms with 20
+  partners in the memory that README.md gives, and FORGET of a million ranges with 40 partners.
+
+### Bugs
+
+**1. A withdrawal closes nothing for a partner who was removed before the upgrade and comes back.**
+- Input: on a build of 0d3e653, where partners share a counter, start with sun and sea. The team sends
+  these, and sun fetches and confirms both.
+
+      SET a/d 2030-03-01 2030-03-31 MTWTFSS price 9000
+      SET a/d 2030-03-01 2030-03-31 MTWTFSS open
+
+  Start that build once with only sea. Then start this build with sun and sea. Before sun fetches, the
+  team sends `WITHDRAW sun a`, as README.md says to do before handing over a token.
+- Right: sun's FETCH lists `a/d 2030-03-01 2030-03-31 MTWTFSS closed`. By rule 1 in NOTES.md, once its
+  backlog is empty, every night that it was sent of a hotel that it doesn't sell is closed.
+- Seen: the WITHDRAW gets `OK`, FETCH gets `OK 0` and STATUS lists `sun 0 0 0`. So sun still has March
+  open at 9000, and is never told. A second WITHDRAW doesn't help.
+- The closure is sent if sun was never removed, or if the older build is 94bf0d7 or f768102.
+
+**2. Pricing rooms night by night takes minutes, and writes gigabytes.**
+- Input: start from no data with ten partners, who don't fetch. On one connection, without waiting for
+  replies, send `SET h{r/5}/r{r} night night MTWTFSS price {9000+n}` for each r from 0 to 99 and each
+  n from 0 to 729, where the night is 2027-02-01 plus n days. That's two years of daily prices for 100
+  rooms, and under a sixth of any quota. Then send them all again with `price {19000+n}`.
+- Right: about half a minute each time. The same 73,000 SETs, as 10 nights in each of 7,300 rooms, took
+  27 and then 35 seconds, and wrote 0.5 and 0.7 GB. README.md warns of no such cost for a SET.
+- Seen: 169 seconds and 13 GB written, and then 282 seconds and 25 GB, which is 350 KB for each night's
+  price. The data folder was 130 MB after the first round. With 30 partners, changing one night's
+  price in such a room took 12 ms and wrote 1 MB. Every reply was `OK`.
+
+### For the owner to decide
+Each of these was seen.
+1. **Ranges that a partner always rejects can keep it from getting any others.** With closures for
+   `unmapped/d` on March 1 and `alpina/d` on March 5, sun sent `FETCH 1` every 61 seconds and rejected
+   the first each time. It got that one in all three rounds, and never alpina's. That follows the rules
+   on order and retries, and a longer delay or a second FETCH avoids it. Should a retry go behind
+   ranges that have yet to be sent?
+2. **After a restore from a backup, partners keep values that the server no longer has.** Sun had
+   confirmed price 5000, up to number 32. On an earlier copy of the folder, SHOW listed 9000 and STATUS
+   `sun 0 0 0`. The next closure came as number 2, which README.md lets a partner skip. README.md says
+   nothing of restoring. Should it, or should there be a way to resend everything under higher numbers?
+3. **A wrong separator in PARTNER_TOKENS removes partners, and the server still starts.** With
+   `sun:TOKEN sea:TOKEN` or `sun:TOKEN;sea:TOKEN`, all that follows `sun:` is taken as sun's token. So
+   sun is denied, and sea is removed with its backlog. Should such a token be refused?
+4. **A SHOW whose room isn't valid UTF-8 gets `ERR unknown`, which closes the connection.** That's so
+   for `café/d` in Latin-1, while in UTF-8 it gets `ERR bad`. The ticket gives `ERR bad` for a room that
+   SET wouldn't take. Should it be that in both cases?
