@@ -1,11 +1,5 @@
 # Notes
 
-## Open questions
-- The ticket for SHOW doesn't limit which rooms a partner may look up, but rule 9 does. So a partner
-  gets `OK 0` for a hotel that it doesn't sell, just as for no such room. Is that what's wanted?
-- A partner's SHOW lists an `open` that its FETCH still holds back, beside the night's latest price.
-  That's taken as a lookup, and not as being told to reopen under rule 3. Is that right?
-
 ## Rules that must always hold
 1. Once my backlog is empty, I have the latest values of the hotels that I sell, and every night that
    I was sent of any other is closed. Both leave out the nights that the team has forgotten.
@@ -38,6 +32,9 @@
   held GRANT gets `ERR held` even if its partner is missing or its list is full.
 - A partner's GRANT behind its own denied SET gets `ERR held`, as its `open` does, and not `ERR denied`.
 - SHOW lists only what the team has set, and never a withdrawal's closures or a grant's reopenings.
+- A partner's SHOW gets `OK 0` for a hotel that it doesn't sell, just as for no such room.
+- A partner's SHOW may list an `open` that its FETCH still holds back. That's a lookup, and not being
+  told to reopen under rule 3.
 - A SHOW with a bad room gets `ERR bad` even if its dates are also the wrong way round.
 - Setting a value that a night already has sends it again.
 - A night counts as past once the following day has ended in UTC. Past nights get ranges of their
