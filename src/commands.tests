@@ -456,6 +456,13 @@ test "a partner is closed only once it has been sent a range, even if it was awa
     == "OK 2\n2 alpina/double {march} closed\n3 bella/single {march} closed"
 }
 
+test "a new partner gets no closures, whatever other partners have been sent" {
+  var state = all_collected()
+  state.add_partner("sky")
+  state.tell(["WITHDRAW sky alpina", "WITHDRAW sky bella"])
+  expect state.ask("sky", "FETCH 10") == "OK 0"
+}
+
 test "a hotel that's granted again is reopened for that partner alone, once it has the price" {
   var state = all_collected()
   state.tell(["WITHDRAW sun bella"])

@@ -376,6 +376,31 @@ test "in that data, a withdrawal closes rooms for all who may have had them, and
   }
 }
 
+const march = "a/d 2030-03-01 2030-03-31 MTWTFSS"
+
+// The first release has sent sun March's price and its reopening, as 1 and 2. Removing sun has then
+// left no trace of it.
+fn first_release_data() -> State {
+  var state = State { starting_number: 3 }
+  state.partners.put("sea", Partner { first_number: 1 })
+  for value in ["price 9000", "open"] { state.run_line("SET {march} {value}") }
+  state
+}
+
+fn State.next_batch(edit self, partner: Str) -> List<Text> {
+  sent = @fetch(partner, Limits { ranges: 10, days: 999 }, Moment.epoch())
+  sent.map(range => protocol.range_line(range.number, range.offer))
+}
+
+test "a withdrawal closes the nights that the first release sent to a partner that it then removed" {
+  var state = first_release_data()
+  for name in ["sun", "sky"] {
+    state.add_partner(name)
+    state.run_line("WITHDRAW {name} a")
+    expect state.next_batch(name) == ["3 {march} closed"]
+  }
+}
+
 // ## Quotas
 
 fn price_change(first: Int, last: Int, amount: rates.Price) -> Change {
