@@ -81,6 +81,7 @@ type World {
   latest: Map<Cell, Value> = Map(),
   partners: Map<Text, ModelPartner> = Map(),
   now: Moment = Moment.epoch(),
+  shared_count: Int = 0,  // The ranges that were sent while partners shared a counter.
 }
 
 // The value that a partner should end up with.
@@ -109,10 +110,35 @@ fn ModelPartner.queue(edit self, key: Cell) {
 
 // A partner who is already there leaves, and comes back.
 fn World.join(edit self, name: Str) {
-  if @partners.has(name) { @state.remove_partner(name) } else { @partners[name] = ModelPartner {} }
+  if @partners.has(name) {
+    @state.remove_partner(name)
+  } else {
+    @partners[name] = ModelPartner { highest_number: @shared_count }
+  }
+
   @state.add_partner(name)
   @partners[name].batch_start = @partners[name].highest_number + 1
   for room in room_names { @queue_room(name, room) }
+}
+
+// Leaves just what the first release would have saved, and starts on that. It had one counter for
+// all partners, and kept nothing of one who was removed.
+fn World.upgrade(edit self) {
+  @shared_count = @partners.values().sum(partner => partner.highest_number)
+  away = @partners.keys().filter(_ => Sim.below(2) == 0)
+  for name in away { @state.remove_partner(name) }
+  @state = State {
+    partners: copy @state.partners,
+    calendars: copy @state.calendars,
+    range_count: @state.range_count,
+    backlogs: copy @state.backlogs,
+    starting_number: @shared_count + 1,
+  }
+
+  for name in away {
+    @partners[name].highest_number = @shared_count
+    @join(name)
+  }
 }
 
 fn World.set_contract(edit self, name: Str, hotel: Hotel, is_granted: Bool) {
@@ -121,7 +147,7 @@ fn World.set_contract(edit self, name: Str, hotel: Hotel, is_granted: Bool) {
   @partners[name].hotels[hotel] = is_granted
   for room in room_names {
     if @partners[name].sells(room) == sold.has(room) { continue }
-    if sold.has(room) and @partners[name].highest_number > 0 {
+    if sold.has(room) and (@partners[name].highest_number > 0 or @shared_count > 0) {
       for key in @latest.keys() {
         if key.0 == room { @partners[name].closed.add(cell(room, key.1, :closed)) }
       }
@@ -284,7 +310,7 @@ fn World.shown_line(self, room: Str, night: Int) -> Text? {
   "{time.Date.from_day_number(night)} {words.join(" ")}"
 }
 
-fn World.step(edit self) {
+fn World.step(edit self, has_contracts: Bool = true) {
   name = sim.one_of(@partners.keys())
   unanswered = @partners[name].unanswered.size
   match Sim.below(25) {
@@ -296,7 +322,7 @@ fn World.step(edit self) {
     18 => @now += 12h * Sim.below(4)
     19 => @now = Moment.epoch() + 12h * (Sim.below(4 * night_count) - night_count)
     20 => @forget(Sim.below(night_count + 1))
-    21..=23 => @set_contract(name, sim.one_of(hotel_names), Sim.below(3) > 0)
+    21..=23 if has_contracts => @set_contract(name, sim.one_of(hotel_names), Sim.below(3) > 0)
     else => @join(sim.one_of(partner_names))
   }
 
@@ -332,19 +358,33 @@ fn World.expect_delivered(self, name: Str) {
   }
 }
 
+fn World.settle(edit self) {
+  // Whatever the clock did before, every retry is due within a day of a FETCH.
+  for name in @partners.keys() { @fetch(name, Limits { ranges: 1, days: 1 }) }
+  @now += 24h
+  for name in @partners.keys() {
+    @drain(name)
+    @expect_delivered(name)
+  }
+}
+
 test "every batch is what the model allows, and an empty backlog means the latest values" {
   simulate(() => {
     var world = World {}
     world.join("sun")
     for _ in 0..120 { world.step() }
+    world.settle()
+  })
+}
 
-    // Whatever the clock did before, every retry is due within a day of a FETCH.
-    for name in world.partners.keys() { world.fetch(name, Limits { ranges: 1, days: 1 }) }
-    world.now += 24h
-    for name in world.partners.keys() {
-      world.drain(name)
-      world.expect_delivered(name)
-    }
+test "the same holds in data that the first release began, whoever it had removed" {
+  simulate(() => {
+    var world = World {}
+    world.join("sun")
+    for _ in 0..Sim.below(60) { world.step(has_contracts: false) }
+    world.upgrade()
+    for _ in 0..Sim.below(30) { world.step() }
+    world.settle()
   })
 }
 
