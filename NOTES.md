@@ -62,8 +62,8 @@
   isn't one of a partner's 50,000 hotels, and a hotel that's already named never gets `ERR full`.
 - A room whose name begins with `/`, or whose hotel is `*`, always goes by `*`.
 - A withdrawal closes the nights of all the hotel's rooms, even those that this partner was never sent,
-  if by then it has been sent any range at all. In data from when partners shared a counter, one that
-  was added before this build counts as having been sent a range unless its next number is 1.
+  if by then it has been sent any range at all. If any range was sent while partners shared a counter,
+  every partner in that data counts as having been sent one, whenever it was added.
 - A withdrawal's closures and a grant's reopenings count in the partner's backlog, but not toward the
   quotas on the latest values. No quota on ranges refuses a GRANT or a WITHDRAW, so in a crowded room
   one can put the backlog over REJECT's quota until the partner has confirmed some of it.

@@ -153,7 +153,6 @@ proof fn queuing_keeps_values(
 spec fn Cell.has_terms(self, state: State, terms: Terms) -> Bool {
   state.contract_of(@partner, hotels.of(@room)) == terms.for_hotel
     and (state.contract_of(@partner, hotels.others) else :granted) == terms.for_others
-    and state.initial_number(@partner) <= state.next_number(@partner)
     and state.was_sent_any(@partner) == terms.was_sent_any
     and backlog.has_night(state.calendar(@room), @night) == terms.has_value
     and state.was_closed(@partner, @room, @night) == terms.was_closed

@@ -72,7 +72,6 @@ pub spec fn State.may_send(self, partner: Text, sent: [Numbered], now: Moment) -
 pub spec fn State.has_numbered(self, before: State, partner: Text, sent: [Numbered]) -> Bool {
   (every index, range in sent { range.number == before.next_number(partner) + index })
     and identical(@former_partners, before.former_partners)
-    and identical(@initial_numbers, before.initial_numbers)
     and if sent.is_empty() {
       identical(@partners, before.partners)
     } else {

@@ -52,7 +52,7 @@ pub type State {
   // shared a counter. That's where the counter stopped, since anyone may have had a lower number.
   starting_number: Int = 1,
 
-  // The number that each partner began at. One that's older than this table counts from 1.
+  // The number that each partner began at, which only an earlier build wrote.
   initial_numbers: store.Table<Text, Int> = store.Table(),
 }
 
@@ -100,18 +100,10 @@ pub spec fn State.first_number(self, partner: Text) -> Int {
   @partners.row(partner)?.first_number else @next_number(partner)
 }
 
-// The number of the first range that this partner was ever sent, or will be.
-pub spec fn State.initial_number(self, partner: Text) -> Int {
-  if @has_partner(partner) or @former_partners.row(partner) is not none {
-    @initial_numbers.row(partner) else 1
-  } else {
-    @starting_number
-  }
-}
-
-// Whether the partner has ever been sent a range.
+// Whether the partner may ever have been sent a range. If any was sent under the shared counter,
+// nothing says to whom.
 pub spec fn State.was_sent_any(self, partner: Text) -> Bool {
-  @next_number(partner) > @initial_number(partner)
+  @starting_number > 1 or @next_number(partner) > 1
 }
 
 // Whether this number is from one of the partner's earlier batches.
@@ -133,14 +125,12 @@ pub spec fn State.is_same_for_others(self, before: State, partner: Text) -> Bool
     ..before,
     partners: @partners,
     former_partners: @former_partners,
-    initial_numbers: @initial_numbers,
     backlogs: @backlogs,
   })
     and (every other: Text {
       other == partner
         or (identical(@partners.row(other), before.partners.row(other))
-          and identical(@former_partners.row(other), before.former_partners.row(other))
-          and identical(@initial_numbers.row(other), before.initial_numbers.row(other)))
+          and identical(@former_partners.row(other), before.former_partners.row(other)))
     })
     and every other: Text, room: Room {
       other == partner
@@ -172,7 +162,6 @@ pub fn State.partner_names(self) -> List<Text> { @partners.all().keys() }
 pub fn State.add_partner(edit self, partner: Str) {
   claim @has_partner(partner) and @is_same_for_others(old self, partner)
   claim @keeps_schedule(old self) and @next_number(partner) == (old self).next_number(partner)
-  claim @initial_number(partner) == (old self).initial_number(partner)
   claim if (old self).has_partner(partner) {
     identical(self, old self)
   } else {
@@ -187,7 +176,6 @@ pub fn State.add_partner(edit self, partner: Str) {
 
   if @partners.has(partner) { return }
   first_number = @former_partners.get(partner) else @starting_number
-  if not @former_partners.has(partner) { @initial_numbers.put(partner, first_number) }
   @former_partners.remove(partner)
   @partners.insert(partner, Partner { first_number })
   rooms = @calendars.all().keys()
@@ -207,7 +195,6 @@ pub fn State.add_partner(edit self, partner: Str) {
 pub fn State.remove_partner(edit self, partner: Str) {
   claim not @has_partner(partner) and @is_same_for_others(old self, partner)
   claim @keeps_schedule(old self) and @next_number(partner) == (old self).next_number(partner)
-  claim @initial_number(partner) == (old self).initial_number(partner)
   claim every room: Room { @pending(partner, room).is_empty() }
 
   if @partners.get(partner) is some(latest) { @former_partners.put(partner, latest.next_number()) }
@@ -219,7 +206,7 @@ fn State.has_collected(self, partner: Text) -> Bool {
   claim result == @was_sent_any(partner)
 
   next_number = @partners.read(partner, latest => latest.next_number()) else not_enrolled()
-  next_number > (@initial_numbers.get(partner) else 1)
+  @starting_number > 1 or next_number > 1
 }
 
 fn not_enrolled() -> never {

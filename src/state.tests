@@ -398,21 +398,21 @@ test "in data from when partners shared a counter, nobody's numbers fall" {
   expect state.fetch("sky", limits, Moment.epoch())[0].number == 9
 }
 
-test "in that data, a withdrawal closes rooms for all who may have had them, and for nobody new" {
+test "in that data, a withdrawal closes rooms for every partner, whenever it was added" {
   var state = State { starting_number: 9 }
   state.partners.put("last", Partner { first_number: 7, rooms: ["a", "a"] })
   state.partners.put("idle", Partner { first_number: 1 })
   state.add_partner("new")
   state.set("a", price_change(0, 30, 1))
   is_back = each(false, true)
-  for (name, closures) in [("last", 1), ("idle", 0), ("new", 0)] {
+  for name in ["last", "idle", "new"] {
     if is_back {
       state.remove_partner(name)
       state.add_partner(name)
     }
 
     state.set_contract(name, "a", :withdrawn)
-    expect state.counts(name).waiting == closures
+    expect state.counts(name).waiting == 1
   }
 }
 
