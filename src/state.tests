@@ -441,6 +441,45 @@ test "a withdrawal closes the nights that the first release sent to a partner th
   }
 }
 
+// The build before this one then added sun, and its withdrawal closed nothing.
+fn missed_withdrawal(hotel: Hotel) -> State {
+  var state = first_release_data()
+  state.partners.put("sun", Partner { first_number: 3 })
+  state.initial_numbers.put("sun", 3)
+  state.contracts.put(("sun", hotel), :withdrawn)
+  state
+}
+
+test "a withdrawal that an earlier build left without closures gets them at startup, just once" {
+  var state = missed_withdrawal(each("a", "*"))
+  if each(false, true) { state.remove_partner("sun") }
+  state.add_partner("sun")
+  expect state.next_batch("sun") == ["3 {march} closed"]
+  expect state.confirm("sun", 3, "a/d") is :in_time
+
+  state.run_line("SET a/new 2030-04-01 2030-04-30 MTWTFSS price 1")
+  state.add_partner("sun")
+  expect state.next_batch("sun") == []
+}
+
+test "whatever such a partner's list says, just the rooms that it doesn't sell are closed" {
+  var state = State { starting_number: 3 }, model = ModelPartner {}
+  for room in room_names { state.set(room, price_change(0, 30, 1)) }
+  state.former_partners.put("sun", 3)
+  state.initial_numbers.put("sun", 3)
+  for hotel in hotel_names {
+    contract = each<Contract?>(none, :granted, :withdrawn) else continue
+    state.contracts.put(("sun", hotel), contract)
+    model.hotels[hotel] = contract is :granted
+  }
+
+  state.add_partner("sun")
+  for room in room_names {
+    expect state.backlog("sun", room).entries.map(entry => entry.value)
+      == [if model.sells(room) { :price(1) } else { :closed }]
+  }
+}
+
 // ## Quotas
 
 fn price_change(first: Int, last: Int, amount: rates.Price) -> Change {
