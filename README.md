@@ -123,7 +123,8 @@ first and then WITHDRAW `*`, so that a partner who is already selling them never
 - When a partner stops selling a hotel, its backlog for those rooms is replaced by `closed` for every
   night that then has a value. One that has never been sent any range gets no closures. But the first
   release, where partners shared a counter, didn't record who was sent what. If it sent any range,
-  every partner in that data gets closures, even one that you add today.
+  every partner in that data gets closures, even one that you add today. If an earlier build left
+  them out of a withdrawal, they're queued when this one first starts with that partner.
 - When it starts, that backlog is replaced by all the latest values. A night that a withdrawal closed,
   and that you've set neither `open` nor `closed`, is reopened for that partner once it has the price.
 - A partner who is removed and comes back begins with the values of the hotels that it sells, and the

@@ -48,6 +48,7 @@ pub type Delivery { cell: Cell, state: State, outside: Outside }
   claim @cell.has_terms(@state, @outside.terms)
   claim @cell.has_numbers(@state, @outside)
   claim @state.is_on_schedule(@cell.partner)
+  claim not @state.has_shared_numbers()
 
   // **Rule 1.** Once its backlog is empty, a partner that sells the hotel has the latest value.
   claim if @cell.is_settled(@state, @outside)
@@ -194,7 +195,7 @@ fn Cell.is_set_by(self, room: Room, change: Change) -> Bool {
 
 // ## Startup
 
-pub fn Delivery.add_partner(edit self, partner: Text) { @state.add_partner(partner) }
+pub fn Delivery.enroll(edit self, partner: Text) { @state.enroll(partner) }
 
 pub fn Delivery.remove_partner(edit self, partner: Text) { @state.remove_partner(partner) }
 

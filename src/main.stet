@@ -28,7 +28,7 @@ fn enroll(partners: [Text]) {
   }
 
   for partner in partners {
-    database.change(rules.no_caller(), (state, _) => state.add_partner(partner))
+    database.change(rules.no_caller(), (state, _) => state.enroll(partner))
   }
 }
 

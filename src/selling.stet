@@ -227,8 +227,25 @@ fn State.switch_room(edit self, partner: Text, room: Room) {
   @queue_room(partner, room)
 }
 
+// An earlier build closed nothing for a partner that it had added and not yet sent a range, though
+// the first release might have. A line of the list that has closed any room wasn't missed.
+fn State.finish_withdrawals(edit self, partner: Text) {
+  claim @has_shared_numbers()
+    or identical(self, State { ..old self, unchecked_partners: @unchecked_partners })
+  claim @has_shared_numbers() == (old self).has_shared_numbers()
+
+  if not @unchecked_partners.has(partner) { return }
+  @unchecked_partners.remove(partner)
+  if @starting_number <= 1 { return }
+  for ((_, hotel), contract) in @contracts.all().under(partner).to_list() {
+    if contract is :granted { continue }
+    rooms = @rooms_under(partner, hotel)
+    if not rooms.any(room => @closed_nights.has((partner, room))) { @switch_rooms(partner, rooms) }
+  }
+}
+
 // Returns the rooms that this line of the partner's list decides.
-fn State.rooms_under(self, partner: Text, hotel: Hotel) -> List<Room> {
+fn State.rooms_under(self, partner: Text, hotel: Text) -> List<Room> {
   claim every room: Room {
     result.has(room)
       == (@has_room(room)

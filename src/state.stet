@@ -52,11 +52,15 @@ pub type State {
   // shared a counter. That's where the counter stopped, since anyone may have had a lower number.
   starting_number: Int = 1,
 
-  // The number that each partner began at, which only an earlier build wrote.
-  initial_numbers: store.Table<Text, Int> = store.Table(),
+  // The partners for whom an earlier build may have withdrawn a hotel without closing it, until
+  // `finish_withdrawals` has checked them. Only the keys matter, and nothing adds one.
+  unchecked_partners: store.Table<Text, Int> = store.Table(),
 }
 
-pub State is store.Tables { starting_number as "next_number" }
+pub State is store.Tables {
+  starting_number as "next_number"
+  unchecked_partners as "initial_numbers"
+}
 
 pub State is saved_state.Stored {
   fn rules(_before: State, _after: State, edit _tx: saved_state.Tx) {}
@@ -100,10 +104,12 @@ pub spec fn State.first_number(self, partner: Text) -> Int {
   @partners.row(partner)?.first_number else @next_number(partner)
 }
 
-// Whether the partner may ever have been sent a range. If any was sent under the shared counter,
-// nothing says to whom.
+// Whether any range was sent while partners shared a counter. Nothing says to whom.
+pub spec fn State.has_shared_numbers(self) -> Bool { @starting_number > 1 }
+
+// Whether the partner may ever have been sent a range.
 pub spec fn State.was_sent_any(self, partner: Text) -> Bool {
-  @starting_number > 1 or @next_number(partner) > 1
+  @has_shared_numbers() or @next_number(partner) > 1
 }
 
 // Whether this number is from one of the partner's earlier batches.
@@ -157,6 +163,12 @@ pub spec fn State.keeps_schedule(self, before: State) -> Bool {
 // ## Partners
 
 pub fn State.partner_names(self) -> List<Text> { @partners.all().keys() }
+
+// This runs at startup, for each partner that has a token.
+pub fn State.enroll(edit self, partner: Text) {
+  @add_partner(partner)
+  @finish_withdrawals(partner)
+}
 
 // A new partner's backlog has all that it should have of every room. A known one is left alone.
 pub fn State.add_partner(edit self, partner: Str) {

@@ -116,7 +116,7 @@ fn World.join(edit self, name: Str) {
     @partners[name] = ModelPartner { highest_number: @shared_count }
   }
 
-  @state.add_partner(name)
+  @state.enroll(name)
   @partners[name].batch_start = @partners[name].highest_number + 1
   for room in room_names { @queue_room(name, room) }
 }
@@ -445,7 +445,7 @@ test "a withdrawal closes the nights that the first release sent to a partner th
 fn missed_withdrawal(hotel: Hotel) -> State {
   var state = first_release_data()
   state.partners.put("sun", Partner { first_number: 3 })
-  state.initial_numbers.put("sun", 3)
+  state.unchecked_partners.put("sun", 3)
   state.contracts.put(("sun", hotel), :withdrawn)
   state
 }
@@ -453,12 +453,12 @@ fn missed_withdrawal(hotel: Hotel) -> State {
 test "a withdrawal that an earlier build left without closures gets them at startup, just once" {
   var state = missed_withdrawal(each("a", "*"))
   if each(false, true) { state.remove_partner("sun") }
-  state.add_partner("sun")
+  state.enroll("sun")
   expect state.next_batch("sun") == ["3 {march} closed"]
   expect state.confirm("sun", 3, "a/d") is :in_time
 
   state.run_line("SET a/new 2030-04-01 2030-04-30 MTWTFSS price 1")
-  state.add_partner("sun")
+  state.enroll("sun")
   expect state.next_batch("sun") == []
 }
 
@@ -466,18 +466,34 @@ test "whatever such a partner's list says, just the rooms that it doesn't sell a
   var state = State { starting_number: 3 }, model = ModelPartner {}
   for room in room_names { state.set(room, price_change(0, 30, 1)) }
   state.former_partners.put("sun", 3)
-  state.initial_numbers.put("sun", 3)
+  state.unchecked_partners.put("sun", 3)
   for hotel in hotel_names {
     contract = each<Contract?>(none, :granted, :withdrawn) else continue
     state.contracts.put(("sun", hotel), contract)
     model.hotels[hotel] = contract is :granted
   }
 
-  state.add_partner("sun")
+  state.enroll("sun")
   for room in room_names {
     expect state.backlog("sun", room).entries.map(entry => entry.value)
       == [if model.sells(room) { :price(1) } else { :closed }]
   }
+}
+
+test "no other withdrawal closes the rooms that were added after it" {
+  hotel = each<Hotel>("a", "*")
+  (starting_number, has_fetched) = each((1, false), (1, true), (3, true))
+  var state = State { starting_number }
+  state.enroll("sun")
+  state.unchecked_partners.put("sun", starting_number)
+  state.run_line("SET {march} open")
+  if has_fetched { expect state.next_batch("sun").size == 1 }
+  state.run_line("WITHDRAW sun {hotel}")
+  state.run_line("SET a/new 2030-04-01 2030-04-30 MTWTFSS price 1")
+
+  counts = state.counts("sun")
+  state.enroll("sun")
+  expect state.counts("sun") == counts
 }
 
 // ## Quotas
