@@ -126,6 +126,37 @@ test "an update survives a power failure, and reaches a partner who is added lat
 // These nights are far ahead of any clock, and March 2100 begins on a Monday.
 const march = "a 2100-03-01 2100-03-31 MTWTFSS"
 
+test "a wrong separator in PARTNER_TOKENS stops the start, and no partner loses its backlog" {
+  with_server(() => {
+    for name in ["ann", "sky"] { sign_in(name, name) }
+    expect send("ann", "SET {march} price 9000") == "OK"
+    expect send("sky", "FETCH 10") == "OK 1\n1 {march} price 9000"
+    send_sigterm()
+    for separator in [";", " "] {
+      pairs = "sun:sun-0123456789abcdef{separator}sky:sky-0123456789abcdef"
+      expect_refused_start("PARTNER_TOKENS", pairs)
+    }
+
+    start([partner_tokens])
+    sign_in("again", "ann")
+    expect send("again", "STATUS") == "OK 2\nsky 0 1 0\nsun 1 0 0"
+  })
+}
+
+test "so does one in TEAM_TOKENS" {
+  with_server(() => {
+    send_sigterm()
+    expect_refused_start("TEAM_TOKENS", "ann:ann-0123456789abcdef;bob:bob-0123456789abcdef")
+  })
+}
+
+fn expect_refused_start(variable: Str, value: Str) {
+  since = checkpoint()
+  start(["{variable}={value}"])
+  expect since.exit_codes() == [2] and since.output().is_empty()
+  expect since.was_logged(variable) and not since.was_logged("0123456789abcdef")
+}
+
 test "a line that isn't a command closes the connection, and the lines after it aren't run" {
   with_server(() => {
     for connection in ["first", "second"] { sign_in(connection, "ann") }
