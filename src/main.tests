@@ -150,6 +150,41 @@ test "so does one in TEAM_TOKENS" {
   })
 }
 
+// The lists may also be JSON objects, from each token to its name.
+test "however a list is written, the server starts just if none of its tokens has a colon" {
+  variable = each("TEAM_TOKENS", "PARTNER_TOKENS")
+  (list, has_colon) = each(
+    ("a:AAA,b:BBB,c:CCC", false),
+    ("a:AAA;b:BBB,c:CCC", true),
+    ("a:AAA,b:BBB c:CCC", true),
+    ("a:AAA\tb:BBB", true),
+    ("a:AAAb:BBB", true),
+    ("a::AAA", true),
+    ("a:AAA:", true),
+    ("a:AAA; and more", false),
+    (`{}`, false),
+    (`{"AAA":"a","BBB":"b"}`, false),
+    (` {"AAA,":"a:1", "BBB":"b:2"} `, false),
+    (`{"AAA":"a","BBB;c:CCC":"b"}`, true),
+    (` {"AAA\u003a":"a"}`, true),
+  )
+  var value = copy list
+  for mark in ["AAA", "BBB", "CCC"] { value = value.replace(mark, "{mark}-0123456789abcdef") }
+  with_server(() => {
+    send_sigterm()
+    if has_colon {
+      rows = stored_rows()
+      expect_refused_start(variable, value)
+      start([team_tokens, partner_tokens])
+      expect stored_rows() == rows
+    } else {
+      since = checkpoint()
+      start(["{variable}={value}"])
+      expect since.exit_codes().is_empty() and since.output().starts_with("listening")
+    }
+  })
+}
+
 fn expect_refused_start(variable: Str, value: Str) {
   since = checkpoint()
   start(["{variable}={value}"])
