@@ -13,10 +13,13 @@ it sells.
       tmp/main --listen 127.0.0.1:7000 --data data
 
 Each variable is a list of `name:token` pairs, with commas between them. Make real tokens from 16
-random bytes. The partners are those in PARTNER_TOKENS when the server starts: a new one begins with
-all the latest values in its backlog, and one that's left out loses its backlog but keeps its list of
-hotels. There's no TLS, so put a tunnel or a proxy in front of it on a network that you don't trust.
-An earlier build won't open this one's data.
+random bytes. If a token has a colon in it, as it will after a wrong separator, the server exits with
+status 2 and changes nothing.
+
+The partners are those in PARTNER_TOKENS when the server starts: a new one begins with all the latest
+values in its backlog, and one that's left out loses its backlog but keeps its list of hotels. There's
+no TLS, so put a tunnel or a proxy in front of it on a network that you don't trust. An earlier build
+may not open this one's data.
 
 Allow about 200 MB of memory for each million ranges, counting the latest values (a million at most),
 every partner's backlog (two million at its quota) and the closures that withdrawals have made, which
