@@ -1,3 +1,4 @@
+import random
 import sim
 import time
 import ./protocol
@@ -179,6 +180,40 @@ test "a range that's confirmed after a newer batch may have overwritten it, so i
   expect state.ask("sun", "CONFIRM 1 a") == "OK late"
   expect state.ask("sun", "CONFIRM 2 a") == "OK"
   expect state.ask("sun", "FETCH 9") == "OK 1\n3 a 2027-03-01 2027-03-31 MTWTFSS price 120"
+}
+
+// ## Joining
+
+test "closures that fill three weeks between them are counted and sent as one" {
+  var state = state_after([])
+  for (first, last) in [(17, 21), (10, 14), (5, 7), (1, 4), (15, 16), (8, 9)] {
+    state.update("j 2030-03-{first.zero_pad(2)} 2030-03-{last.zero_pad(2)} MTWTFSS closed")
+  }
+
+  expect state.ask("sun", "STATUS") == "OK 1\nsun 1 0 0"
+  expect state.ask("sun", "FETCH 10") == "OK 1\n1 j 2030-03-01 2030-03-21 MTWTFSS closed"
+  expect state.ask("sky", "FETCH 10 7").lines() == [
+    "OK 3",
+    "1 j 2030-03-01 2030-03-07 MTWTFSS closed",
+    "2 j 2030-03-08 2030-03-14 MTWTFSS closed",
+    "3 j 2030-03-15 2030-03-21 MTWTFSS closed",
+  ]
+}
+
+test "a year with a gap, priced night by night in any order, is two ranges" (seed: u32) {
+  new_year = time.Date { year: 2030, month: 1, day: 1 }.day_number()
+  var nights = List.filled_by(365, index => time.Date.from_day_number(new_year + index))
+  nights.retain(night => night.month != 7 or night.day > 14)
+  var rng = random.new(seed), state = state_after([])
+  rng.shuffle(edit nights)
+  for night in nights { state.update("y {night} {night} MTWTFSS price 9000") }
+
+  expect state.ask("sun", "STATUS") == "OK 1\nsun 2 0 0"
+  expect state.ask("sun", "FETCH 10").lines() == [
+    "OK 2",
+    "1 y 2030-01-01 2030-06-30 MTWTFSS price 9000",
+    "2 y 2030-07-15 2030-12-31 MTWTFSS price 9000",
+  ]
 }
 
 // ## Past nights
