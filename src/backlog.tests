@@ -162,6 +162,98 @@ test "nights that one range can hold are closed by one, however their values are
   expect backlog.closures().changes() == [Change { nights: range, value: :closed }]
 }
 
+// ## Runs
+
+// Whether the weekdays of these nights, which are in order, have no others between them.
+fn fit_one_range(run: [Int]) -> Bool {
+  days = Set.of(run.map(night => night.floor_mod(7)))
+  var count = 0
+  for night in run[0]..=run[run.size - 1] {
+    if days.has(night.floor_mod(7)) { count += 1 }
+  }
+
+  count == run.size
+}
+
+// Goes night by night. A run ends where no night in the next seven is waiting with its value.
+fn Backlog.expect_whole_runs(self) {
+  var waiting = Map<Value, List<(Int, Int)>>()  // Each night, and the position of its entry.
+  for index, entry in @entries {
+    for night in entry.nights.first..=entry.nights.last {
+      if entry.status is :waiting and entry.nights.includes(night) {
+        waiting.get_or_insert(entry.value, []).push((night, index))
+      }
+    }
+  }
+
+  for _, unsorted in waiting {
+    found = unsorted.sorted()
+    var start = 0
+    for end in 1..=found.size {
+      if end < found.size and found[end].0 - found[end - 1].0 <= 7 { continue }
+      run = found[start..end]
+      expect run.all(it => it.1 == run[0].1) or not fit_one_range(run.map(it => it.0))
+      start = end
+    }
+  }
+}
+
+// Sets each night of these ranges by itself, in any order.
+fn Backlog.scatter(edit self, changes: [Change]) {
+  var singles = List<Change>()
+  for whole in changes {
+    for night in whole.nights.first..=whole.nights.last {
+      if whole.nights.includes(night) { singles.push(change(night, night, whole.value)) }
+    }
+  }
+
+  while not singles.is_empty() {
+    @set(singles.swap_remove(Sim.below(singles.size)))
+    @expect_whole_runs()
+  }
+}
+
+test "waiting nights that one range would hold are one, whichever step leaves them so" {
+  simulate(() => {
+    var weekdays = every_day
+    for _ in 0..Sim.below(5) { weekdays[Sim.below(7)] = false }
+    value = sim.one_of<Value>([:price(1), :closed, :open])
+    last = 40 + Sim.below(30)
+    run = change(20, last, value, weekdays)
+    stray = sim.one_of([19 - Sim.below(9), 20 + Sim.below(20), last + 1 + Sim.below(9)])
+    odd = change(stray, stray, value)
+
+    // One more night may keep the run from being one range, until it's taken away.
+    var backlog = Backlog()
+    backlog.scatter([run, odd, change(30, 50, :min_stay(2))])
+    match Sim.below(4) {
+      0 => backlog.set(Change { ..odd, value: if value is :closed { :open } else { :closed } })
+      1 => backlog.set(Change { ..odd, value: :price(2) })
+      2 => backlog.forget(stray + 1)
+      else => backlog.send(odd, 1)
+    }
+
+    backlog.expect_whole_runs()
+    backlog.confirm(1)
+
+    // Nights also come back in line together, once they've been rejected or left unanswered.
+    for night in 20..70 {
+      single = change(night, night, value)
+      if Sim.below(2) == 0 or not backlog.can_send(single) { continue }
+      backlog.send(single, night)
+      if Sim.below(2) == 0 { backlog.reject(night, now) }
+      backlog.expect_whole_runs()
+    }
+
+    backlog.release(now)
+    backlog.expect_whole_runs()
+    backlog_with(backlog.ready()).expect_whole_runs()
+    backlog.closures().expect_whole_runs()
+    backlog.fill([change(10, 80, :open).nights], :open)
+    backlog.expect_whole_runs()
+  })
+}
+
 // ## Large backlogs
 
 fn any_change(first: Int, last: Int) -> Change? {
@@ -250,6 +342,7 @@ fn backlog_with(changes: [Change]) -> Backlog {
 }
 
 fn Backlog.expect_joined(self) {
+  @expect_whole_runs()
   for index, one in @entries {
     for other in @entries[..index] {
       if one.value.field() != other.value.field() { continue }
