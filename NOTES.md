@@ -27,6 +27,8 @@
     anyway.
 11. The team's SHOW gives just the latest accepted value of each kind, for every unforgotten night
     that it asks about.
+12. An unbroken run of equal waiting nights, with no others of that value within seven days, is one
+    range, in whatever order it was set.
 
 ## Other rules
 - A night's price, minimum stay and availability are separate, so closing a night keeps its price.
@@ -51,6 +53,9 @@
   is no longer pending, and doesn't hold a reopening.
 - Ranges that tie go in the order of their rooms' names, and then availability, price, minimum stay.
 - A range is sent with its dates trimmed to its own nights, and only the weekdays that occur in it.
+- A run under rule 12 is any nights that one range would hold, such as a month's weekends. The limit
+  on days, past nights and held reopenings still split what's sent. A run that an earlier build stored
+  in pieces may stay so until nights of its value change in that room.
 - No two ranges of a batch could be sent as one, unless that would be over the partner's limit on days
   or mix past nights with others.
 - A batch has 1,000 ranges at most, whatever a partner asks for.

@@ -104,6 +104,12 @@ SET has got `OK`, and until it's replaced or forgotten. The reply is `OK 0` if t
 if there's no such room, or if a partner asks about a hotel that it doesn't sell. A span of over 1,000
 nights gets `ERR bad`, and one whose `last` is before its `first` gets `ERR empty`.
 
+Waiting nights of one room and value that one range would hold are counted and sent as one, in whatever
+order they were set, if no other night within seven days of them has that value. The limit on days,
+past nights and held reopenings still split what's sent. Elsewhere, ranges are joined only in pairs, so
+there may be more of them than the fewest that would do. That goes for those that an earlier build
+stored, too.
+
 src/refusal.stet explains most of the `ERR` words, and such a request changes nothing. There's also
 `ERR long` for a line over 1,024 bytes, `ERR busy` if the server is full or the partner already has 64
 connections, and `ERR down` if a change couldn't be saved. The connection is closed after those three,

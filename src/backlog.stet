@@ -109,6 +109,7 @@ pub fn Backlog.fill(edit self, ranges: [Nights], filler: Value) {
   nights.cut_all(edit blank, nights.by_date(taken))
   added = nights.by_date(blank).map(range => Entry { nights: range, value: filler })
   add_all_joined(edit @entries, added)
+  join_runs(edit @entries, added)
 }
 
 // Whether `after` is `before` without the nights before this date.
@@ -143,6 +144,7 @@ pub fn Backlog.forget(edit self, date: Night) {
   }
 
   add_all_joined(edit kept, trimmed)
+  join_runs(edit kept, @entries.filter(entry => entry.nights.first < date))
   @entries = kept
 }
 
@@ -165,7 +167,9 @@ pub fn Backlog.ready(self) -> List<Change> {
   }
 
   var reopened = List<Entry>()
-  add_all_joined(edit reopened, reopenings(@entries))
+  parts = reopenings(@entries)
+  add_all_joined(edit reopened, parts)
+  join_runs(edit reopened, parts)
   others = @entries.filter(entry => entry.status is :waiting and entry.value is not :open)
 
   prove every night: Int, value: Value {
@@ -359,6 +363,7 @@ pub fn Backlog.release(edit self, now: Moment) {
   }
 
   add_all_joined(edit @entries, with_status(due, :waiting))
+  join_runs(edit @entries, due)
 }
 
 fn with_status(entries: [Entry], status: Status) -> List<Entry> {
@@ -374,7 +379,7 @@ fn with_status(entries: [Entry], status: Status) -> List<Entry> {
 fn written_over(entries: [Entry], newer: Entry) -> List<Entry> {
   claim is_written(result, entries, newer)
 
-  var kept = List<Entry>(), trimmed = List<Entry>()
+  var kept = List<Entry>(), trimmed = List<Entry>(), changed: List<Entry> = [newer]
   for done, older in entries {
     invariant every night: Int, value: Value, status: Status {
       (holds(kept, night, value, status) or holds(trimmed, night, value, status))
@@ -383,6 +388,7 @@ fn written_over(entries: [Entry], newer: Entry) -> List<Entry> {
 
     if older.value.field() == newer.value.field() and older.nights.overlaps(newer.nights) {
       trimmed.append(older.without(newer.nights))
+      changed.push(older)
     } else {
       kept.push(older)
     }
@@ -390,6 +396,7 @@ fn written_over(entries: [Entry], newer: Entry) -> List<Entry> {
 
   trimmed.push(newer)
   add_all_joined(edit kept, trimmed)
+  join_runs(edit kept, changed)
   kept
 }
 
@@ -484,4 +491,75 @@ fn find_neighbor(entries: [Entry], entry: Entry) -> (Int, Nights)? {
   }
 
   none
+}
+
+// ## Runs
+
+// A run is waiting nights of one value, with no more than seven days from each to the next. Its
+// entries can make up one range though no two of them do, and then this joins them. It needs to
+// look only at the values of the entries that were added, cut or dropped.
+fn join_runs(edit entries: List<Entry>, changed: [Entry]) {
+  claim is_union(entries, old entries, [])
+
+  var found = entries.filter(entry => may_join(entry, changed))
+  if found.size < 3 { return }
+  entries.retain(entry => not may_join(entry, changed))
+  found.sort_by(entry => (entry.value.sort_key(), entry.nights.first))
+  entries.append(joined_by_run(found))
+}
+
+fn may_join(entry: Entry, changed: [Entry]) -> Bool {
+  entry.status is :waiting
+    and (changed.size > max_searches or changed.any(it => it.value == entry.value))
+}
+
+// Joins entries that are in order of their values, and then of their first nights.
+fn joined_by_run(entries: [Entry]) -> List<Entry> {
+  claim is_union(result, entries, [])
+
+  var joined = List<Entry>(), start = 0
+  while start < entries.size {
+    invariant is_union(joined, entries[..start], [])
+
+    end = start + run_size(entries[start..])
+    add_run(edit joined, entries[start..end])
+    start = end
+  }
+
+  joined
+}
+
+// Returns how many of these entries are in the same run as the first.
+fn run_size(entries: [Entry]) -> Int {
+  require not entries.is_empty()
+
+  claim 1 <= result <= entries.size
+  claim every entry in entries[..result] {
+    entry.value == entries[0].value and entry.status == entries[0].status
+  }
+
+  head = entries[0]
+  var latest = head.nights
+  for size in 1..entries.size {
+    next = entries[size]
+    if next.value != head.value or next.status != head.status { return size }
+    if latest.is_far_before(next.nights) { return size }
+    if next.nights.last > latest.last { latest = next.nights }
+  }
+
+  entries.size
+}
+
+fn add_run(edit entries: List<Entry>, run: [Entry]) {
+  proved require every entry in run {
+    entry.value == run[0].value and entry.status == run[0].status
+  }
+
+  claim is_union(entries, old entries, run)
+
+  if run.size > 1 and nights.as_one(run.map(entry => entry.nights)) is some(whole) {
+    entries.push(Entry { ..run[0], nights: whole })
+  } else {
+    entries.extend(run)
+  }
 }

@@ -210,6 +210,37 @@ pub fn Nights.joined(self, other: Nights) -> Nights? {
   if rests.all(rest => rest.is_inside(other)) { both } else { none }
 }
 
+// Returns the one range that has just the nights of all these, if there is one. It may miss that
+// unless they're in order of their first nights.
+pub fn as_one(ranges: [Nights]) -> Nights? {
+  claim if result is some(whole) {
+    every night: Int { whole.has(night) == is_in_any(ranges, night) }
+  }
+
+  first = try ranges.min_by(range => range.first)?.first
+  last = try ranges.max_by(range => range.last)?.last
+  weekdays = weekdays_where(day => ranges.any(range => range.weekdays[day]))
+  for day in 0..7 {
+    if weekdays[day] and first_gap(ranges, day, first) <= last { return none }
+  }
+
+  Nights.of(first, last, weekdays)
+}
+
+// Follows one day of the week through the ranges, from `start` until it falls in none of them.
+fn first_gap(ranges: [Nights], day: Int, start: Night) -> Int {
+  claim every night in start..result {
+    if weekday_of(night) == day { is_in_any(ranges, night) }
+  }
+
+  var next = start + (day - weekday_of(start)).floor_mod(7)
+  for range in ranges {
+    if range.includes(next) { next += (range.last - next + 1).round_up(7) }
+  }
+
+  next
+}
+
 fn Nights.is_inside(self, other: Nights) -> Bool {
   claim result == every night: Int {
     if @has(night) { other.has(night) }

@@ -70,6 +70,13 @@ test "two ranges are joined whenever one range can hold just their nights" (a: D
     == if tightest(nights).list() == nights { tightest(nights) } else { none }
 }
 
+test "any number of ranges are found to be one whenever they are" (drafts: List<Draft>) {
+  ranges = by_date(drafts.filter_map(draft => draft.range()))
+  nights = Set.of(ranges.flat_map(it => it.list())).keys().sorted()
+  is_one = not nights.is_empty() and tightest(nights).list() == nights
+  expect as_one(ranges) == if is_one { tightest(nights) } else { none }
+}
+
 test "a union has each night of its ranges once" (drafts: List<Draft>) {
   ranges = drafts.filter_map(draft => draft.range())
   nights = Set.of(ranges.flat_map(it => it.list())).keys().sorted()

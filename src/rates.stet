@@ -20,6 +20,16 @@ pub fn Value.field(self) -> Field {
   }
 }
 
+// Sorting by this brings equal values together.
+pub fn Value.sort_key(self) -> (Int, Int) {
+  match self {
+    :closed => (0, 0)
+    :open => (1, 0)
+    :price(amount) => (2, amount)
+    :min_stay(count) => (3, count)
+  }
+}
+
 pub data Change { nights: Nights, value: Value }
 
 // Returns the parts of a change that are before this night, and from it on.
