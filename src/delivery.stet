@@ -154,6 +154,7 @@ proof fn queuing_keeps_values(
 spec fn Cell.has_terms(self, state: State, terms: Terms) -> Bool {
   state.contract_of(@partner, hotels.of(@room)) == terms.for_hotel
     and (state.contract_of(@partner, hotels.others) else :granted) == terms.for_others
+    and state.next_number(@partner) >= 1
     and state.was_sent_any(@partner) == terms.was_sent_any
     and backlog.has_night(state.calendar(@room), @night) == terms.has_value
     and state.was_closed(@partner, @room, @night) == terms.was_closed
@@ -195,7 +196,16 @@ fn Cell.is_set_by(self, room: Room, change: Change) -> Bool {
 
 // ## Startup
 
-pub fn Delivery.enroll(edit self, partner: Text) { @state.enroll(partner) }
+pub fn Delivery.enroll(edit self, partner: Text) {
+  spec before = @state
+  @state.enroll(partner)
+  spec is_new = partner == @cell.partner and not before.has_partner(partner)
+  prove if is_new and @state.has_room(@cell.room) { @cell.has_values(@state, @outside) } by {
+    queuing_keeps_values(@cell, @state, before, @outside, @outside)
+  }
+
+  prove if not @state.has_room(@cell.room) { @cell.due(@outside) is none }
+}
 
 pub fn Delivery.remove_partner(edit self, partner: Text) { @state.remove_partner(partner) }
 

@@ -229,12 +229,18 @@ pub fn as_one(ranges: [Nights]) -> Nights? {
 
 // Follows one day of the week through the ranges, from `start` until it falls in none of them.
 fn first_gap(ranges: [Nights], day: Int, start: Night) -> Int {
+  require 0 <= day < 7
+
   claim every night in start..result {
     if weekday_of(night) == day { is_in_any(ranges, night) }
   }
 
   var next = start + (day - weekday_of(start)).floor_mod(7)
   for range in ranges {
+    invariant weekday_of(next) == day and every night in start..next {
+      if weekday_of(night) == day { is_in_any(ranges, night) }
+    }
+
     if range.includes(next) { next += (range.last - next + 1).round_up(7) }
   }
 
