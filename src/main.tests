@@ -1,8 +1,9 @@
 // These tests run the real main on a simulated network, disk and clock.
 import tasks
+import time
 import server/scenarios {
-  checkpoint, close, kill, move_clock, power_loss, send_sigterm, set_disk_fault, wait, start,
-  stored_rows, write_bytes,
+  checkpoint, close, count_writes_containing, kill, move_clock, power_loss, send_sigterm,
+  set_disk_fault, wait, start, stored_rows, write_bytes, write_bytes_until,
 }
 
 with scenarios
@@ -617,6 +618,37 @@ test "a SHOW that races with a withdrawal never lists a price that was set after
     expect replies[0] is "OK 0" | "OK 1\n2030-03-04 price 9000"
     expect replies[1] == "OK 1\n2030-03-04 price 1"
     expect send("sun", "SHOW {fourth}") == "OK 0"
+  })
+}
+
+// ## Lines that are sent without waiting
+
+// Returns a line for each of them, unless the connection is closed first.
+fn send_all(connection: Str, requests: [Text]) -> List<Text> {
+  bytes = "{requests.join("\n")}\n"
+  reply = write_bytes_until(connection, bytes, 10m, it => {
+    it.bytes().count(byte => byte == '\n') >= requests.size
+  })
+
+  reply.bytes().utf8_lossy().lines().map(line => Text(line))
+}
+
+fn daily_price(room: Str, index: Int) -> Text {
+  night = time.Date.from_day_number(time.Date { year: 2027, month: 2, day: 1 }.day_number() + index)
+  "SET {room} {night} {night} MTWTFSS price {9_000 + index}"
+}
+
+test "two years of daily prices don't have their room written again for each night" {
+  with_server(() => {
+    sign_in("ann", "ann")
+    replies = send_all("ann", List.filled_by(730, index => daily_price("alpina/double", index)))
+    expect replies == List.filled(730, "OK")
+    expect count_writes_containing("alpina/double") <= 10
+
+    power_loss()
+    start([])
+    sign_in("again", "ann")
+    expect send("again", "STATUS") == "OK 2\nsky 730 0 0\nsun 730 0 0"
   })
 }
 
