@@ -8,8 +8,8 @@ import server/listener
 
 fn port() -> net.Port { settings.port("PORT") else panic("PORT isn't set") }
 
-// Runs the server on the data in the current folder. The team is ann.
-pub fn with_server<E>(partners: [Str], use: fn() fails E) {
+// Starts the server on the data in the current folder. The team is ann. Dropping it kills it.
+pub fn start_server(partners: [Str]) -> exec.Child {
   program = Env.get("PROGRAM") else panic("PROGRAM isn't set")
   tokens = partners.map(name => "{name}:{name}-0123456789abcdef").join(",")
   command = exec.any_program("env", [
@@ -22,7 +22,11 @@ pub fn with_server<E>(partners: [Str], use: fn() fails E) {
   :started(server) = exec.start(command, exec.Start { output: :pipe, error: :inherit })
     else panic("the server didn't start")
   if Exec.stream(server, :output)?.next() is none { panic("the server didn't start") }
+  server
+}
 
+pub fn with_server<E>(partners: [Str], use: fn() fails E) {
+  server = start_server(partners)
   use()
   if exec.stop(server, :term, 10s) is not :exited(0) { panic("the server didn't stop cleanly") }
 }
@@ -33,6 +37,15 @@ pub fn check(edit client: listener.Connection, request: Str, expected: Str) {
   client.send("{request}\n")
   reply = read_reply(edit client)
   if reply != expected { panic("{request} got {reply}, and not {expected}") }
+}
+
+// Sends them all without waiting for a reply, and expects `OK` for each.
+pub fn load(edit team: listener.Connection, requests: [Text]) {
+  team.send_while_reading("{requests.join("\n")}\n", 16 << 20)
+  for request in requests {
+    reply = read_reply(edit team)
+    if reply != "OK" { panic("{request} got {reply}") }
+  }
 }
 
 pub fn fetch(edit client: listener.Connection, limits: Str) -> List<Text> {
