@@ -46,6 +46,8 @@
 - A partner's SHOW may list an `open` that its FETCH still holds back. That's a lookup, and not being
   told to reopen under rule 3.
 - A SHOW with a bad room gets `ERR bad` even if its dates are also the wrong way round.
+- SETs that arrive together are saved together, up to the first line that isn't an accepted SET. If they
+  can't be saved, the first gets `ERR down` and the rest get no reply.
 - Setting a value that a night already has sends it again.
 - A night counts as past once the following day has ended in UTC. Past nights get ranges of their
   own, with closures first and then the earliest. The clock alone never drops them.

@@ -120,6 +120,10 @@ saved.
 - Once a SET has been refused, every later `open` or GRANT on that connection gets `ERR held`, whatever
   its room. Closures, prices, minimum stays and withdrawals still run. Connect again, and send the
   price and the `open`.
+- To load many nights, send the SETs without waiting for each reply. Those that have arrived are saved
+  together, which keeps other requests waiting for about half a second at a time. Two years of daily
+  prices for 100 rooms and ten partners then take about ten seconds, in any order. A SET that's sent
+  alone writes its whole room again for every partner.
 - Updates count in the order that they arrive, so a SET that you send again is a new update.
 - **A closure that you lift before a partner has collected it is never sent.** If you close nights,
   change their price and reopen them, such a partner goes on selling at the old price until it takes

@@ -376,10 +376,11 @@ fn with_status(entries: [Entry], status: Status) -> List<Entry> {
 
 // ## Cutting and joining
 
-fn written_over(entries: [Entry], newer: Entry) -> List<Entry> {
+pub fn written_over(entries: [Entry], newer: Entry) -> List<Entry> {
   claim is_written(result, entries, newer)
 
   var kept = List<Entry>(), trimmed = List<Entry>(), changed: List<Entry> = [newer]
+  kept.reserve(entries.size + 1)
   for done, older in entries {
     invariant every night: Int, value: Value, status: Status {
       (holds(kept, night, value, status) or holds(trimmed, night, value, status))

@@ -62,8 +62,7 @@ pub fn run(edit state: State, caller: Caller, command: Command, now: Moment) -> 
   // A request is refused only for a quota, for a night that isn't past, for a range that wasn't
   // sent, for a partner who has no token, or for its caller's role.
   claim match (caller, command) {
-    (:team, :set(room, change)) =>
-      state.has_drafted(old state, room, change) and fails == state.is_over_quota(room)
+    (:team, :set(room, change)) => fails == (old state).would_overflow(room, change)
     (:team, :forget(date)) => succeeds == batch.is_past(date - 1, now)
     (:team, :contract(name, hotel, _)) =>
       succeeds == ((old state).has_partner(name) and not (old state).is_list_full(name, hotel))
@@ -75,6 +74,9 @@ pub fn run(edit state: State, caller: Caller, command: Command, now: Moment) -> 
         and (old state).may_reject(name, number, room))
     else => fails
   }
+
+  // So a refused update can't spoil those that are saved in the same change.
+  claim if fails and command is :set(_, _) { identical(state, old state) }
 
   // Only the team changes or forgets rates or says who sells what, and that's all that it does.
   claim (fails :denied) == not is_allowed(caller, command)

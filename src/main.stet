@@ -13,7 +13,7 @@ import ./state { database }
 import ./talk
 
 // The saved data is changed only at startup and by requests.
-claim never uses saved_state.Database.change except [enroll, talk.carry_out]
+claim never uses saved_state.Database.change except [enroll, talk.carry_out, talk.save_updates]
 
 data Options is cli.Cli {
   listen: net.Address,  // where the team and the partners connect

@@ -1,4 +1,5 @@
 // These tests run the real main on a simulated network, disk and clock.
+import random
 import tasks
 import time
 import server/scenarios {
@@ -652,6 +653,124 @@ test "two years of daily prices don't have their room written again for each nig
   })
 }
 
+// What may follow an update on its connection. Few rooms and nights, so that the lines often meet.
+fn any_team_line(edit rng: random.Rng) -> Text {
+  first = 10 + rng.below(5)
+  nights = "{["a", "b"][rng.below(2)]} 2020-01-{first} 2020-01-{first + rng.below(5)}"
+  value = ["price 1", "price 2", "minstay 2", "closed", "open", "open\r"][rng.below(6)]
+  match rng.below(40) {
+    0 => "SET {nights} MTWTFSS price 1.5"
+    1 => "SET {nights} MTWTFSS closed".pad_end(1_023 + rng.below(3))
+    2 => "FORGET 2020-01-{first}"
+    3 => "GRANT sun a"
+    4 => "WITHDRAW sun a"
+    5 => "STATUS"
+    6 => "SHOW {nights}"
+    else => "SET {nights} MTWTFSS {value}"
+  }
+}
+
+// Returns all that the server sends, and then its rows after a power failure.
+fn outcome_of(writes: [Text]) -> (Text, List<scenarios.StoredRow>) {
+  var output = "", rows = List<scenarios.StoredRow>()
+  with_server(() => {
+    sign_in("ann", "ann")
+    for text in writes {
+      reply = write_bytes("ann", text, 1s)
+      output.add(reply.bytes().utf8_lossy())
+      if reply.is_closed() { break }
+    }
+
+    power_loss()
+    start([])
+    rows = stored_rows("calendars") + stored_rows("backlogs")
+  })
+
+  (output, rows)
+}
+
+test "lines that arrive together get the same replies and rows as they would one by one" (
+  seed: u32,
+) {
+  var rng = random.new(seed)
+  lines = List.filled_by(30, _ => "{any_team_line(edit rng)}\n")
+  whole = lines.join("")
+  cut = rng.below(whole.size)
+  expect outcome_of([whole[..cut], whole[cut..]]) == outcome_of(lines)
+}
+
+test "an update that's over a quota is refused by itself, and holds the reopenings behind it" {
+  set_time_limit(120s)
+  with_server(() => {
+    sign_in("ann", "ann")
+    lines = List.filled_by(5_001, index => daily_price("full", index))
+      + ["SET {march} price 1", "SET {march} open", daily_price("full", 0), "SET {march} closed"]
+    expect send_all("ann", lines)
+      == List<Text>.filled(5_000, "OK") + ["ERR full", "OK", "ERR held", "OK", "OK"]
+    expect send("ann", "STATUS") == "OK 2\nsky 5002 0 0\nsun 5002 0 0"
+  })
+}
+
+test "updates that are sent together wait for a slow disk, and so does a line that's cut short" {
+  with_server(() => {
+    for name in ["ann", "sun"] { sign_in(name, name) }
+    set_disk_fault(:slow(4s))
+    lines = List.filled_by(4, index => daily_price("a", index)).join("\n")
+    expect write_bytes("ann", lines, 6s).bytes() == "OK\n"
+    expect send("sun", "STATUS") == "OK 1\nsun 1 0 0"
+    expect write_bytes("ann", "", 6s).bytes() == "OK\nOK\n"
+    expect send("sun", "STATUS") == "OK 1\nsun 3 0 0"
+    expect send("ann", "0") == "OK"
+    expect send("sun", "SHOW a 2027-02-04 2027-02-04") == "OK 1\n2027-02-04 price 90030"
+  })
+}
+
+test "lines that have been read ahead don't time out, however long those before them take" {
+  with_server(() => {
+    sign_in("ann", "ann")
+    set_disk_fault(:slow(4s))
+    var lines = List<Text>()
+    for index in 0..20 {
+      lines.extend([daily_price("a", index), "GRANT sun h{index}"])
+    }
+
+    expect send_all("ann", lines) == List.filled(40, "OK")
+    expect send("ann", "SHOW b 2030-01-01 2030-01-01") == "OK 0"
+  })
+}
+
+test "if a group can't be saved, its first update gets ERR down and nothing more is run" {
+  with_server(() => {
+    for connection in ["first", "second"] { sign_in(connection, "ann") }
+    set_disk_fault(:full)
+    reply = write_bytes("first", "SET\nSET {march} price 100\nSET {march} closed\nSTATUS\n", 10s)
+    expect reply.bytes() == "ERR args\nERR down\n" and reply.is_closed()
+
+    set_disk_fault(:ok)
+    expect send("second", "STATUS") == "OK 2\nsky 0 0 0\nsun 0 0 0"
+  })
+}
+
+test "updates from two connections race with each other and a partner, and none is lost" {
+  with_server(() => {
+    for (connection, name) in [("ann-0", "ann"), ("ann-1", "ann"), ("sun", "sun")] {
+      sign_in(connection, name)
+    }
+
+    simulate(only: [], () => _ = tasks.map_index(3, writer => {
+      if writer == 2 {
+        expect send("sun", "FETCH 3").starts_with("OK ")
+      } else {
+        lines = List.filled_by(10, index => daily_price("a", 2 * index + writer))
+        expect send_all("ann-{writer}", lines) == List.filled(10, "OK")
+      }
+    }))
+
+    sign_in("sky", "sky")
+    for name in ["sun", "sky"] { expect send(name, "FETCH 99").starts_with("OK 20\n") }
+  })
+}
+
 const century = 24h * 36_525
 
 test "a closure goes first again once a clock that was ahead is put right" {
@@ -699,6 +818,20 @@ test "whatever fails, an update reaches every partner or none, and one that got 
     was_saved = status == "OK 2\nsky 1 0 0\nsun 1 0 0"
     was_dropped = status == "OK 2\nsky 0 0 0\nsun 0 0 0"
     expect was_saved or (was_dropped and reply != "OK")
+  })
+}
+
+test "whatever fails, updates that were sent together are kept in order, up to the last OK" {
+  with_server(() => {
+    sign_in("writer", "ann")
+    replies =
+      simulate(() => send_all("writer", List.filled_by(4, index => daily_price("a", index))))
+
+    sign_in("reader", "ann")
+    shown = send("reader", "SHOW a 2027-02-01 2027-02-04").lines()[1..].map(line => Text(line))
+    expect shown.size >= replies.count(reply => reply == "OK")
+    expect shown == List.filled_by(shown.size, at => "2027-02-0{at + 1} price {9_000 + at}")
+    expect send("reader", "STATUS") == "OK 2\nsky {shown.size} 0 0\nsun {shown.size} 0 0"
   })
 }
 

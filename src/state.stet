@@ -316,39 +316,41 @@ pub spec fn State.is_updated(self, before: State, room: Room, change: Change) ->
     }
 }
 
-// Whether a change has been written into its room's calendar, and counted.
-pub spec fn State.has_drafted(self, before: State, room: Room, change: Change) -> Bool {
+// Whether writing a change into its room's calendar would take the calendars over a quota.
+pub spec fn State.would_overflow(self, room: Room, change: Change) -> Bool {
   entry = Entry { nights: change.nights, value: change.value }
-  backlog.is_written(@calendar(room), before.calendar(room), entry)
-    and @range_count - before.range_count == @calendar(room).size - before.calendar(room).size
-}
-
-pub spec fn State.is_over_quota(self, room: Room) -> Bool {
-  @calendars.size() > max_rooms
-    or @range_count > max_ranges
-    or @calendar(room).size > max_ranges_per_room
+  size = backlog.written_over(@calendar(room), entry).size
+  @calendars.size() + (if @has_room(room) { 0 } else { 1 }) > max_rooms
+    or @range_count + size - @calendar(room).size > max_ranges
+    or size > max_ranges_per_room
 }
 
 // Records a change from the team, and queues it for every partner that sells its hotel.
 pub fn State.set(edit self, room: Room, change: Change) {
   claim if succeeds {
-    @is_updated(old self, room, change) and @keeps_schedule(old self)
+    @is_updated(old self, room, change)
+      and @keeps_schedule(old self)
+      and @range_count - old @range_count == @calendar(room).size - (old self).calendar(room).size
+  } else {
+    identical(self, old self)
   }
 
   // It's refused only if it would go over a quota.
-  claim @has_drafted(old self, room, change) and fails == @is_over_quota(room)
+  claim fails == (old self).would_overflow(room, change)
 
   var calendar = @calendars.get(room) else Backlog()
   size_before = calendar.entries.size
   calendar.set(change)
-  @calendars.put(room, calendar)
-  @range_count += calendar.entries.size - size_before
-  if @calendars.size() > max_rooms
-      or @range_count > max_ranges
+  room_count = @calendars.size() + if @calendars.has(room) { 0 } else { 1 }
+  range_count = @range_count + calendar.entries.size - size_before
+  if room_count > max_rooms
+      or range_count > max_ranges
       or calendar.entries.size > max_ranges_per_room {
     fail Refusal.full
   }
 
+  @calendars.put(room, calendar)
+  @range_count = range_count
   spec before = self
   partners = @partner_names().filter(partner => @is_seller(partner, room))
   for done, partner in partners {

@@ -1,6 +1,7 @@
 // Handles one connection. A command gets its reply only once its edits are on disk.
 import error
 import net
+import tasks
 import server/listener
 import server/rules
 import server/saved_state
@@ -12,6 +13,12 @@ import ./refusal { Refusal }
 import ./state { database }
 
 const max_line_size = 1_024
+
+// Updates that have already arrived are saved in one change, within these limits.
+const max_read_ahead = 1 << 20
+const max_group_time = 500ms  // Other requests wait meanwhile.
+
+const no_wake = tasks.Notify.new()
 
 // So that one partner can't take all of the listener's connections.
 const partner_connections = slots.Limit { name: "partner connections", max_per_key: 64 }
@@ -55,6 +62,10 @@ fn serve(edit connection: listener.Connection, caller: Caller) {
     }
   }
 
+  claim before save_updates(holds_reopenings: holds) {
+    holds or every respond(earlier) failed _ { not protocol.is_update(earlier) }
+  }
+
   // Nor is anything held without one.
   claim before respond(holds_reopenings: holds) {
     if holds {
@@ -77,17 +88,23 @@ fn serve(edit connection: listener.Connection, caller: Caller) {
         // The client may be out of step, so its later lines mustn't run as commands.
         Refusal(:unknown) => return connection.send("ERR unknown\n")
         Refusal(refusal) => "ERR {refusal.name}"
-
-        // Its later lines mustn't run either, or a reopening could get ahead of its price.
-        error.Error(failure) => {
-          Log.line("can't save a change: {failure}")
-          return connection.send("ERR down\n")
-        }
+        error.Error(failure) => return report_unsaved(edit connection, failure)
       }
     }
 
     connection.send("{reply}\n")
+    if caller is :team {
+      answer_updates(edit connection, caller, holds_reopenings) catch error.Error(failure) {
+        return report_unsaved(edit connection, failure)
+      }
+    }
   }
+}
+
+// The connection then has to close, or a later reopening could get ahead of its price.
+fn report_unsaved(edit connection: listener.Connection, failure: error.Error) {
+  Log.line("can't save a change: {failure}")
+  connection.send("ERR down\n")
 }
 
 fn next_line(edit connection: listener.Connection) -> List<u8> {
@@ -144,4 +161,63 @@ pub fn send_goodbye(socket: net.Conn, reason: listener.EndReason) {
     :too_long => _ = Net.write(socket, "ERR long\n")
     :draining | :idle | :stopped(_) | :closed | :aborted => {}
   }
+}
+
+// ## Updates that are sent without waiting
+
+// Answers as many of the next lines as can be saved together. The line that stops it, such as one
+// that's refused, is left for `respond`.
+fn answer_updates(edit connection: listener.Connection, caller: Caller, holds_reopenings: Bool) {
+  // No OK is sent before the store has saved its update.
+  claim before listener.Connection.send(_, _) { save_updates returned _ }
+
+  if first_update(connection.buffered(), holds_reopenings) is none { return }
+  read_ahead(edit connection)
+  count = save_updates(connection.buffered(), caller, holds_reopenings)
+  connection.send("OK\n".repeat(count))
+  connection.flush()
+  for _ in 0..count { _ = next_line(edit connection) }
+}
+
+// Adds whatever has arrived to the connection's buffer, without waiting for more.
+fn read_ahead(edit connection: listener.Connection) {
+  while connection.buffered_size() < max_read_ahead {
+    // Once the buffered lines have had their replies, the next read finds that the input has ended.
+    outcome = connection.wait_for_more_input_or(no_wake, 0s, () => false) catch _ { return }
+    if outcome is not :input { return }
+  }
+}
+
+// Returns how many of the first lines it has saved. That's one change, which writes each of their
+// rooms once and not for every night.
+fn save_updates(input: [u8], caller: Caller, holds_reopenings: Bool) -> Int {
+  claim if succeeds { saved_state.Database.change never failed }
+  claim before commands.run(caller: who, command: next) {
+    who == caller and next is :set(_, _) and not (holds_reopenings and is_reopening(next))
+  }
+
+  database.change(rules.no_caller(), (state, tx) => {
+    deadline = Clock.monotonic() + max_group_time
+    var rest = input, count = 0
+    while first_update(rest, holds_reopenings) is some((command, after)) {
+      // A refused update changes nothing, so those before it can still be saved.
+      _ = commands.run(edit state, caller, command, tx.now) catch _ { break }
+      rest = after
+      count += 1
+      if Clock.monotonic() >= deadline { break }
+    }
+
+    count
+  })
+}
+
+// If the first line is a whole SET that may run, returns it and the input after it.
+fn first_update(input: [u8], holds_reopenings: Bool) -> (Command, [u8])? {
+  (line, after) = input.cut('\n')
+  if line.size > max_line_size { return none }
+  request = protocol.parse(line) catch _ { return none }
+  :command(command) = request else return none
+  :set(_, change) = command else return none
+  if holds_reopenings and change.value is :open { return none }
+  (command, try after)
 }

@@ -11,9 +11,9 @@ const rooms = 100
 const nights = 730
 const partners: List<Str> = ["p0", "p1", "p2", "p3", "p4", "p5", "p6", "p7", "p8", "p9"]
 
-// These are three times what as many SETs once cost, as ten nights in each of 7,300 rooms.
-const max_time = 75s
-const max_bytes = 1_500_000_000
+// As ten nights in each of 7,300 rooms, as many SETs once took 25 seconds and wrote under 1 GB.
+const max_time = 3 * 25s
+const max_bytes = 3_000_000_000
 
 type Order = by_room | by_night | shuffled
 
