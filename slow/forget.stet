@@ -3,15 +3,12 @@
 import tasks
 import time
 import server/listener
-import ../test/driver { as_client, check, check_backlog, fetch, night, with_server }
+import ../test/driver { as_client, check, check_backlog, fetch, past_night, with_server }
 
 const max_rooms = 50_000
 const weeks = 1_000_000 / max_rooms
 const writers = 50
 const closure = "SET new 2100-01-01 2100-01-01 MTWTFSS closed"
-
-// Counts from 2000-01-01.
-fn past_night(index: Int) -> time.Date { night(index - 36_525) }
 
 fn fill_rooms(edit team: listener.Connection, writer: Int) {
   for room in writer..max_rooms by writers {

@@ -8,25 +8,30 @@ import server/listener
 
 fn port() -> net.Port { settings.port("PORT") else panic("PORT isn't set") }
 
-// Starts the server on the data in the current folder. The team is ann. Dropping it kills it.
-pub fn start_server(partners: [Str]) -> exec.Child {
+// Starts the server, with ann as the team. Dropping the result kills it.
+pub fn start_server(partners: [Str], folder: Str = "data", memory_mb: Int? = none) -> exec.Child {
   program = Env.get("PROGRAM") else panic("PROGRAM isn't set")
   tokens = partners.map(name => "{name}:{name}-0123456789abcdef").join(",")
-  command = exec.any_program("env", [
+  var words: List<Text> = [
     "TEAM_TOKENS=ann:ann-0123456789abcdef",
-    "PARTNER_TOKENS={tokens}",
-    copy Str(program),
-    "--listen",
-    "127.0.0.1:{port()}",
-  ])
+    "PARTNER_TOKENS={if partners.is_empty() { `{}` } else { tokens }}",
+  ]
+  if memory_mb is some(size) { words.push("STET_MEMORY={size}M") }
+  words.extend([copy Str(program), "--listen", "127.0.0.1:{port()}", "--data", folder])
+  command = exec.any_program("env", words)
   :started(server) = exec.start(command, exec.Start { output: :pipe, error: :inherit })
     else panic("the server didn't start")
   if Exec.stream(server, :output)?.next() is none { panic("the server didn't start") }
   server
 }
 
-pub fn with_server<E>(partners: [Str], use: fn() fails E) {
-  server = start_server(partners)
+pub fn with_server<E>(
+  partners: [Str],
+  folder: Str = "data",
+  memory_mb: Int? = none,
+  use: fn() fails E,
+) {
+  server = start_server(partners, folder, memory_mb)
   use()
   if exec.stop(server, :term, 10s) is not :exited(0) { panic("the server didn't stop cleanly") }
 }
@@ -75,3 +80,6 @@ pub fn as_client<E>(role: Str, name: Str, talk: fn(edit listener.Connection) fai
 pub fn night(index: Int) -> time.Date {
   time.Date { year: 2100, month: 1, day: 1 }.plus_days(index) else panic("the date is in range")
 }
+
+// Counts from 2000-01-01.
+pub fn past_night(index: Int) -> time.Date { night(index - 36_525) }

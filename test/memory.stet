@@ -1,0 +1,40 @@
+// Has the built server FETCH and FORGET in just the memory that README.md says to allow, while the
+// latest values are at their quotas. slow/memory.stet tries data of other shapes.
+import server/listener
+import ./allowance
+import ./driver { as_client, check, fetch, load, past_night, with_server }
+
+const max_rooms = 50_000
+const max_ranges = 1_000_000
+const closure = "SET h0/r0 2100-01-01 2100-01-01 MTWTFSS closed"
+
+fn fill_rooms(edit team: listener.Connection) {
+  for week in 0..max_ranges / max_rooms {
+    rest = "{past_night(7 * week)} {past_night(7 * week + 6)} MTWTFSS price {9_000 + week}"
+    load(edit team, List.filled_by(max_rooms, room => "SET h{room / 5}/r{room} {rest}"))
+  }
+}
+
+fn fetch_and_forget(partners: [Str]) {
+  folder = "data-{partners.size}"
+  with_server([], folder, use: () => as_client("team", "ann", team => fill_rooms(edit team)))
+
+  memory_mb = allowance.allowed_mb(max_ranges * (1 + partners.size))
+  with_server(partners, folder, memory_mb, () => {
+    for name in partners {
+      as_client("partner", name, partner => {
+        if fetch(edit partner, "1000").size != 1_000 { panic("the batch isn't full") }
+      })
+    }
+
+    as_client("team", "ann", team => {
+      check(edit team, closure, "ERR full")
+      check(edit team, "FORGET {past_night(36)}", "OK")
+      check(edit team, closure, "OK")
+    })
+  })
+}
+
+fn main() {
+  for count in [4, 1, 0] { fetch_and_forget(["sand", "sea", "sky", "sun"][..count]) }
+}
