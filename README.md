@@ -21,12 +21,20 @@ values in its backlog, and one that's left out loses its backlog but keeps its l
 no TLS, so put a tunnel or a proxy in front of it on a network that you don't trust. An earlier build
 may not open this one's data.
 
-Allow about 200 MB of memory for each million ranges, counting the latest values (a million at most),
-every partner's backlog (two million at its quota) and the closures that withdrawals have made, which
-are kept until they're forgotten. Most of that is for FORGET, which is one change and may write them
-all again. It then takes nearly a second for each million, and other changes wait. If memory runs out,
-it drops nothing and its connection is reset. A GRANT or a WITHDRAW is one change too, and takes up to
-about two seconds if it covers a million ranges.
+Allow 400 MB of memory for each million ranges, plus 100 MB for the server and 2 MB for each partner.
+STET_MEMORY sets its limit, as in `STET_MEMORY=4000M`.
+- Count the ranges of the latest values (a million at most), of every partner's backlog (two million at
+  its quota), and of the closures that withdrawals have made, which are kept until they're forgotten.
+- In each of those, count a room as five more ranges, and one more for every ten characters in its name
+  and its partner's. Count each hotel that's named for a partner in the same way.
+
+So 50,000 rooms with names of 12 characters and 20 ranges each count as 1.3 million. That's 620 MB, and
+522 MB more for each partner with a short name that has yet to collect them.
+
+Most of that is for FORGET, which is one change and may write every range again, and for a partner's
+first FETCH after many changes. FORGET takes nearly a second for each million, and other changes wait.
+A GRANT or a WITHDRAW is one change too, and takes up to about two seconds if it covers a million
+ranges. With too little memory, such a request changes nothing, and gets `ERR down` or a reset.
 
 The team prices March, raises its weekends, and closes two nights in August. `>` is what's sent.
 

@@ -10,7 +10,7 @@ const max_hotels = 50_000
 // two wastes the most room.
 table Shape  | rooms: Int | per_room: Int | room_size: Int | partners: Int | partner_size: Int {
   tiny       | 1          | 1             | 1              | 0             | 0
-  crowd      | 10         | 100           | 128            | 300           | 255
+  crowd      | 10         | 100           | 128            | 200           | 255
   bare_rooms | 50_000     | 1             | 5              | 0             | 0
   many_rooms | 50_000     | 1             | 5              | 10            | 1
   long_names | 50_000     | 1             | 128            | 4             | 255
@@ -35,7 +35,10 @@ fn Shape.set_week(self, room: Int, week: Int) -> Text {
 // A partner that has lost and regained its hotels has a closure and a reopening for every range.
 fn Shape.allowed_mb(self, partners: Int, has_closures: Bool) -> Int {
   ranges = @rooms * @per_room
-  allowance.allowed_mb(ranges + partners * if has_closures { 3 * ranges } else { ranges })
+  latest = ranges + @rooms * allowance.for_names(@room_size)
+  rows = @rooms * allowance.for_names(@room_size + @partner_size)
+  for_each = if has_closures { 3 * ranges + 2 * rows } else { ranges + rows }
+  allowance.allowed_mb(partners, latest + partners * for_each)
 }
 
 fn fetch_all(partners: [Text]) {
@@ -97,7 +100,8 @@ fn main() {
   }
 
   partner = "p".repeat(255)
-  with_server([partner], "hotels", allowance.allowed_mb(0), () => {
+  memory_mb = allowance.allowed_mb(1, max_hotels * allowance.for_names(128 + partner.size))
+  with_server([partner], "hotels", memory_mb, () => {
     as_client("team", "ann", team => name_hotels(edit team, partner))
   })
 }

@@ -1,4 +1,4 @@
-// Has the built server FETCH and FORGET in just the memory that README.md says to allow, while the
+// Has the built server FETCH and FORGET in the memory that README.md says to allow, while the
 // latest values are at their quotas. slow/memory.stet tries data of other shapes.
 import server/listener
 import ./allowance
@@ -19,7 +19,8 @@ fn fetch_and_forget(partners: [Str]) {
   folder = "data-{partners.size}"
   with_server([], folder, use: () => as_client("team", "ann", team => fill_rooms(edit team)))
 
-  memory_mb = allowance.allowed_mb(max_ranges * (1 + partners.size))
+  // This leaves out what the rooms count for, so it's less than README.md allows.
+  memory_mb = allowance.allowed_mb(partners.size, max_ranges * (1 + partners.size))
   with_server(partners, folder, memory_mb, () => {
     for name in partners {
       as_client("partner", name, partner => {
