@@ -188,12 +188,13 @@ newer one, the first and third of these may fail until it confirms the old range
 - complete: a night that could be sent, in any room, is left out only if the batch is full of ranges
   that are at least as urgent. That holds even if the clock has been set back.
 - joined in pairs: no two ranges could be sent as one, within the limit on days and with past nights
-  apart. Three or more that could be sent as one may still come separately.
+  apart. Joining three or more is proved to lose and add no night, but that it happens is only tested.
 
 **Each request** is proved to do just this.
 - A SET is written into the latest values and the backlog of every partner that sells its hotel, and
   changes nothing of any other partner's. Unless it can't be saved, the team's SET is refused only if
-  the result would be over a quota, or as a reopening that's held.
+  the result would be over a quota, or as a reopening that's held. A refused SET changes nothing, even
+  among others that are saved together.
 - Once a SET has been refused, no `open` or GRANT is run on that connection, and nothing else causes
   such a hold. Telling whether a refused line was a SET is only tested.
 - A GRANT or a WITHDRAW changes one line of one list, and replaces that partner's backlog for just the
@@ -232,9 +233,9 @@ newer one, the first and third of these may fail until it confirms the old range
   read up to 50,000 rows, and a proof can't relate it to those rows.
 
 **Where the proofs stop.** They run from a request that has been parsed to a reply that has yet to be
-written out. They don't say that a request finishes: one that runs out of memory gets no reply, even
-if it's a FETCH or a FORGET. They take the store's word for its tables and indexes, and for discarding
-a refused change. Two checks run on every FETCH: that each range is still waiting as it's marked, and
+written out. They don't say that a request finishes: one that runs out of memory fails, even if it's
+a FETCH or a FORGET. They take the store's word for its tables and indexes, and for discarding a
+refused change. Two checks run on every FETCH: that each range is still waiting as it's marked, and
 that no room was picked twice. That they never stop a good FETCH is only tested.
 
 **Only tested:**
@@ -252,11 +253,14 @@ that no room was picked twice. That they never stop a good FETCH is only tested.
 - Which values share a field, which hotel a room is in, which weekday a date is, and when a retry falls
   due, since the claims use the code's own definitions of those. src/state.tests has a night-by-night
   model that doesn't.
-- Who counts as having been sent a range, in data from when partners shared a counter.
-- The order of ranges that tie, and that no two ranges in a backlog could be joined.
+- That SETs which arrive together get the replies and the effect that they would one by one, and what
+  loading daily prices costs (test/daily.stet).
+- Delivery in data from when partners shared a counter, and the closures that an earlier build missed.
+- The order of ranges that tie, that no two ranges in a backlog could be joined, and that a run of
+  waiting nights is one range.
 - That the work on a backlog grows in step with its size, and the limit on a partner's connections.
 - That forgotten nights no longer count toward a partner's quota on its whole backlog.
-- That the server works at its quotas, by the scripts in test/ and slow/.
+- That the server works at its quotas and in the memory given above, by the scripts in test/ and slow/.
 
 ## The code
 
