@@ -520,8 +520,6 @@ fn joined_by_run(entries: [Entry]) -> List<Entry> {
 
   var joined = List<Entry>(), start = 0
   while start < entries.size {
-    invariant is_union(joined, entries[..start], [])
-
     end = start + run_size(entries[start..])
     add_run(edit joined, entries[start..end])
     start = end

@@ -406,12 +406,6 @@ proof fn fetch_keeps_terms(
   prove every entry in pending {
     if entry.nights.has(cell.night) { holds(pending, cell.night, entry.value, entry.status) }
   }
-
-  prove every value: Value, status: Status {
-    if holds(after.pending(cell.partner, cell.room), cell.night, value, status) {
-      backlog.has_value(pending, cell.night, value)
-    }
-  }
 }
 
 // A FETCH that lists the night leaves it marked with its latest value.

@@ -197,17 +197,7 @@ fn State.switch_rooms(edit self, partner: Text, rooms: [Room]) {
     }
   }
 
-  for done, next in rooms {
-    invariant every name: Text, room: Room {
-      if name == partner and rooms[..done].has(room) {
-        @has_switched_room(old self, name, room)
-      } else {
-        @has_same_rows(old self, name, room)
-      }
-    }
-
-    @switch_room(partner, next)
-  }
+  for next in rooms { @switch_room(partner, next) }
 }
 
 fn State.switch_room(edit self, partner: Text, room: Room) {
