@@ -1,11 +1,10 @@
 # Notes
 
 ## Open questions
-- In data from when partners shared a counter, the last build could withdraw a hotel without closing
-  it. Those closures are now queued at the partner's first start under this build, for rule 1. But
-  nothing says when each night was set, so that once they take in any nights and rooms that were added
-  after the withdrawal, against rule 9. They show dates, and no values. That's taken as the ticket's
-  safer mistake. Is it?
+- In data from when partners shared a counter, an earlier build could withdraw a hotel without closing
+  it. Rule 1 needs those closures, so they're queued at that partner's first start under this build.
+  But nothing says when a night was set, so they also cover any nights and rooms that were added after
+  the withdrawal. That breaks rule 9, once, by showing dates but no values. Is it the safer mistake?
 
 ## Rules that must always hold
 1. Once my backlog is empty, I have the latest values of the hotels that I sell, and every night that
@@ -79,8 +78,8 @@
 - A withdrawal closes the nights of all the hotel's rooms, even those that this partner was never sent,
   if by then it has been sent any range at all. If any range was sent while partners shared a counter,
   every partner in that data counts as having been sent one, whenever it was added.
-- In that data, a partner that the last build added is checked once, at its first start under this
-  one. Each withdrawn line of its list that has closed no room is carried out as if it were new.
+- In that data, a partner whose withdrawals an earlier build may have missed is checked just once. Each
+  withdrawn line of its list that has closed no room is then carried out as if it were new.
 - A withdrawal's closures and a grant's reopenings count in the partner's backlog, but not toward the
   quotas on the latest values. No quota on ranges refuses a GRANT or a WITHDRAW, so in a crowded room
   one can put the backlog over REJECT's quota until the partner has confirmed some of it.
