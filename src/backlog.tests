@@ -1,15 +1,7 @@
 import sim
 import tasks
+import ./helpers { change, every_day, range_of, weekends, workdays }
 import ./nights { Weekdays }
-
-const every_day: Weekdays = [true; 7]
-const weekends: Weekdays = [false, false, false, false, false, true, true]
-const workdays: Weekdays = [true, true, true, true, true, false, false]
-
-// Night 4 is a Monday.
-fn change(first: Int, last: Int, value: Value, weekdays: Weekdays = every_day) -> Change {
-  Change { nights: Nights.of(first, last, weekdays) else panic("the range is empty"), value }
-}
 
 fn backlog_of(changes: [Change]) -> Backlog {
   var backlog = Backlog()
@@ -55,7 +47,7 @@ test "equal values are joined across dates and across weekdays" {
 test "filling leaves alone the nights that have a value in that field, and joins the rest" {
   var backlog =
     backlog_of([change(0, 30, :price(100)), change(10, 12, :closed), change(31, 40, :open)])
-  backlog.fill([change(0, 30, :open).nights], :open)
+  backlog.fill([range_of(0, 30)], :open)
   expect backlog.changes() == [
     change(0, 9, :open),
     change(0, 30, :price(100)),
@@ -100,7 +92,7 @@ test "a range that straddles a forgotten date keeps its number or its retry time
   backlog.entries = with_status(backlog.entries, status)
   backlog.forget(11)
   expect backlog.entries
-    == [Entry { nights: change(16, 30, :open, weekends).nights, value: :price(100), status }]
+    == [Entry { nights: range_of(16, 30, weekends), value: :price(100), status }]
 }
 
 test "what's left after forgetting is joined" {
@@ -249,7 +241,7 @@ test "waiting nights that one range would hold are one, whichever step leaves th
     backlog.expect_whole_runs()
     backlog_with(backlog.ready()).expect_whole_runs()
     backlog.closures().expect_whole_runs()
-    backlog.fill([change(10, 80, :open).nights], :open)
+    backlog.fill([range_of(10, 80)], :open)
     backlog.expect_whole_runs()
   })
 }
@@ -276,8 +268,8 @@ fn any_backlog(size: Size) -> Backlog {
   for days in 0..28 * size.ceil_div(pattern.size) by 28 {
     for entry in pattern {
       range = entry.nights
-      moved = change(range.first + days, range.last + days, entry.value, range.weekdays)
-      backlog.entries.push(Entry { ..entry, nights: moved.nights })
+      moved = range_of(range.first + days, range.last + days, range.weekdays)
+      backlog.entries.push(Entry { ..entry, nights: moved })
     }
   }
 

@@ -1,14 +1,10 @@
 import time
-import ./nights { Nights, Weekdays }
+import ./helpers { change, every_day, weekends, workdays }
+import ./nights { Weekdays }
 import ./rates { Value }
 
-const every_day: Weekdays = [true; 7]
-const weekends: Weekdays = [false, false, false, false, false, true, true]
-
-// Night 4 is a Monday.
 fn offer(room: Room, first: Int, last: Int, value: Value, weekdays: Weekdays = every_day) -> Offer {
-  range = Nights.of(first, last, weekdays) else panic("the range is empty")
-  Offer { room, change: Change { nights: range, value } }
+  Offer { room, change: change(first, last, value, weekdays) }
 }
 
 fn picked(queued: [Offer], ranges: Limit = 99, days: Limit = 999, today: Night = 0) -> List<Offer> {
@@ -55,14 +51,12 @@ test "nights before yesterday go last, even closures" {
 }
 
 test "ranges that can be joined once their past nights are set apart are sent as one" {
-  workdays: Weekdays = [true, true, true, true, true, false, false]
   queued = [offer("a", 4, 22, :closed, workdays), offer("a", 16, 24, :closed, weekends)]
   expect picked(queued, today: 12)
     == [offer("a", 11, 24, :closed), offer("a", 4, 8, :closed, workdays)]
 }
 
 test "ranges that can be joined once they're cut short are too, which leaves room for another" {
-  workdays: Weekdays = [true, true, true, true, true, false, false]
   queued = [offer("a", 4, 22, :closed, workdays), offer("a", 9, 10, :closed)]
   expect picked(queued, ranges: 2, days: 7)
     == [offer("a", 4, 10, :closed), offer("a", 11, 15, :closed)]

@@ -1,6 +1,7 @@
 import random
 import sim
 import time
+import ./helpers { first_nights, march, march_rates, show_first_nights }
 import ./protocol
 
 const start = time.Date { year: 2027, month: 1, day: 6 }.start_of_day()
@@ -23,13 +24,16 @@ fn respond(edit state: State, caller: Caller, line: Str, now: Moment) -> Text {
   }
 }
 
-fn State.update(edit self, change: Str) { expect @ask("team", "SET {change}") == "OK" }
+// Sends these lines as the team, and expects OK for each.
+fn State.tell(edit self, lines: [Str]) {
+  for line in lines { expect @ask("team", line) == "OK" }
+}
 
 // The partners are sky and sun.
 fn state_after(changes: [Str]) -> State {
   var state = State.new()
   for partner in ["sky", "sun"] { state.add_partner(partner) }
-  for change in changes { state.update(change) }
+  for change in changes { state.tell(["SET {change}"]) }
   state
 }
 
@@ -75,7 +79,7 @@ test "a partner who joins later, or comes back, starts with all the latest value
   var state = state_after(["a 2027-03-01 2027-03-31 MTWTFSS price 100"])
   state.remove_partner("sun")
   expect state.backlogs_of("sun").count() == 0
-  state.update("b 2027-03-01 2027-03-31 MTWTFSS closed")
+  state.tell(["SET b 2027-03-01 2027-03-31 MTWTFSS closed"])
   for partner in ["sea", "sun"] { state.add_partner(partner) }
   expect state.ask("team", "STATUS") == "OK 3\nsea 2 0 0\nsky 2 0 0\nsun 2 0 0"
 }
@@ -125,7 +129,7 @@ test "a rejected range waits without holding up others, and returns with the lat
     "b 2027-04-01 2027-04-30 MTWTFSS price 200",
   ])
   expect state.ask("sun", "FETCH 1") == "OK 1\n1 a 2027-03-01 2027-03-31 MTWTFSS price 100"
-  state.update("a 2027-03-15 2027-03-31 MTWTFSS price 120")
+  state.tell(["SET a 2027-03-15 2027-03-31 MTWTFSS price 120"])
   expect state.ask("sun", "REJECT 1 a") == "OK"
   expect state.ask("sun", "FETCH 9")
     == "OK 2\n2 a 2027-03-15 2027-03-31 MTWTFSS price 120\n3 b 2027-04-01 2027-04-30 MTWTFSS price 200"
@@ -139,11 +143,11 @@ test "a rejected range waits without holding up others, and returns with the lat
 test "a reopening that wasn't answered is held if the price has changed since" {
   var state = state_after(["a 2027-03-01 2027-03-31 MTWTFSS open"])
   expect state.ask("sun", "FETCH 9") == "OK 1\n1 a 2027-03-01 2027-03-31 MTWTFSS open"
-  state.update("a 2027-03-01 2027-03-31 MTWTFSS price 100")
+  state.tell(["SET a 2027-03-01 2027-03-31 MTWTFSS price 100"])
   expect state.ask("sun", "FETCH 9") == "OK 1\n2 a 2027-03-01 2027-03-31 MTWTFSS price 100"
 
   // Confirming a price that has changed again doesn't release the reopening.
-  state.update("a 2027-03-01 2027-03-31 MTWTFSS price 120")
+  state.tell(["SET a 2027-03-01 2027-03-31 MTWTFSS price 120"])
   expect state.ask("sun", "CONFIRM 2 a") == "OK"
   expect state.ask("sun", "FETCH 9") == "OK 1\n3 a 2027-03-01 2027-03-31 MTWTFSS price 120"
   expect state.ask("sun", "CONFIRM 3 a") == "OK"
@@ -170,7 +174,7 @@ test "a batch has 1,000 ranges at most" {
 test "a range that's confirmed after a newer batch may have overwritten it, so its room is sent again" {
   var state = state_after(["a 2027-03-01 2027-03-31 MTWTFSS price 100"])
   expect state.ask("sun", "FETCH 9") == "OK 1\n1 a 2027-03-01 2027-03-31 MTWTFSS price 100"
-  state.update("a 2027-03-01 2027-03-31 MTWTFSS price 120")
+  state.tell(["SET a 2027-03-01 2027-03-31 MTWTFSS price 120"])
   expect state.ask("sun", "FETCH 9") == "OK 1\n2 a 2027-03-01 2027-03-31 MTWTFSS price 120"
   expect state.ask("sun", "REJECT 1 a") == "OK late"
   expect state.ask("sun", "CONFIRM 1 b") == "ERR missing"
@@ -187,7 +191,7 @@ test "a range that's confirmed after a newer batch may have overwritten it, so i
 test "closures that fill three weeks between them are counted and sent as one" {
   var state = state_after([])
   for (first, last) in [(17, 21), (10, 14), (5, 7), (1, 4), (15, 16), (8, 9)] {
-    state.update("j 2030-03-{first.zero_pad(2)} 2030-03-{last.zero_pad(2)} MTWTFSS closed")
+    state.tell(["SET j 2030-03-{first.zero_pad(2)} 2030-03-{last.zero_pad(2)} MTWTFSS closed"])
   }
 
   expect state.ask("sun", "STATUS") == "OK 1\nsun 1 0 0"
@@ -206,7 +210,7 @@ test "a year with a gap, priced night by night in any order, is two ranges" (see
   nights.retain(night => night.month != 7 or night.day > 14)
   var rng = random.new(seed), state = state_after([])
   rng.shuffle(edit nights)
-  for night in nights { state.update("y {night} {night} MTWTFSS price 9000") }
+  for night in nights { state.tell(["SET y {night} {night} MTWTFSS price 9000"]) }
 
   expect state.ask("sun", "STATUS") == "OK 1\nsun 2 0 0"
   expect state.ask("sun", "FETCH 10").lines() == [
@@ -223,7 +227,7 @@ test "a room that's full of past nights can be closed once they're forgotten" {
   for index in 0..5_000 {
     night =
       time.Date.from_day_number(time.Date { year: 2010, month: 1, day: 1 }.day_number() + index)
-    state.update("old/d {night} {night} MTWTFSS price {index}")
+    state.tell(["SET old/d {night} {night} MTWTFSS price {index}"])
   }
 
   state.add_partner("sun")
@@ -270,7 +274,7 @@ test "a forgotten night can be set again, and no older answer clears it or adds 
   expect state.ask("sun", "FETCH 9") == "OK 1\n1 a 2020-01-01 2020-01-31 MTWTFSS price 9000"
   expect state.ask("team", "FORGET 2021-01-01") == "OK"
   again = "a 2020-01-06 2020-01-12 MTWTFSS price 9000"
-  state.update(again)
+  state.tell(["SET {again}"])
   expect state.ask("sun", "CONFIRM 1 a") == "OK"
   expect state.ask("sun", "FETCH 9") == "OK 1\n2 {again}"
   expect state.ask("sun", "CONFIRM 1 a") == "OK late"
@@ -327,10 +331,6 @@ test "after a FORGET, partners get just what they would have got from its date o
 
 // ## Who sells what
 
-fn State.tell(edit self, lines: [Str]) {
-  for line in lines { expect @ask("team", line) == "OK" }
-}
-
 test "a partner's list has `*` first, and then the hotels that were named for it in byte order" {
   var state = state_after([])
   state.add_partner("sunny")
@@ -383,15 +383,15 @@ test "a partner can have 50,000 hotels named, besides `*`" {
   }
 }
 
-const march = "2030-03-01 2030-03-31 MTWTFSS"
-
 // The partners are sea and sun.
 fn two_hotels() -> State {
   var state = State.new()
   for partner in ["sea", "sun"] { state.add_partner(partner) }
-  state.update("alpina/double {march} price 9000")
-  state.update("alpina/double {march} open")
-  state.update("bella/single {march} price 7000")
+  state.tell([
+    "SET alpina/double {march} price 9000",
+    "SET alpina/double {march} open",
+    "SET bella/single {march} price 7000",
+  ])
   state
 }
 
@@ -411,7 +411,7 @@ test "a partner that's set up before it collects gets just its own hotels" {
   expect state.ask("team", "STATUS") == "OK 2\nsea 3 0 0\nsun 2 0 0"
   state.deliver(["1 alpina/double {march} price 9000"])
   state.deliver(["2 alpina/double {march} open"])
-  state.update("alpinahof/double {march} closed")
+  state.tell(["SET alpinahof/double {march} closed"])
   expect state.ask("sun", "STATUS") == "OK 1\nsun 0 0 0"
   for line in ["CONFIRM 1 bella/single", "CONFIRM 1 nowhere/single", "REJECT 1 bella/single"] {
     expect state.ask("sun", line) == "ERR missing"
@@ -421,7 +421,7 @@ test "a partner that's set up before it collects gets just its own hotels" {
 test "a hotel has just the rooms whose names have it before the first slash" {
   var state = state_after([])
   rooms: List<Text> = ["*", "*/x", "/a", "a", "a-b/x", "a/", "a/x/y", "ab", "b/a"]
-  for room in rooms { state.update("{room} {march} closed") }
+  for room in rooms { state.tell(["SET {room} {march} closed"]) }
   state.tell(["WITHDRAW sun a", "WITHDRAW sky *", "GRANT sky a"])
   for (name, sold) in [("sun", "* */x /a a-b/x ab b/a"), ("sky", "a a/ a/x/y")] {
     lines = state.ask(name, "FETCH 10").lines()[1..].map(line => Text(line.words().list()[1]))
@@ -440,9 +440,9 @@ fn all_collected() -> State {
 // Sun has then lost alpina, and confirmed its closure as range 4.
 fn alpina_closed() -> State {
   var state = all_collected()
-  state.update("alpina/double {march} price 9500")
+  state.tell(["SET alpina/double {march} price 9500"])
   state.tell(["WITHDRAW sun alpina"])
-  state.update("alpina/double 2030-04-01 2030-04-30 MTWTFSS price 8000")
+  state.tell(["SET alpina/double 2030-04-01 2030-04-30 MTWTFSS price 8000"])
   state.deliver(["4 alpina/double {march} closed"])
   state
 }
@@ -463,7 +463,7 @@ test "a late CONFIRM for a withdrawn room queues the same closures again" {
   expect state.ask("sun", "CONFIRM 3 alpina/double") == "OK late"
   state.deliver(["5 alpina/double {march} closed"])
 
-  state.update("alpina/suite {march} price 1")
+  state.tell(["SET alpina/suite {march} price 1"])
   expect state.ask("sun", "CONFIRM 3 alpina/suite") == "ERR missing"
 }
 
@@ -575,28 +575,15 @@ test "a GRANT or WITHDRAW leaves alone the hotels that a partner goes on selling
 
 // ## Looking up rates
 
-// March 1, 2030 is a Friday.
-fn march_rates() -> State {
-  state_after([
-    "alpina/double {march} price 9000",
-    "alpina/double 2030-03-01 2030-03-31 ----FS- price 12000",
-    "alpina/double 2030-03-02 2030-03-03 MTWTFSS minstay 2",
-    "alpina/double 2030-03-03 2030-03-03 MTWTFSS closed",
-  ])
+fn with_march_rates() -> State {
+  var state = state_after([])
+  state.tell(march_rates)
+  state
 }
-
-const show_first_nights = "SHOW alpina/double 2030-02-27 2030-03-04"
-const first_nights = """
-  OK 4
-  2030-03-01 price 12000
-  2030-03-02 price 12000 minstay 2
-  2030-03-03 price 9000 minstay 2 closed
-  2030-03-04 price 9000
-  """
 
 test "the team and a partner see the latest values, whether or not they've been collected" {
   name = each("team", "sun")
-  var state = march_rates()
+  var state = with_march_rates()
   expect state.ask(name, show_first_nights) == first_nights
   _ = state.collect("sun", start)
   expect state.ask("sun", "STATUS") == "OK 1\nsun 0 0 0"
@@ -604,15 +591,15 @@ test "the team and a partner see the latest values, whether or not they've been 
 }
 
 test "a night's line has just the kinds of value that it has" {
-  var state = march_rates()
-  state.update("alpina/double 2030-03-31 2030-04-01 MTWTFSS open")
+  var state = with_march_rates()
+  state.tell(["SET alpina/double 2030-03-31 2030-04-01 MTWTFSS open"])
   expect state.ask(each("team", "sun"), "SHOW alpina/double 2030-03-30 2030-04-02")
     == "OK 3\n2030-03-30 price 12000\n2030-03-31 price 9000 open\n2030-04-01 open"
 }
 
 test "past nights show until they're forgotten" {
-  var state = march_rates()
-  state.update("old 2020-01-01 2020-01-03 MTWTFSS minstay 7")
+  var state = with_march_rates()
+  state.tell(["SET old 2020-01-01 2020-01-03 MTWTFSS minstay 7"])
   expect state.ask("team", "SHOW old 2020-01-01 2020-12-31")
     == "OK 3\n2020-01-01 minstay 7\n2020-01-02 minstay 7\n2020-01-03 minstay 7"
   state.tell(["FORGET 2020-01-03"])
@@ -620,7 +607,7 @@ test "past nights show until they're forgotten" {
 }
 
 test "a SHOW of unset nights, of a hotel or of no such room lists nothing" {
-  var state = march_rates()
+  var state = with_march_rates()
   line = each(
     "SHOW alpina/double 2030-05-01 2030-05-31",
     "SHOW alpina 2030-03-01 2030-03-31",
@@ -637,7 +624,7 @@ test "a SHOW may span 1,000 nights, from the first date that there is to the las
 }
 
 test "a refused SHOW is told why, whoever sends it and whatever they sell" {
-  var state = march_rates()
+  var state = with_march_rates()
   state.tell(["WITHDRAW sky *"])
   name = each("team", "sun", "sky")
   for (line, refusal) in [
@@ -659,7 +646,7 @@ test "a refused SHOW is told why, whoever sends it and whatever they sell" {
 }
 
 test "a partner sees a hotel's rates only while it sells it, and only what the team has set" {
-  var state = march_rates()
+  var state = with_march_rates()
   _ = state.collect("sun", start)
   state.tell([each("WITHDRAW sun alpina", "WITHDRAW sun *")])
   expect state.ask("sun", show_first_nights) == "OK 0"

@@ -6,6 +6,7 @@ import server/scenarios {
   checkpoint, close, count_writes_containing, kill, move_clock, power_loss, send_sigterm,
   set_disk_fault, wait, start, stored_rows, write_bytes, write_bytes_until,
 }
+import ./helpers { first_nights, march, march_rates, show_first_nights }
 
 with scenarios
 
@@ -125,14 +126,11 @@ test "an update survives a power failure, and reaches a partner who is added lat
   })
 }
 
-// These nights are far ahead of any clock, and March 2100 begins on a Monday.
-const march = "a 2100-03-01 2100-03-31 MTWTFSS"
-
 test "a wrong separator in PARTNER_TOKENS stops the start, and no partner loses its backlog" {
   with_server(() => {
     for name in ["ann", "sky"] { sign_in(name, name) }
-    expect send("ann", "SET {march} price 9000") == "OK"
-    expect send("sky", "FETCH 10") == "OK 1\n1 {march} price 9000"
+    expect send("ann", "SET a {march} price 9000") == "OK"
+    expect send("sky", "FETCH 10") == "OK 1\n1 a {march} price 9000"
     send_sigterm()
     for separator in [";", " "] {
       pairs = "sun:sun-0123456789abcdef{separator}sky:sky-0123456789abcdef"
@@ -197,7 +195,7 @@ fn expect_refused_start(variable: Str, value: Str) {
 test "a line that isn't a command closes the connection, and the lines after it aren't run" {
   with_server(() => {
     for connection in ["first", "second"] { sign_in(connection, "ann") }
-    reply = write_bytes("first", "STATUS now\nHELLO\nSET {march} open\n", 1s)
+    reply = write_bytes("first", "STATUS now\nHELLO\nSET a {march} open\n", 1s)
     expect reply.bytes() == "ERR args\nERR unknown\n" and reply.is_closed()
     expect send("second", "STATUS") == "OK 2\nsky 0 0 0\nsun 0 0 0"
   })
@@ -207,7 +205,7 @@ test "if a price can't be saved, the reopening that was sent behind it isn't run
   with_server(() => {
     for connection in ["first", "second"] { sign_in(connection, "ann") }
     set_disk_fault(:full)
-    reply = write_bytes("first", "SET {march} price 100\nSET {march} open\n", 10s)
+    reply = write_bytes("first", "SET a {march} price 100\nSET a {march} open\n", 10s)
     expect reply.bytes() == "ERR down\n" and reply.is_closed()
 
     set_disk_fault(:ok)
@@ -217,7 +215,7 @@ test "if a price can't be saved, the reopening that was sent behind it isn't run
 
 test "a mistyped price holds the reopening behind it, until the team connects again" {
   with_server(() => {
-    nights = "alpina/double 2030-03-01 2030-03-31 MTWTFSS"
+    nights = "alpina/double {march}"
     for name in ["ann", "sun"] { sign_in(name, name) }
     for value in ["price 5000", "closed"] { expect send("ann", "SET {nights} {value}") == "OK" }
     expect send("sun", "FETCH 10") == "OK 2\n1 {nights} closed\n2 {nights} price 5000"
@@ -238,24 +236,24 @@ test "a refused update holds any room's reopening, but no closure and no other c
   with_server(() => {
     for connection in ["first", "second"] { sign_in(connection, "ann") }
     expect send("first", "SET a/d 2030-03-05 2030-03-01 MTWTFSS price 1") == "ERR empty"
-    expect send("first", "SET b/d 2030-03-01 2030-03-31 MTWTFSS closed") == "OK"
-    expect send("first", "SET c/d 2030-03-01 2030-03-31 MTWTFSS open") == "ERR held"
-    expect send("second", "SET c/d 2030-03-01 2030-03-31 MTWTFSS open") == "OK"
+    expect send("first", "SET b/d {march} closed") == "OK"
+    expect send("first", "SET c/d {march} open") == "ERR held"
+    expect send("second", "SET c/d {march} open") == "OK"
   })
 }
 
 test "a refused FORGET holds nothing, and a FORGET doesn't lift a hold" {
   with_server(() => {
     sign_in("ann", "ann")
-    expect send("ann", "FORGET 2100-01-01\nSET {march} open") == "ERR bad\nOK"
-    expect send("ann", "SET\nFORGET 2020-01-01\nSET {march} open") == "ERR args\nOK\nERR held"
+    expect send("ann", "FORGET 2100-01-01\nSET a {march} open") == "ERR bad\nOK"
+    expect send("ann", "SET\nFORGET 2020-01-01\nSET a {march} open") == "ERR args\nOK\nERR held"
   })
 }
 
 test "an update that's denied holds a reopening like any other" {
   with_server(() => {
     sign_in("sun", "sun")
-    expect send("sun", "SET {march} open\nSET {march} open\nSET {march} closed")
+    expect send("sun", "SET a {march} open\nSET a {march} open\nSET a {march} closed")
       == "ERR denied\nERR held\nERR denied"
     expect send("sun", "GRANT sun a\nWITHDRAW sun a") == "ERR held\nERR denied"
   })
@@ -269,8 +267,8 @@ test "a refused update holds a GRANT but no WITHDRAW, and neither holds anything
       ("GRANT sun", "ERR args"),
       ("WITHDRAW snu alpina", "ERR missing"),
       ("GRANT sun bella", "OK"),
-      ("SET {march} open", "OK"),
-      ("SET bella/single 2030-03-01 2030-03-31 MTWTFSS price 75.00", "ERR bad"),
+      ("SET a {march} open", "OK"),
+      ("SET bella/single {march} price 75.00", "ERR bad"),
       ("GRANT sky bella", "ERR held"),
       ("GRANT sky bella/single", "ERR bad"),
       ("HOTELS sky", "OK 1\n* granted"),
@@ -331,8 +329,8 @@ test "just the reopenings behind a connection's own refused update are held" (li
 test "a batch can be answered after a restart, and a rejected range returns in its own time" {
   with_server(() => {
     for name in ["ann", "sun"] { sign_in(name, name) }
-    for value in ["price 100", "open"] { expect send("ann", "SET {march} {value}") == "OK" }
-    expect send("sun", "FETCH 9") == "OK 1\n1 {march} price 100"
+    for value in ["price 100", "open"] { expect send("ann", "SET a {march} {value}") == "OK" }
+    expect send("sun", "FETCH 9") == "OK 1\n1 a {march} price 100"
 
     power_loss()
     start([])
@@ -341,53 +339,53 @@ test "a batch can be answered after a restart, and a rejected range returns in i
     wait(25s)
     expect send("again", "FETCH 9") == "OK 0"
     wait(5s)
-    expect send("again", "FETCH 9") == "OK 1\n2 {march} price 100"
+    expect send("again", "FETCH 9") == "OK 1\n2 a {march} price 100"
     expect send("again", "CONFIRM 2 a") == "OK"
-    expect send("again", "FETCH 9") == "OK 1\n3 {march} open"
+    expect send("again", "FETCH 9") == "OK 1\n3 a {march} open"
   })
 }
 
 test "a partner who is left out at one start and is back at the next goes on from its last number" {
   with_server(() => {
     for name in ["ann", "sun"] { sign_in(name, name) }
-    expect send("ann", "SET {march} closed") == "OK"
-    expect send("sun", "FETCH 9") == "OK 1\n1 {march} closed"
+    expect send("ann", "SET a {march} closed") == "OK"
+    expect send("sun", "FETCH 9") == "OK 1\n1 a {march} closed"
     for tokens in ["PARTNER_TOKENS=sky:sky-0123456789abcdef", partner_tokens] {
       power_loss()
       start([tokens])
     }
 
     sign_in("again", "sun")
-    expect send("again", "FETCH 9") == "OK 1\n2 {march} closed"
+    expect send("again", "FETCH 9") == "OK 1\n2 a {march} closed"
   })
 }
 
 test "a price that changes just as the old one is confirmed isn't lost" {
   with_server(() => {
     for name in ["ann", "sun", "sky"] { sign_in(name, name) }
-    expect send("ann", "SET {march} price 100") == "OK"
-    expect send("sun", "FETCH 9") == "OK 1\n1 {march} price 100"
-    expect send("sky", "FETCH 9") == "OK 1\n1 {march} price 100"
+    expect send("ann", "SET a {march} price 100") == "OK"
+    expect send("sun", "FETCH 9") == "OK 1\n1 a {march} price 100"
+    expect send("sky", "FETCH 9") == "OK 1\n1 a {march} price 100"
 
     requests: List<(Text, Text)> = [
-      ("ann", "SET {march} price 120"),
+      ("ann", "SET a {march} price 120"),
       ("sun", "CONFIRM 1 a"),
       ("sky", "REJECT 1 a"),
     ]
     replies = simulate(only: [], () => tasks.map(requests, ((name, line)) => send(name, line)))
     expect replies == ["OK", "OK", "OK"]
-    expect send("sun", "FETCH 9") == "OK 1\n2 {march} price 120"
-    expect send("sky", "FETCH 9") == "OK 1\n2 {march} price 120"
+    expect send("sun", "FETCH 9") == "OK 1\n2 a {march} price 120"
+    expect send("sky", "FETCH 9") == "OK 1\n2 a {march} price 120"
   })
 }
 
 test "when a partner fetches on two connections at once, only the later batch counts" {
   with_server(() => {
     sign_in("ann", "ann")
-    expect send("ann", "SET {march} closed") == "OK"
+    expect send("ann", "SET a {march} closed") == "OK"
     for index in 0..2 { sign_in("sun-{index}", "sun") }
     replies = simulate(only: [], () => tasks.map_index(2, index => send("sun-{index}", "FETCH 9")))
-    expect replies.sorted() == ["OK 1\n1 {march} closed", "OK 1\n2 {march} closed"]
+    expect replies.sorted() == ["OK 1\n1 a {march} closed", "OK 1\n2 a {march} closed"]
     expect send("sun-0", "CONFIRM 2 a") == "OK"
     expect send("sun-1", "CONFIRM 1 a") == "OK late"
     expect send("sun-0", "STATUS") == "OK 1\nsun 1 0 0"
@@ -445,19 +443,21 @@ test "a FORGET with nothing left to drop waits for the one that's still being sa
   })
 }
 
-const alpina = "alpina/double 2030-03-01 2030-03-31 MTWTFSS"
-const bella = "bella/single 2030-03-01 2030-03-31 MTWTFSS"
-
 // Signs in ann and sun, sets two hotels' rates, and has sun confirm them as ranges 1 to 3.
 fn collect_two_hotels() {
   for name in ["ann", "sun"] { sign_in(name, name) }
-  for change in ["{alpina} price 9000", "{alpina} open", "{bella} price 7000"] {
+  for change in [
+    "alpina/double {march} price 9000",
+    "alpina/double {march} open",
+    "bella/single {march} price 7000",
+  ] {
     expect send("ann", "SET {change}") == "OK"
   }
 
-  expect send("sun", "FETCH 10") == "OK 2\n1 {alpina} price 9000\n2 {bella} price 7000"
+  expect send("sun", "FETCH 10")
+    == "OK 2\n1 alpina/double {march} price 9000\n2 bella/single {march} price 7000"
   expect send("sun", "CONFIRM 1 alpina/double\nCONFIRM 2 bella/single") == "OK\nOK"
-  expect send("sun", "FETCH 10") == "OK 1\n3 {alpina} open"
+  expect send("sun", "FETCH 10") == "OK 1\n3 alpina/double {march} open"
   expect send("sun", "CONFIRM 3 alpina/double") == "OK"
 }
 
@@ -465,11 +465,15 @@ test "a partner who comes back keeps its list, and begins with its own values an
   with_server(() => {
     collect_two_hotels()
     april = "alpina/double 2030-04-01 2030-04-30 MTWTFSS"
-    for line in ["SET {alpina} price 9500", "WITHDRAW sun alpina", "SET {april} price 8000"] {
+    for line in [
+      "SET alpina/double {march} price 9500",
+      "WITHDRAW sun alpina",
+      "SET {april} price 8000",
+    ] {
       expect send("ann", line) == "OK"
     }
 
-    expect send("sun", "FETCH 10") == "OK 1\n4 {alpina} closed"
+    expect send("sun", "FETCH 10") == "OK 1\n4 alpina/double {march} closed"
     expect send("sun", "CONFIRM 4 alpina/double") == "OK"
     for tokens in ["PARTNER_TOKENS=sky:sky-0123456789abcdef", partner_tokens] {
       kill()
@@ -479,7 +483,8 @@ test "a partner who comes back keeps its list, and begins with its own values an
     sign_in("reader", "ann")
     sign_in("again", "sun")
     expect send("reader", "HOTELS sun") == "OK 2\n* granted\nalpina withdrawn"
-    expect send("again", "FETCH 10") == "OK 2\n5 {alpina} closed\n6 {bella} price 7000"
+    expect send("again", "FETCH 10")
+      == "OK 2\n5 alpina/double {march} closed\n6 bella/single {march} price 7000"
   })
 }
 
@@ -487,17 +492,17 @@ test "a withdrawal that races with a price and an answer leaves just the closure
   with_server(() => {
     collect_two_hotels()
     sign_in("other", "ann")
-    expect send("ann", "SET {alpina} price 9500") == "OK"
-    expect send("sun", "FETCH 10") == "OK 1\n4 {alpina} price 9500"
+    expect send("ann", "SET alpina/double {march} price 9500") == "OK"
+    expect send("sun", "FETCH 10") == "OK 1\n4 alpina/double {march} price 9500"
 
     requests: List<(Text, Text)> = [
       ("ann", "WITHDRAW sun alpina"),
-      ("other", "SET {alpina} price 9900"),
+      ("other", "SET alpina/double {march} price 9900"),
       ("sun", each("CONFIRM 4 alpina/double", "REJECT 4 alpina/double")),
     ]
     replies = simulate(only: [], () => tasks.map(requests, ((name, line)) => send(name, line)))
     expect replies == ["OK", "OK", "OK"]
-    expect send("sun", "FETCH 10") == "OK 1\n5 {alpina} closed"
+    expect send("sun", "FETCH 10") == "OK 1\n5 alpina/double {march} closed"
   })
 }
 
@@ -506,41 +511,26 @@ test "a grant that races with a price and the closure's answer sends that price 
     collect_two_hotels()
     sign_in("other", "ann")
     expect send("ann", "WITHDRAW sun bella") == "OK"
-    expect send("sun", "FETCH 10") == "OK 1\n4 {bella} closed"
+    expect send("sun", "FETCH 10") == "OK 1\n4 bella/single {march} closed"
 
     requests: List<(Text, Text)> = [
       ("ann", "GRANT sun bella"),
-      ("other", "SET {bella} price 7500"),
+      ("other", "SET bella/single {march} price 7500"),
       ("sun", "CONFIRM 4 bella/single"),
     ]
     replies = simulate(only: [], () => tasks.map(requests, ((name, line)) => send(name, line)))
     expect replies == ["OK", "OK", "OK"]
-    expect send("sun", "FETCH 10") == "OK 1\n5 {bella} price 7500"
-    expect send("sun", "CONFIRM 5 bella/single\nFETCH 10") == "OK\nOK 1\n6 {bella} open"
+    expect send("sun", "FETCH 10") == "OK 1\n5 bella/single {march} price 7500"
+    expect send("sun", "CONFIRM 5 bella/single\nFETCH 10")
+      == "OK\nOK 1\n6 bella/single {march} open"
   })
 }
 
-// Signs in ann and sun, and sets a room's rates. March 1, 2030 is a Friday.
+// Signs in ann and sun, and sets a room's rates.
 fn set_march_rates() {
   for name in ["ann", "sun"] { sign_in(name, name) }
-  for change in [
-    "{alpina} price 9000",
-    "alpina/double 2030-03-01 2030-03-31 ----FS- price 12000",
-    "alpina/double 2030-03-02 2030-03-03 MTWTFSS minstay 2",
-    "alpina/double 2030-03-03 2030-03-03 MTWTFSS closed",
-  ] {
-    expect send("ann", "SET {change}") == "OK"
-  }
+  for line in march_rates { expect send("ann", line) == "OK" }
 }
-
-const show_first_nights = "SHOW alpina/double 2030-02-27 2030-03-04"
-const first_nights = """
-  OK 4
-  2030-03-01 price 12000
-  2030-03-02 price 12000 minstay 2
-  2030-03-03 price 9000 minstay 2 closed
-  2030-03-04 price 9000
-  """
 
 const fourth = "alpina/double 2030-03-04 2030-03-04"
 
@@ -703,8 +693,12 @@ test "an update that's over a quota is refused by itself, and holds the reopenin
   set_time_limit(120s)
   with_server(() => {
     sign_in("ann", "ann")
-    lines = List.filled_by(5_001, index => daily_price("full", index))
-      + ["SET {march} price 1", "SET {march} open", daily_price("full", 0), "SET {march} closed"]
+    lines = List.filled_by(5_001, index => daily_price("full", index)) + [
+      "SET a {march} price 1",
+      "SET a {march} open",
+      daily_price("full", 0),
+      "SET a {march} closed",
+    ]
     expect send_all("ann", lines)
       == List<Text>.filled(5_000, "OK") + ["ERR full", "OK", "ERR held", "OK", "OK"]
     expect send("ann", "STATUS") == "OK 2\nsky 5002 0 0\nsun 5002 0 0"
@@ -743,7 +737,8 @@ test "if a group can't be saved, its first update gets ERR down and nothing more
   with_server(() => {
     for connection in ["first", "second"] { sign_in(connection, "ann") }
     set_disk_fault(:full)
-    reply = write_bytes("first", "SET\nSET {march} price 100\nSET {march} closed\nSTATUS\n", 10s)
+    reply =
+      write_bytes("first", "SET\nSET a {march} price 100\nSET a {march} closed\nSTATUS\n", 10s)
     expect reply.bytes() == "ERR args\nERR down\n" and reply.is_closed()
 
     set_disk_fault(:ok)
@@ -785,7 +780,7 @@ test "a closure goes first again once a clock that was ahead is put right" {
     expect send("sun", "CONFIRM 1 c") == "OK"
     move_clock(century * -2)
 
-    expect send("ann", "SET {march} price 100") == "OK"
+    expect send("ann", "SET a {march} price 100") == "OK"
     expect send("sun", "FETCH 1") == "OK 1\n2 {closure}"
   })
 }
@@ -793,8 +788,8 @@ test "a closure goes first again once a clock that was ahead is put right" {
 test "a range that was rejected while the clock was ahead returns once it's put right" {
   with_server(() => {
     for name in ["ann", "sun"] { sign_in(name, name) }
-    for value in ["price 100", "open"] { expect send("ann", "SET {march} {value}") == "OK" }
-    expect send("sun", "FETCH 9") == "OK 1\n1 {march} price 100"
+    for value in ["price 100", "open"] { expect send("ann", "SET a {march} {value}") == "OK" }
+    expect send("sun", "FETCH 9") == "OK 1\n1 a {march} price 100"
 
     move_clock(century)
     expect send("sun", "REJECT 1 a") == "OK"
@@ -802,7 +797,7 @@ test "a range that was rejected while the clock was ahead returns once it's put 
     move_clock(-century)
 
     wait(1m)
-    expect send("sun", "FETCH 9") == "OK 1\n2 {march} price 100"
+    expect send("sun", "FETCH 9") == "OK 1\n2 a {march} price 100"
   })
 }
 
@@ -811,7 +806,7 @@ test "a range that was rejected while the clock was ahead returns once it's put 
 test "whatever fails, an update reaches every partner or none, and one that got OK is kept" {
   with_server(() => {
     sign_in("writer", "ann")
-    reply = simulate(() => send("writer", "SET {march} closed"))
+    reply = simulate(() => send("writer", "SET a {march} closed"))
 
     sign_in("reader", "ann")
     status = send("reader", "STATUS")
@@ -858,7 +853,7 @@ test "whatever fails, a list and its backlog change together, and stay so after 
     sign_in("reader", "ann")
     sign_in("again", "sun")
     found = (send("reader", "HOTELS sun"), send("again", "FETCH 10"))
-    was_saved = found == ("OK 2\n* granted\nbella withdrawn", "OK 1\n4 {bella} closed")
+    was_saved = found == ("OK 2\n* granted\nbella withdrawn", "OK 1\n4 bella/single {march} closed")
     was_dropped = found == ("OK 1\n* granted", "OK 0")
     expect was_saved or (was_dropped and reply != "OK")
   })
@@ -867,13 +862,13 @@ test "whatever fails, a list and its backlog change together, and stay so after 
 test "whatever fails, a range that isn't confirmed is sent again, under a higher number" {
   with_server(() => {
     for name in ["ann", "sun"] { sign_in(name, name) }
-    for value in ["price 100", "open"] { expect send("ann", "SET {march} {value}") == "OK" }
+    for value in ["price 100", "open"] { expect send("ann", "SET a {march} {value}") == "OK" }
     reply = simulate(() => send("sun", "FETCH 9"))
 
     sign_in("again", "sun")
     retry = send("again", "FETCH 9")
-    was_saved = retry == "OK 1\n2 {march} price 100"
-    was_dropped = retry == "OK 1\n1 {march} price 100"
+    was_saved = retry == "OK 1\n2 a {march} price 100"
+    was_dropped = retry == "OK 1\n1 a {march} price 100"
     expect was_saved or (was_dropped and not reply.starts_with("OK"))
   })
 }
@@ -881,14 +876,14 @@ test "whatever fails, a range that isn't confirmed is sent again, under a higher
 test "whatever fails, a confirmation that got OK is kept" {
   with_server(() => {
     for name in ["ann", "sun"] { sign_in(name, name) }
-    for value in ["price 100", "open"] { expect send("ann", "SET {march} {value}") == "OK" }
-    expect send("sun", "FETCH 9") == "OK 1\n1 {march} price 100"
+    for value in ["price 100", "open"] { expect send("ann", "SET a {march} {value}") == "OK" }
+    expect send("sun", "FETCH 9") == "OK 1\n1 a {march} price 100"
     reply = simulate(() => send("sun", "CONFIRM 1 a"))
 
     sign_in("again", "sun")
     next = send("again", "FETCH 9")
-    was_saved = next == "OK 1\n2 {march} open"
-    was_dropped = next == "OK 1\n2 {march} price 100"
+    was_saved = next == "OK 1\n2 a {march} open"
+    was_dropped = next == "OK 1\n2 a {march} price 100"
     expect was_saved or (was_dropped and reply != "OK")
   })
 }

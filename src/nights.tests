@@ -1,3 +1,5 @@
+import ./helpers { every_day, listed, range_of, weekends }
+
 // Three weeks, so that generated ranges often meet.
 type Day = Int where -10 <= it <= 10
 
@@ -5,34 +7,17 @@ data Draft { first: Day, last: Day, weekdays: Weekdays }
 
 fn Draft.range(self) -> Nights? { Nights.of(@first, @last, @weekdays) }
 
-// Lists the nights one by one, and asks the calendar for their weekdays.
-fn listed(first: Night, last: Night, weekdays: Weekdays) -> List<Int> {
-  var found = List<Int>()
-  for night in first..=last {
-    if weekdays[time.Date.from_day_number(night).weekday() - 1] { found.push(night) }
-  }
-
-  found
-}
-
 fn Nights.list(self) -> List<Int> { listed(@first, @last, @weekdays) }
-
-const every_day: Weekdays = [true; 7]
-const weekends: Weekdays = [false, false, false, false, false, true, true]
-
-fn range(first: Int, last: Int, weekdays: Weekdays = every_day) -> Nights {
-  Nights.of(first, last, weekdays) else panic("the range is empty")
-}
 
 // Night 4 is a Monday.
 expect Nights.of(4, 8, weekends) is none
 expect Nights.of(4, 400, [false; 7]) is none
 expect Nights.of(5, 4, every_day) is none
-expect range(4, 15, weekends) == range(9, 10)
-expect range(0, 30).without(range(10, 11)) == [range(0, 9), range(12, 30)]
-expect range(0, 9).joined(range(10, 30)) == range(0, 30)
-expect range(0, 9).joined(range(11, 30)) is none
-expect range(4, 17, weekends).joined(range(18, 31, weekends)) == range(4, 31, weekends)
+expect range_of(4, 15, weekends) == range_of(9, 10)
+expect range_of(0, 30).without(range_of(10, 11)) == [range_of(0, 9), range_of(12, 30)]
+expect range_of(0, 9).joined(range_of(10, 30)) == range_of(0, 30)
+expect range_of(0, 9).joined(range_of(11, 30)) is none
+expect range_of(4, 17, weekends).joined(range_of(18, 31, weekends)) == range_of(4, 31, weekends)
 
 test "a range has the nights that it was given, and can be written in only one way" (draft: Draft) {
   nights = listed(draft.first, draft.last, draft.weekdays)

@@ -4,6 +4,7 @@ import sim
 import tasks
 import time
 import ./commands
+import ./helpers { change, every_day, listed, march }
 import ./protocol
 import ./nights { Nights, Weekdays }
 import ./rates { Value }
@@ -30,15 +31,6 @@ table hotel_of(room: Str) -> Str {
   "a" or "a/b" => "a"
   "c"          => "c"
   else         => "cd"
-}
-
-fn listed(first: Int, last: Int, weekdays: Weekdays) -> List<Int> {
-  var found = List<Int>()
-  for night in first..=last {
-    if weekdays[time.Date.from_day_number(night).weekday() - 1] { found.push(night) }
-  }
-
-  found
 }
 
 fn Numbered.cells(self) -> List<Cell> {
@@ -165,7 +157,7 @@ fn World.update(edit self) {
   value = sim.one_of(values)
   first = Sim.below(night_count)
   last = first + Sim.below(night_count - first)
-  var weekdays: Weekdays = [true; 7]
+  var weekdays = every_day
   for _ in 0..3 * Sim.below(3) { weekdays[Sim.below(7)] = false }
 
   @state.set(room, Change { nights: Nights.of(first, last, weekdays) else return, value })
@@ -287,7 +279,7 @@ fn World.expect_shown(self, name: Str) {
   room = sim.one_of(room_names)
   first = Sim.below(night_count + 2) - 1
   last = first + Sim.below(night_count)
-  lines = listed(first, last, [true; 7]).filter_map(night => @shown_line(room, night))
+  lines = listed(first, last, every_day).filter_map(night => @shown_line(room, night))
   reply = (["OK {lines.size}"] + lines).join("\n")
 
   span = Span { first, last }
@@ -392,7 +384,7 @@ test "in data from when partners shared a counter, nobody's numbers fall" {
   var state = State { starting_number: 9 }
   state.partners.put("sun", Partner { first_number: 4, rooms: ["a", "a"] })
   state.add_partner("sky")
-  state.set("a", price_change(0, 30, 1))
+  state.set("a", change(0, 30, :price(1)))
   limits = Limits { ranges: 1, days: 99 }
   expect state.fetch("sun", limits, Moment.epoch())[0].number == 6
   expect state.fetch("sky", limits, Moment.epoch())[0].number == 9
@@ -403,7 +395,7 @@ test "in that data, a withdrawal closes rooms for every partner, whenever it was
   state.partners.put("last", Partner { first_number: 7, rooms: ["a", "a"] })
   state.partners.put("idle", Partner { first_number: 1 })
   state.add_partner("new")
-  state.set("a", price_change(0, 30, 1))
+  state.set("a", change(0, 30, :price(1)))
   is_back = each(false, true)
   for name in ["last", "idle", "new"] {
     if is_back {
@@ -416,14 +408,12 @@ test "in that data, a withdrawal closes rooms for every partner, whenever it was
   }
 }
 
-const march = "a/d 2030-03-01 2030-03-31 MTWTFSS"
-
 // The first release has sent sun March's price and its reopening, as 1 and 2. Removing sun has then
 // left no trace of it.
 fn first_release_data() -> State {
   var state = State { starting_number: 3 }
   state.partners.put("sea", Partner { first_number: 1 })
-  for value in ["price 9000", "open"] { state.run_line("SET {march} {value}") }
+  for value in ["price 9000", "open"] { state.run_line("SET a/d {march} {value}") }
   state
 }
 
@@ -437,7 +427,7 @@ test "a withdrawal closes the nights that the first release sent to a partner th
   for name in ["sun", "sky"] {
     state.add_partner(name)
     state.run_line("WITHDRAW {name} a")
-    expect state.next_batch(name) == ["3 {march} closed"]
+    expect state.next_batch(name) == ["3 a/d {march} closed"]
   }
 }
 
@@ -454,7 +444,7 @@ test "a withdrawal that an earlier build left without closures gets them at star
   var state = missed_withdrawal(each("a", "*"))
   if each(false, true) { state.remove_partner("sun") }
   state.enroll("sun")
-  expect state.next_batch("sun") == ["3 {march} closed"]
+  expect state.next_batch("sun") == ["3 a/d {march} closed"]
   expect state.confirm("sun", 3, "a/d") is :in_time
 
   state.run_line("SET a/new 2030-04-01 2030-04-30 MTWTFSS price 1")
@@ -464,7 +454,7 @@ test "a withdrawal that an earlier build left without closures gets them at star
 
 test "whatever such a partner's list says, just the rooms that it doesn't sell are closed" {
   var state = State { starting_number: 3 }, model = ModelPartner {}
-  for room in room_names { state.set(room, price_change(0, 30, 1)) }
+  for room in room_names { state.set(room, change(0, 30, :price(1))) }
   state.former_partners.put("sun", 3)
   state.unchecked_partners.put("sun", 3)
   for hotel in hotel_names {
@@ -486,7 +476,7 @@ test "no other withdrawal closes the rooms that were added after it" {
   var state = State { starting_number }
   state.enroll("sun")
   state.unchecked_partners.put("sun", starting_number)
-  state.run_line("SET {march} open")
+  state.run_line("SET a/d {march} open")
   if has_fetched { expect state.next_batch("sun").size == 1 }
   state.run_line("WITHDRAW sun {hotel}")
   state.run_line("SET a/new 2030-04-01 2030-04-30 MTWTFSS price 1")
@@ -498,30 +488,25 @@ test "no other withdrawal closes the rooms that were added after it" {
 
 // ## Quotas
 
-fn price_change(first: Int, last: Int, amount: rates.Price) -> Change {
-  range = Nights.of(first, last, [true; 7]) else panic("the range is empty")
-  Change { nights: range, value: :price(amount) }
-}
-
 test "the calendars' ranges are counted, and an update that adds one too many is refused" {
   var state = State {}
-  state.set("a", price_change(0, 30, 1))
-  state.set("a", price_change(10, 20, 2))
-  state.set("b", price_change(0, 30, 1))
+  state.set("a", change(0, 30, :price(1)))
+  state.set("a", change(10, 20, :price(2)))
+  state.set("b", change(0, 30, :price(1)))
   expect state.range_count == 4
 
   state.range_count = max_ranges
-  state.set("a", price_change(0, 20, 3))
-  state.set("c", price_change(0, 30, 1))
-  expect state.set("d", price_change(0, 30, 1)) fails :full
+  state.set("a", change(0, 20, :price(3)))
+  state.set("c", change(0, 30, :price(1)))
+  expect state.set("d", change(0, 30, :price(1))) fails :full
 }
 
 test "a new room is refused once there are too many" {
   var state = State {}
   for index in 1..max_rooms { state.calendars.put("room-{index}", Backlog()) }
-  state.set("last", price_change(0, 30, 1))
-  state.set("last", price_change(0, 30, 2))
-  expect state.set("another", price_change(0, 30, 1)) fails :full
+  state.set("last", change(0, 30, :price(1)))
+  state.set("last", change(0, 30, :price(2)))
+  expect state.set("another", change(0, 30, :price(1))) fails :full
 }
 
 // Gives a partner this many more ranges of one night each, in rooms of the given size.
@@ -535,14 +520,14 @@ fn State.splinter(edit self, partner: Str, count: Size, per_room: Size) {
 
 fn single_nights(count: Size) -> Backlog {
   var pending = Backlog()
-  for night in 0..count { pending.set(price_change(night, night, night)) }
+  for night in 0..count { pending.set(change(night, night, :price(night))) }
   pending
 }
 
 test "a partner can't go on splitting its backlog by spreading it over many rooms" {
   var state = State {}
   state.add_partner("sun")
-  state.set("a", price_change(0, 30, 1))
+  state.set("a", change(0, 30, :price(1)))
   _ = state.fetch("sun", Limits { ranges: 1, days: 1 }, Moment.epoch())
   state.splinter("sun", 2 * max_ranges, per_room: 1_000)
   expect state.reject("sun", 1, "a", Moment.epoch() + 24h) fails :full
@@ -552,7 +537,7 @@ test "a REJECT is refused just while the partner's own backlog is over its quota
   per_room = each(40, 999, max_ranges_per_room)
   var state = State {}
   for name in partner_names { state.add_partner(name) }
-  state.set("a", price_change(0, 2, 1))
+  state.set("a", change(0, 2, :price(1)))
   for name in partner_names {
     expect state.fetch(name, Limits { ranges: 3, days: 1 }, Moment.epoch()).size == 3
   }
@@ -570,7 +555,7 @@ test "a REJECT is refused just while the partner's own backlog is over its quota
 test "a rival whose backlog is over its quota doesn't get a partner's REJECT refused" {
   var state = State {}
   for name in ["sea", "sun"] { state.add_partner(name) }
-  state.set("a", price_change(0, 30, 1))
+  state.set("a", change(0, 30, :price(1)))
   limits = Limits { ranges: 1, days: 1 }
   expect state.fetch("sea", limits, Moment.epoch()).size == 1
   state.splinter("sea", 2_000_000, per_room: 1_000)
@@ -607,7 +592,7 @@ test "whichever quota past nights have filled, forgetting them makes room" {
 test "nights that are forgotten no longer count toward a partner's quotas" {
   var state = State {}
   state.add_partner("sun")
-  state.set("a", price_change(20_000, 20_030, 1))
+  state.set("a", change(20_000, 20_030, :price(1)))
   _ = state.fetch("sun", Limits { ranges: 1, days: 99 }, Moment.epoch())
   state.splinter("sun", max_backlog, per_room: 1_000)
   expect state.reject("sun", 1, "a", Moment.epoch()) fails :full
@@ -620,8 +605,8 @@ test "nights that are forgotten no longer count toward a partner's quotas" {
 // A test's CPU time is a count of its steps, so this doesn't depend on the machine.
 test "a FETCH from a crowded room that's being reopened doesn't keep the server for long" {
   var state = State {}
-  for week in 0..2_000 { state.set("a", price_change(14 * week, 14 * week + 6, 1)) }
-  state.set("a", Change { ..price_change(0, 14 * 2_000, 1), value: :open })
+  for week in 0..2_000 { state.set("a", change(14 * week, 14 * week + 6, :price(1))) }
+  state.set("a", change(0, 14 * 2_000, :open))
   state.add_partner("sun")
 
   sent = tasks.isolated(limits: tasks.Limits { cpu: :total(50ms) }, () => {
@@ -629,6 +614,5 @@ test "a FETCH from a crowded room that's being reopened doesn't keep the server 
     draft.fetch("sun", Limits { ranges: 2, days: 99 }, Moment.epoch())
   })
 
-  expect sent.map(it => it.offer.change)
-    == [price_change(0, 6, 1), Change { ..price_change(7, 13, 1), value: :open }]
+  expect sent.map(it => it.offer.change) == [change(0, 6, :price(1)), change(7, 13, :open)]
 }
