@@ -37,6 +37,27 @@ fn state_after(changes: [Str]) -> State {
   state
 }
 
+// A FETCH of single nights that the partner confirms, with the numbers left off.
+fn State.collect(edit self, name: Str, now: Moment) -> List<Text> {
+  lines =
+    @ask(name, "FETCH 1000 1", now).lines()[1..].map(line => line.words().list().map(it => copy it))
+  for words in lines {
+    expect @ask(name, "CONFIRM {words[0]} {words[1]}", now) == "OK"
+  }
+
+  lines.map(words => words[1..].join(" "))
+}
+
+// Expects sun's next batch to be just these ranges, and confirms them.
+fn State.deliver(edit self, lines: [Str]) {
+  expect @ask("sun", "FETCH 10").lines()[1..] == lines
+  for line in lines {
+    expect @ask("sun", "CONFIRM {line.words().list()[..2].join(" ")}") == "OK"
+  }
+}
+
+// ## Setting rates
+
 test "a refused update is told why, and queues nothing" {
   var state = state_after([])
   for (line, refusal) in [
@@ -75,14 +96,39 @@ test "an update is queued for every partner, and a partner sees only its own bac
   expect state.ask("sun", "STATUS") == "OK 1\nsun 4 0 0"
 }
 
-test "a partner who joins later, or comes back, starts with all the latest values" {
-  var state = state_after(["a 2027-03-01 2027-03-31 MTWTFSS price 100"])
-  state.remove_partner("sun")
-  expect state.backlogs_of("sun").count() == 0
-  state.tell(["SET b 2027-03-01 2027-03-31 MTWTFSS closed"])
-  for partner in ["sea", "sun"] { state.add_partner(partner) }
-  expect state.ask("team", "STATUS") == "OK 3\nsea 2 0 0\nsky 2 0 0\nsun 2 0 0"
+test "closures that fill three weeks between them are counted and sent as one" {
+  var state = state_after([])
+  for (first, last) in [(17, 21), (10, 14), (5, 7), (1, 4), (15, 16), (8, 9)] {
+    state.tell(["SET j 2030-03-{first.zero_pad(2)} 2030-03-{last.zero_pad(2)} MTWTFSS closed"])
+  }
+
+  expect state.ask("sun", "STATUS") == "OK 1\nsun 1 0 0"
+  expect state.ask("sun", "FETCH 10") == "OK 1\n1 j 2030-03-01 2030-03-21 MTWTFSS closed"
+  expect state.ask("sky", "FETCH 10 7").lines() == [
+    "OK 3",
+    "1 j 2030-03-01 2030-03-07 MTWTFSS closed",
+    "2 j 2030-03-08 2030-03-14 MTWTFSS closed",
+    "3 j 2030-03-15 2030-03-21 MTWTFSS closed",
+  ]
 }
+
+test "a year with a gap, priced night by night in any order, is two ranges" (seed: u32) {
+  new_year = time.Date { year: 2030, month: 1, day: 1 }.day_number()
+  var nights = List.filled_by(365, index => time.Date.from_day_number(new_year + index))
+  nights.retain(night => night.month != 7 or night.day > 14)
+  var rng = random.new(seed), state = state_after([])
+  rng.shuffle(edit nights)
+  for night in nights { state.tell(["SET y {night} {night} MTWTFSS price 9000"]) }
+
+  expect state.ask("sun", "STATUS") == "OK 1\nsun 2 0 0"
+  expect state.ask("sun", "FETCH 10").lines() == [
+    "OK 2",
+    "1 y 2030-01-01 2030-06-30 MTWTFSS price 9000",
+    "2 y 2030-07-15 2030-12-31 MTWTFSS price 9000",
+  ]
+}
+
+// ## Fetching and answering
 
 test "a refused FETCH or answer is told why, and leaves the batch alone" {
   var state = state_after(["a 2027-03-01 2027-03-31 MTWTFSS closed"])
@@ -121,6 +167,11 @@ test "a partner collects within its limits, and a repeated answer does nothing" 
 
   expect state.ask("team", "STATUS") == "OK 2\nsky 2 0 0\nsun 1 0 1"
   expect state.ask("sun", "FETCH 9") == "OK 1\n3 a 2027-03-19 2027-03-27 ----FS- minstay 2"
+}
+
+test "a batch has 1,000 ranges at most" {
+  var state = state_after(["a 2027-03-01 2037-03-01 MTWTFSS closed"])
+  expect state.ask("sun", "FETCH 5000 1").starts_with("OK 1000\n")
 }
 
 test "a rejected range waits without holding up others, and returns with the latest values" {
@@ -166,11 +217,6 @@ test "a room loses its place when its night passes" {
     == "OK 1\n2 b 2027-03-01 2027-03-31 MTWTFSS price 2"
 }
 
-test "a batch has 1,000 ranges at most" {
-  var state = state_after(["a 2027-03-01 2037-03-01 MTWTFSS closed"])
-  expect state.ask("sun", "FETCH 5000 1").starts_with("OK 1000\n")
-}
-
 test "a range that's confirmed after a newer batch may have overwritten it, so its room is sent again" {
   var state = state_after(["a 2027-03-01 2027-03-31 MTWTFSS price 100"])
   expect state.ask("sun", "FETCH 9") == "OK 1\n1 a 2027-03-01 2027-03-31 MTWTFSS price 100"
@@ -186,38 +232,26 @@ test "a range that's confirmed after a newer batch may have overwritten it, so i
   expect state.ask("sun", "FETCH 9") == "OK 1\n3 a 2027-03-01 2027-03-31 MTWTFSS price 120"
 }
 
-// ## Joining
+// ## Partners who come and go
 
-test "closures that fill three weeks between them are counted and sent as one" {
-  var state = state_after([])
-  for (first, last) in [(17, 21), (10, 14), (5, 7), (1, 4), (15, 16), (8, 9)] {
-    state.tell(["SET j 2030-03-{first.zero_pad(2)} 2030-03-{last.zero_pad(2)} MTWTFSS closed"])
-  }
-
-  expect state.ask("sun", "STATUS") == "OK 1\nsun 1 0 0"
-  expect state.ask("sun", "FETCH 10") == "OK 1\n1 j 2030-03-01 2030-03-21 MTWTFSS closed"
-  expect state.ask("sky", "FETCH 10 7").lines() == [
-    "OK 3",
-    "1 j 2030-03-01 2030-03-07 MTWTFSS closed",
-    "2 j 2030-03-08 2030-03-14 MTWTFSS closed",
-    "3 j 2030-03-15 2030-03-21 MTWTFSS closed",
-  ]
+test "a partner who joins later, or comes back, starts with all the latest values" {
+  var state = state_after(["a 2027-03-01 2027-03-31 MTWTFSS price 100"])
+  state.remove_partner("sun")
+  expect state.backlogs_of("sun").count() == 0
+  state.tell(["SET b 2027-03-01 2027-03-31 MTWTFSS closed"])
+  for partner in ["sea", "sun"] { state.add_partner(partner) }
+  expect state.ask("team", "STATUS") == "OK 3\nsea 2 0 0\nsky 2 0 0\nsun 2 0 0"
 }
 
-test "a year with a gap, priced night by night in any order, is two ranges" (seed: u32) {
-  new_year = time.Date { year: 2030, month: 1, day: 1 }.day_number()
-  var nights = List.filled_by(365, index => time.Date.from_day_number(new_year + index))
-  nights.retain(night => night.month != 7 or night.day > 14)
-  var rng = random.new(seed), state = state_after([])
-  rng.shuffle(edit nights)
-  for night in nights { state.tell(["SET y {night} {night} MTWTFSS price 9000"]) }
-
-  expect state.ask("sun", "STATUS") == "OK 1\nsun 2 0 0"
-  expect state.ask("sun", "FETCH 10").lines() == [
-    "OK 2",
-    "1 y 2030-01-01 2030-06-30 MTWTFSS price 9000",
-    "2 y 2030-07-15 2030-12-31 MTWTFSS price 9000",
-  ]
+test "a partner who comes back goes on from its own last number" {
+  var state = state_after(["w 2027-03-01 2027-03-04 MTWTFSS closed"])
+  expect state.ask("sun", "FETCH 2 1").starts_with("OK 2\n1 w ")
+  expect state.ask("sky", "FETCH 4 1").starts_with("OK 4\n1 w ")
+  state.remove_partner("sun")
+  state.add_partner("sun")
+  expect state.ask("sun", "CONFIRM 2 w") == "OK late"
+  expect state.ask("sun", "CONFIRM 3 w") == "ERR missing"
+  expect state.ask("sun", "FETCH 1") == "OK 1\n3 w 2027-03-01 2027-03-04 MTWT--- closed"
 }
 
 // ## Past nights
@@ -284,52 +318,7 @@ test "a forgotten night can be set again, and no older answer clears it or adds 
   expect state.ask("sun", "CONFIRM 2 a") == "ERR missing"
 }
 
-// A FETCH of single nights that the partner confirms, with the numbers left off.
-fn State.collect(edit self, name: Str, now: Moment) -> List<Text> {
-  lines =
-    @ask(name, "FETCH 1000 1", now).lines()[1..].map(line => line.words().list().map(it => copy it))
-  for words in lines {
-    expect @ask(name, "CONFIRM {words[0]} {words[1]}", now) == "OK"
-  }
-
-  lines.map(words => words[1..].join(" "))
-}
-
-test "after a FORGET, partners get just what they would have got from its date on" {
-  simulate(() => {
-    var kept = state_after([]), highest = 0, now = start + 24h * 30
-    for _ in 0..60 {
-      line = if Sim.below(2) == 0 { any_update() } else { any_request(highest) }
-      reply = kept.ask(if line.starts_with("SET") { "team" } else { "sun" }, line, now)
-      if last_number(reply) is some(number) { highest = number }
-      if Sim.below(10) == 0 { kept.tell([any_contract("sun")]) }
-    }
-
-    date = "2027-01-{10 + Sim.below(21)}"
-    var trimmed = copy kept
-    expect trimmed.ask("team", "FORGET {date}", now) == "OK"
-    kept.add_partner("sea")
-    trimmed.add_partner("sea")
-
-    // An answer may be late, or for nights that have gone. Retries fall due over the next day.
-    answer =
-      "{sim.one_of<Text>(["CONFIRM", "REJECT"])} {max(highest - Sim.below(6), 0)} {any_room()}"
-    _ = kept.ask("sun", answer, now)
-    _ = trimmed.ask("sun", answer, now)
-    for _ in 0..4 {
-      for name in ["sea", "sky", "sun"] {
-        expect trimmed.collect(name, now)
-          == kept.collect(name, now).filter(line => line.words().list()[1] >= date)
-      }
-
-      now += 12h
-    }
-
-    expect trimmed.ask("team", "STATUS") == "OK 3\nsea 0 0 0\nsky 0 0 0\nsun 0 0 0"
-  })
-}
-
-// ## Who sells what
+// ## Lists of hotels
 
 test "a partner's list has `*` first, and then the hotels that were named for it in byte order" {
   var state = state_after([])
@@ -383,6 +372,19 @@ test "a partner can have 50,000 hotels named, besides `*`" {
   }
 }
 
+test "a hotel has just the rooms whose names have it before the first slash" {
+  var state = state_after([])
+  rooms: List<Text> = ["*", "*/x", "/a", "a", "a-b/x", "a/", "a/x/y", "ab", "b/a"]
+  for room in rooms { state.tell(["SET {room} {march} closed"]) }
+  state.tell(["WITHDRAW sun a", "WITHDRAW sky *", "GRANT sky a"])
+  for (name, sold) in [("sun", "* */x /a a-b/x ab b/a"), ("sky", "a a/ a/x/y")] {
+    lines = state.ask(name, "FETCH 10").lines()[1..].map(line => Text(line.words().list()[1]))
+    expect lines.join(" ") == sold
+  }
+}
+
+// ## Losing and regaining a hotel
+
 // The partners are sea and sun.
 fn two_hotels() -> State {
   var state = State.new()
@@ -393,40 +395,6 @@ fn two_hotels() -> State {
     "SET bella/single {march} price 7000",
   ])
   state
-}
-
-// Expects sun's next batch to be just these ranges, and confirms them.
-fn State.deliver(edit self, lines: [Str]) {
-  expect @ask("sun", "FETCH 10").lines()[1..] == lines
-  for line in lines {
-    expect @ask("sun", "CONFIRM {line.words().list()[..2].join(" ")}") == "OK"
-  }
-}
-
-test "a partner that's set up before it collects gets just its own hotels" {
-  var state = two_hotels()
-  state.tell(["GRANT sun alpina", "WITHDRAW sun *"])
-  expect state.ask("team", "HOTELS sun") == "OK 2\n* withdrawn\nalpina granted"
-  expect state.ask("team", "HOTELS sea") == "OK 1\n* granted"
-  expect state.ask("team", "STATUS") == "OK 2\nsea 3 0 0\nsun 2 0 0"
-  state.deliver(["1 alpina/double {march} price 9000"])
-  state.deliver(["2 alpina/double {march} open"])
-  state.tell(["SET alpinahof/double {march} closed"])
-  expect state.ask("sun", "STATUS") == "OK 1\nsun 0 0 0"
-  for line in ["CONFIRM 1 bella/single", "CONFIRM 1 nowhere/single", "REJECT 1 bella/single"] {
-    expect state.ask("sun", line) == "ERR missing"
-  }
-}
-
-test "a hotel has just the rooms whose names have it before the first slash" {
-  var state = state_after([])
-  rooms: List<Text> = ["*", "*/x", "/a", "a", "a-b/x", "a/", "a/x/y", "ab", "b/a"]
-  for room in rooms { state.tell(["SET {room} {march} closed"]) }
-  state.tell(["WITHDRAW sun a", "WITHDRAW sky *", "GRANT sky a"])
-  for (name, sold) in [("sun", "* */x /a a-b/x ab b/a"), ("sky", "a a/ a/x/y")] {
-    lines = state.ask(name, "FETCH 10").lines()[1..].map(line => Text(line.words().list()[1]))
-    expect lines.join(" ") == sold
-  }
 }
 
 // Sun has confirmed everything, as ranges 1 to 3.
@@ -445,6 +413,30 @@ fn alpina_closed() -> State {
   state.tell(["SET alpina/double 2030-04-01 2030-04-30 MTWTFSS price 8000"])
   state.deliver(["4 alpina/double {march} closed"])
   state
+}
+
+test "a partner that's set up before it collects gets just its own hotels" {
+  var state = two_hotels()
+  state.tell(["GRANT sun alpina", "WITHDRAW sun *"])
+  expect state.ask("team", "HOTELS sun") == "OK 2\n* withdrawn\nalpina granted"
+  expect state.ask("team", "HOTELS sea") == "OK 1\n* granted"
+  expect state.ask("team", "STATUS") == "OK 2\nsea 3 0 0\nsun 2 0 0"
+  state.deliver(["1 alpina/double {march} price 9000"])
+  state.deliver(["2 alpina/double {march} open"])
+  state.tell(["SET alpinahof/double {march} closed"])
+  expect state.ask("sun", "STATUS") == "OK 1\nsun 0 0 0"
+  for line in ["CONFIRM 1 bella/single", "CONFIRM 1 nowhere/single", "REJECT 1 bella/single"] {
+    expect state.ask("sun", line) == "ERR missing"
+  }
+}
+
+test "a GRANT or WITHDRAW leaves alone the hotels that a partner goes on selling" {
+  var state = two_hotels()
+  expect state.ask("sun", "FETCH 10").starts_with("OK 2\n")
+  expect state.ask("sun", "REJECT 2 bella/single") == "OK"
+  state.tell(["GRANT sun *", "GRANT sun alpina", "GRANT sun bella", "WITHDRAW sun *"])
+  state.tell(["GRANT sun alpina", "GRANT sun *", "WITHDRAW sun alp"])
+  expect state.ask("team", "STATUS") == "OK 2\nsea 3 0 0\nsun 1 1 1"
 }
 
 test "a withdrawal closes the nights that then have a value, and a second one closes no more" {
@@ -564,15 +556,6 @@ test "a closed night that's forgotten is as if it had never been closed" {
   state.deliver(["6 {old_january} minstay 4"])
 }
 
-test "a GRANT or WITHDRAW leaves alone the hotels that a partner goes on selling" {
-  var state = two_hotels()
-  expect state.ask("sun", "FETCH 10").starts_with("OK 2\n")
-  expect state.ask("sun", "REJECT 2 bella/single") == "OK"
-  state.tell(["GRANT sun *", "GRANT sun alpina", "GRANT sun bella", "WITHDRAW sun *"])
-  state.tell(["GRANT sun alpina", "GRANT sun *", "WITHDRAW sun alp"])
-  expect state.ask("team", "STATUS") == "OK 2\nsea 3 0 0\nsun 1 1 1"
-}
-
 // ## Looking up rates
 
 fn with_march_rates() -> State {
@@ -656,31 +639,7 @@ test "a partner sees a hotel's rates only while it sells it, and only what the t
   expect state.ask("sun", show_first_nights) == first_nights
 }
 
-// ## What a partner can learn of another
-
-test "each partner has its own numbers, and can't answer one that only another was sent" {
-  var state = state_after(["w 2027-03-01 2027-03-04 MTWTFSS closed"])
-  state.add_partner("sea")
-  expect state.ask("sun", "FETCH 4 1").starts_with("OK 4\n1 w ")
-  expect state.ask("sea", "FETCH 1") == "OK 1\n1 w 2027-03-01 2027-03-04 MTWT--- closed"
-  for line in ["CONFIRM 2 w", "REJECT 2 w", "CONFIRM 0 w"] {
-    expect state.ask("sea", line) == "ERR missing"
-  }
-
-  state.add_partner("sand")
-  expect state.ask("sand", "CONFIRM 2 w") == "ERR missing"
-}
-
-test "a partner who comes back goes on from its own last number" {
-  var state = state_after(["w 2027-03-01 2027-03-04 MTWTFSS closed"])
-  expect state.ask("sun", "FETCH 2 1").starts_with("OK 2\n1 w ")
-  expect state.ask("sky", "FETCH 4 1").starts_with("OK 4\n1 w ")
-  state.remove_partner("sun")
-  state.add_partner("sun")
-  expect state.ask("sun", "CONFIRM 2 w") == "OK late"
-  expect state.ask("sun", "CONFIRM 3 w") == "ERR missing"
-  expect state.ask("sun", "FETCH 1") == "OK 1\n3 w 2027-03-01 2027-03-04 MTWT--- closed"
-}
+// ## Random requests
 
 fn any_room() -> Text { sim.one_of<Text>(["a", "b", "c"]) }
 
@@ -714,6 +673,55 @@ fn any_request(highest: Int) -> Text {
 }
 
 fn last_number(reply: Str) -> Int? { reply.lines().last()?.cut(' ').0.to_int() }
+
+test "after a FORGET, partners get just what they would have got from its date on" {
+  simulate(() => {
+    var kept = state_after([]), highest = 0, now = start + 24h * 30
+    for _ in 0..60 {
+      line = if Sim.below(2) == 0 { any_update() } else { any_request(highest) }
+      reply = kept.ask(if line.starts_with("SET") { "team" } else { "sun" }, line, now)
+      if last_number(reply) is some(number) { highest = number }
+      if Sim.below(10) == 0 { kept.tell([any_contract("sun")]) }
+    }
+
+    date = "2027-01-{10 + Sim.below(21)}"
+    var trimmed = copy kept
+    expect trimmed.ask("team", "FORGET {date}", now) == "OK"
+    kept.add_partner("sea")
+    trimmed.add_partner("sea")
+
+    // An answer may be late, or for nights that have gone. Retries fall due over the next day.
+    answer =
+      "{sim.one_of<Text>(["CONFIRM", "REJECT"])} {max(highest - Sim.below(6), 0)} {any_room()}"
+    _ = kept.ask("sun", answer, now)
+    _ = trimmed.ask("sun", answer, now)
+    for _ in 0..4 {
+      for name in ["sea", "sky", "sun"] {
+        expect trimmed.collect(name, now)
+          == kept.collect(name, now).filter(line => line.words().list()[1] >= date)
+      }
+
+      now += 12h
+    }
+
+    expect trimmed.ask("team", "STATUS") == "OK 3\nsea 0 0 0\nsky 0 0 0\nsun 0 0 0"
+  })
+}
+
+// ## What a partner can learn
+
+test "each partner has its own numbers, and can't answer one that only another was sent" {
+  var state = state_after(["w 2027-03-01 2027-03-04 MTWTFSS closed"])
+  state.add_partner("sea")
+  expect state.ask("sun", "FETCH 4 1").starts_with("OK 4\n1 w ")
+  expect state.ask("sea", "FETCH 1") == "OK 1\n1 w 2027-03-01 2027-03-04 MTWT--- closed"
+  for line in ["CONFIRM 2 w", "REJECT 2 w", "CONFIRM 0 w"] {
+    expect state.ask("sea", line) == "ERR missing"
+  }
+
+  state.add_partner("sand")
+  expect state.ask("sand", "CONFIRM 2 w") == "ERR missing"
+}
 
 // The rivals' names sort on both sides of sea's, and one begins with it.
 test "a partner gets the same replies with rivals as it would alone" {
