@@ -174,6 +174,31 @@ test "a batch has 1,000 ranges at most" {
   expect state.ask("sun", "FETCH 5000 1").starts_with("OK 1000\n")
 }
 
+test "ranges that tie go by their rooms, and then by availability, price and minimum stay" {
+  var state = state_after([
+    "b/d {march} open",
+    "b/d {march} minstay 2",
+    "a/d {march} minstay 2",
+    "a/d {march} price 100",
+  ])
+  state.deliver([
+    "1 a/d {march} price 100",
+    "2 a/d {march} minstay 2",
+    "3 b/d {march} open",
+    "4 b/d {march} minstay 2",
+  ])
+}
+
+test "a range that's rejected with no delay fills the next batch, and a long delay lets others by" {
+  var state = state_after(["a/d {march} closed", "b/d {march} closed"])
+  expect state.ask("sun", "FETCH 1") == "OK 1\n1 a/d {march} closed"
+  expect state.ask("sun", "REJECT 1 a/d 0") == "OK"
+  expect state.ask("sun", "FETCH 1") == "OK 1\n2 a/d {march} closed"
+  expect state.ask("sun", "REJECT 2 a/d 86400") == "OK"
+  expect state.ask("sun", "FETCH 1") == "OK 1\n3 b/d {march} closed"
+  expect state.ask("sun", "STATUS") == "OK 1\nsun 0 1 1"
+}
+
 test "a rejected range waits without holding up others, and returns with the latest values" {
   var state = state_after([
     "a 2027-03-01 2027-03-31 MTWTFSS price 100",
@@ -205,6 +230,15 @@ test "a reopening that wasn't answered is held if the price has changed since" {
   expect state.ask("sun", "FETCH 9") == "OK 1\n4 a 2027-03-01 2027-03-31 MTWTFSS open"
 }
 
+test "a closure that's lifted before it's fetched isn't sent, and SHOW is ahead of the reopening" {
+  var state = state_after(["a/d {march} price 100"])
+  state.deliver(["1 a/d {march} price 100"])
+  state.tell(["SET a/d {march} closed", "SET a/d {march} price 120", "SET a/d {march} open"])
+  expect state.ask("sun", "SHOW a/d 2030-03-01 2030-03-01") == "OK 1\n2030-03-01 price 120 open"
+  state.deliver(["2 a/d {march} price 120"])
+  state.deliver(["3 a/d {march} open"])
+}
+
 test "a room loses its place when its night passes" {
   var state = state_after([
     "a 2027-01-07 2027-01-07 MTWTFSS price 1",
@@ -230,6 +264,18 @@ test "a range that's confirmed after a newer batch may have overwritten it, so i
   expect state.ask("sun", "CONFIRM 1 a") == "OK late"
   expect state.ask("sun", "CONFIRM 2 a") == "OK"
   expect state.ask("sun", "FETCH 9") == "OK 1\n3 a 2027-03-01 2027-03-31 MTWTFSS price 120"
+}
+
+test "a repeated CONFIRM is late once there's a newer batch, and an empty one doesn't count" {
+  var state = state_after(["a/d {march} price 100"])
+  state.deliver(["1 a/d {march} price 100"])
+  expect state.ask("sun", "FETCH 10") == "OK 0"
+  expect state.ask("sun", "CONFIRM 1 a/d") == "OK"
+
+  state.tell(["SET a/d {march} price 100"])
+  state.deliver(["2 a/d {march} price 100"])
+  expect state.ask("sun", "CONFIRM 1 a/d") == "OK late"
+  expect state.ask("sun", "STATUS") == "OK 1\nsun 1 0 0"
 }
 
 // ## Partners who come and go

@@ -151,6 +151,17 @@ test "a refused update holds a GRANT but no WITHDRAW, and neither holds anything
   })
 }
 
+test "a WITHDRAW runs behind a refused GRANT, and closes a room that the partner was never sent" {
+  with_server(() => {
+    for name in ["ann", "sun"] { connect(name, name) }
+    expect send("ann", "SET a/d {march} price 100") == "OK"
+    expect send("sun", "FETCH 10\nCONFIRM 1 a/d") == "OK 1\n1 a/d {march} price 100\nOK"
+    expect send_all("ann", ["SET b/d {march} price 200", "GRANT sun a/d", "WITHDRAW sun *"])
+      == ["OK", "ERR bad", "OK"]
+    expect send("sun", "FETCH 10") == "OK 2\n2 a/d {march} closed\n3 b/d {march} closed"
+  })
+}
+
 test "a refused FORGET holds nothing, and a FORGET doesn't lift a hold" {
   with_server(() => {
     connect("ann", "ann")
@@ -312,6 +323,17 @@ test "an update that's over a quota is refused by itself, and holds the reopenin
     expect send_all("ann", lines)
       == List<Text>.filled(5_000, "OK") + ["ERR full", "OK", "ERR held", "OK", "OK"]
     expect send("ann", "STATUS") == "OK 2\nsky 5002 0 0\nsun 5002 0 0"
+  })
+}
+
+test "a line that isn't UTF-8 closes the connection, once the updates before it are saved" {
+  with_server(() => {
+    for name in ["ann", "sun"] { connect(name, name) }
+    rest = "/d {march} price 100\n"
+    bytes = concat(["SET a{rest}SET b{rest}SET caf", [0xE9], "{rest}SET c{rest}"])
+    reply = write_bytes("ann", bytes, 10s)
+    expect reply.bytes() == "OK\nOK\nERR unknown\n" and reply.is_closed()
+    expect send("sun", "STATUS") == "OK 1\nsun 2 0 0"
   })
 }
 
