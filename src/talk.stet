@@ -1,4 +1,9 @@
 // Handles one connection. A command gets its reply only once its edits are on disk.
+//
+// `serve` takes one line at a time. `admit` parses it and decides whether it's held, `carry_out`
+// saves it, and `serve` sends the reply. If more of the team's SETs have arrived by then,
+// `answer_updates` saves them as a group. They go through `admit` too, and the group stops short of
+// any line that would be refused, so `serve` is the only place that refuses or starts a hold.
 import error
 import net
 import tasks
@@ -8,17 +13,11 @@ import server/saved_state
 import server/slots
 import ./access { Accounts, Caller }
 import ./commands
-import ./protocol { Command }
+import ./protocol { Command, Request }
 import ./refusal { Refusal }
 import ./state { database }
 
 const max_line_size = 1_024
-
-// Updates that have already arrived are saved in one change, within these limits.
-const max_read_ahead = 1 << 20
-const max_group_time = 500ms  // Other requests wait meanwhile.
-
-const no_wake = tasks.Notify.new()
 
 // So that one partner can't take all of the listener's connections.
 const partner_connections = slots.Limit { name: "partner connections", max_per_key: 64 }
@@ -41,6 +40,19 @@ pub fn handle_connection(edit connection: listener.Connection, accounts: Account
     return connection.send("ERR {refusal.name}\n")
   }
 
+  serve_within_limit(edit connection, caller) catch error.Error(failure) {
+    // The connection has to close, or a later reopening could get ahead of its price.
+    Log.line("can't save a change: {failure}")
+    connection.send("ERR down\n")
+  }
+}
+
+fn sign_in(line: [u8], accounts: Accounts, socket: net.Conn) -> Caller {
+  (role, token) = protocol.parse_sign_in(line)
+  accounts.sign_in(socket, role, token)
+}
+
+fn serve_within_limit(edit connection: listener.Connection, caller: Caller) {
   match caller {
     :team => serve(edit connection, caller)
     :partner(name) => {
@@ -49,6 +61,17 @@ pub fn handle_connection(edit connection: listener.Connection, accounts: Account
     }
   }
 }
+
+// The listener calls this whenever a connection ends, unless handle_connection returned normally.
+pub fn send_goodbye(socket: net.Conn, reason: listener.EndReason) {
+  match reason {
+    :full => _ = Net.write(socket, "ERR busy\n")
+    :too_long => _ = Net.write(socket, "ERR long\n")
+    :draining | :idle | :stopped(_) | :closed | :aborted => {}
+  }
+}
+
+// ## One line at a time
 
 spec fn is_reopening(command: Command) -> Bool {
   command is :contract(_, _, :granted) or (command is :set(_, change) and change.value is :open)
@@ -79,42 +102,24 @@ fn serve(edit connection: listener.Connection, caller: Caller) {
     invariant holds_reopenings
       or every respond(earlier) failed _ { not protocol.is_update(earlier) }
 
-    request = next_line(edit connection)
-    reply = respond(request, caller, holds_reopenings) catch e {
-      // The update may have been the price that a later reopening was meant to have.
-      if protocol.is_update(request) { holds_reopenings = true }
+    line = next_line(edit connection)
+    reply = respond(line, caller, holds_reopenings) catch Refusal(refusal) {
+      // The client may be out of step, so its later lines mustn't run as commands.
+      if refusal is :unknown { return connection.send("ERR unknown\n") }
 
-      match e {
-        // The client may be out of step, so its later lines mustn't run as commands.
-        Refusal(:unknown) => return connection.send("ERR unknown\n")
-        Refusal(refusal) => "ERR {refusal.name}"
-        error.Error(failure) => return report_unsaved(edit connection, failure)
-      }
+      // The update may have been the price that a later reopening was meant to have.
+      if protocol.is_update(line) { holds_reopenings = true }
+      "ERR {refusal.name}"
     }
 
     connection.send("{reply}\n")
-    if caller is :team {
-      answer_updates(edit connection, caller, holds_reopenings) catch error.Error(failure) {
-        return report_unsaved(edit connection, failure)
-      }
-    }
+    if caller is :team { answer_updates(edit connection, caller, holds_reopenings) }
   }
-}
-
-// The connection then has to close, or a later reopening could get ahead of its price.
-fn report_unsaved(edit connection: listener.Connection, failure: error.Error) {
-  Log.line("can't save a change: {failure}")
-  connection.send("ERR down\n")
 }
 
 fn next_line(edit connection: listener.Connection) -> List<u8> {
   connection.mark_idle()  // A shutdown doesn't wait for a connection that is between requests.
   connection.read_line(max_line_size)
-}
-
-fn sign_in(line: [u8], accounts: Accounts, socket: net.Conn) -> Caller {
-  (role, token) = protocol.parse_sign_in(line)
-  accounts.sign_in(socket, role, token)
 }
 
 fn respond(line: [u8], caller: Caller, holds_reopenings: Bool) -> Text {
@@ -136,13 +141,20 @@ fn respond(line: [u8], caller: Caller, holds_reopenings: Bool) -> Text {
   // No lookup skips the check on who may see a room.
   claim never uses state.State.latest_rates except [commands.visible_rates]
 
-  match protocol.parse(line) {
+  match admit(line, holds_reopenings) {
     :status => commands.status(database.state(), caller)
     :hotels(partner) => commands.hotel_list(database.state(), caller, partner)
     :show(room, span) => commands.show(database.state(), caller, room, span)
+    :command(command) => carry_out(command, caller)
+  }
+}
+
+// Parses a line, and refuses it if it's held. No request is run without coming through here.
+fn admit(line: [u8], holds_reopenings: Bool) -> Request {
+  match protocol.parse(line) {
     :command(:set(_, change)) if holds_reopenings and change.value is :open => fail Refusal.held
     :command(:contract(_, _, :granted)) if holds_reopenings => fail Refusal.held
-    :command(command) => carry_out(command, caller)
+    request => request
   }
 }
 
@@ -154,30 +166,34 @@ fn carry_out(command: Command, caller: Caller) -> Text {
   })
 }
 
-// The listener calls this whenever a connection ends, unless handle_connection returned normally.
-pub fn send_goodbye(socket: net.Conn, reason: listener.EndReason) {
-  match reason {
-    :full => _ = Net.write(socket, "ERR busy\n")
-    :too_long => _ = Net.write(socket, "ERR long\n")
-    :draining | :idle | :stopped(_) | :closed | :aborted => {}
-  }
-}
-
 // ## Updates that are sent without waiting
 
+// The limits on one group.
+const max_read_ahead = 1 << 20
+const max_group_time = 500ms  // Other requests wait meanwhile.
+
 // Answers as many of the next lines as can be saved together. The line that stops it, such as one
-// that's refused, is left for `respond`.
+// that's refused, is left for `serve`.
 fn answer_updates(edit connection: listener.Connection, caller: Caller, holds_reopenings: Bool) {
   // No OK is sent before the store has saved its update.
   claim before listener.Connection.send(_, _) { save_updates returned _ }
 
   if first_update(connection.buffered(), holds_reopenings) is none { return }
   read_ahead(edit connection)
+
+  // The lines stay in the buffer for now, since only saving them tells how many are in the group.
   count = save_updates(connection.buffered(), caller, holds_reopenings)
   connection.send("OK\n".repeat(count))
   connection.flush()
+
+  // Reading comes last because a shutdown may end the connection at any read, and the updates that
+  // have been saved must have had their replies by then.
   for _ in 0..count { _ = next_line(edit connection) }
 }
+
+// `read_ahead` polls with a wait of no time, which asks for a Notify that could end it early.
+// Nothing ever signals this one.
+const no_wake = tasks.Notify.new()
 
 // Adds whatever has arrived to the connection's buffer, without waiting for more.
 fn read_ahead(edit connection: listener.Connection) {
@@ -215,9 +231,7 @@ fn save_updates(input: [u8], caller: Caller, holds_reopenings: Bool) -> Int {
 fn first_update(input: [u8], holds_reopenings: Bool) -> (Command, [u8])? {
   (line, after) = input.cut('\n')
   if line.size > max_line_size { return none }
-  request = protocol.parse(line) catch _ { return none }
+  request = admit(line, holds_reopenings) catch _ { return none }
   :command(command) = request else return none
-  :set(_, change) = command else return none
-  if holds_reopenings and change.value is :open { return none }
-  (command, try after)
+  if command is :set(_, _) { (command, try after) } else { none }
 }

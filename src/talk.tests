@@ -43,6 +43,16 @@ test "a line that isn't a command closes the connection, and the lines after it 
   })
 }
 
+test "a partner's request that can't be saved gets ERR down, and closes the connection too" {
+  with_server(() => {
+    for name in ["ann", "sun"] { connect(name, name) }
+    expect send("ann", "SET a {march} closed") == "OK"
+    set_disk_fault(:full)
+    reply = write_bytes("sun", "FETCH 1\nSTATUS\n", 10s)
+    expect reply.bytes() == "ERR down\n" and reply.is_closed()
+  })
+}
+
 test "a partner who opens all the connections that it can doesn't shut out anyone else" {
   with_server(() => {
     var count = 0
