@@ -31,16 +31,12 @@ pub spec fn Entry.is_for(self, night: Int, value: Value, status: Status) -> Bool
   @nights.has(night) and @value == value and @status == status
 }
 
-pub spec fn Entry.overwrites(self, night: Int, value: Value) -> Bool {
-  @nights.has(night) and @value.field() == value.field()
-}
-
-// Whether `after` is `before` with `entry` written over it.
-pub spec fn is_written(after: [Entry], before: [Entry], entry: Entry) -> Bool {
+// Whether `after` is `before` with the change written over it, under this status.
+pub spec fn is_written(after: [Entry], before: [Entry], change: Change, marked: Status) -> Bool {
   every night: Int, value: Value, status: Status {
     holds(after, night, value, status)
-      == if entry.overwrites(night, value) {
-        value == entry.value and status == entry.status
+      == if change.overwrites(night, value) {
+        value == change.value and status == marked
       } else {
         holds(before, night, value, status)
       }
@@ -52,9 +48,9 @@ pub spec fn is_written(after: [Entry], before: [Entry], entry: Entry) -> Bool {
 // Queues a change from the team.
 pub fn Backlog.set(edit self, change: Change) {
   // The change replaces whatever its nights had in that field, and nothing else is touched.
-  claim is_written(@entries, old @entries, Entry { nights: change.nights, value: change.value })
+  claim is_written(@entries, old @entries, change, :waiting)
 
-  @entries = written_over(@entries, Entry { nights: change.nights, value: change.value })
+  @entries = written_over(@entries, change, :waiting)
 }
 
 pub spec fn has_night(entries: [Entry], night: Int) -> Bool {
@@ -236,14 +232,9 @@ pub fn Backlog.can_send(self, change: Change) -> Bool {
 pub fn Backlog.send(edit self, change: Change, number: Int) {
   require @can_send(change)
 
-  spec sent = Entry { nights: change.nights, value: change.value, status: :sent(number) }
-  claim is_written(@entries, old @entries, sent)
+  claim is_written(@entries, old @entries, change, :sent(number))
 
-  @entries = written_over(@entries, Entry {
-    nights: change.nights,
-    value: change.value,
-    status: :sent(number),
-  })
+  @entries = written_over(@entries, change, :sent(number))
 }
 
 // ## Answers
@@ -376,15 +367,16 @@ fn with_status(entries: [Entry], status: Status) -> List<Entry> {
 
 // ## Cutting
 
-pub fn written_over(entries: [Entry], newer: Entry) -> List<Entry> {
-  claim is_written(result, entries, newer)
+pub fn written_over(entries: [Entry], change: Change, marked: Status) -> List<Entry> {
+  claim is_written(result, entries, change, marked)
 
+  newer = Entry { nights: change.nights, value: change.value, status: marked }
   var kept = List<Entry>(), trimmed = List<Entry>(), changed: List<Entry> = [newer]
   kept.reserve(entries.size + 1)
   for done, older in entries {
     invariant every night: Int, value: Value, status: Status {
       (holds(kept, night, value, status) or holds(trimmed, night, value, status))
-        == (holds(entries[..done], night, value, status) and not newer.overwrites(night, value))
+        == (holds(entries[..done], night, value, status) and not change.overwrites(night, value))
     }
 
     if older.value.field() == newer.value.field() and older.nights.overlaps(newer.nights) {

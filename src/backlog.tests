@@ -261,7 +261,7 @@ fn any_backlog(size: Size) -> Backlog {
     first = 4 + Sim.below(14)
     next = any_change(first, first + Sim.below(18 - first)) else continue
     status = sim.one_of<Status>([:waiting, :sent(1), :rejected(now), :rejected(now + 1h)])
-    pattern = written_over(pattern, Entry { nights: next.nights, value: next.value, status })
+    pattern = written_over(pattern, next, status)
   }
 
   var backlog = Backlog()

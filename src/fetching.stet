@@ -7,9 +7,7 @@ pub data Numbered { number: Int, offer: Offer }
 
 // Whether this range sets the night's value for the same field as `value`.
 pub spec fn Numbered.overwrites(self, room: Room, night: Int, value: Value) -> Bool {
-  @offer.room == room
-    and @offer.change.nights.has(night)
-    and @offer.change.value.field() == value.field()
+  @offer.room == room and @offer.change.overwrites(night, value)
 }
 
 pub spec fn is_listed(sent: [Numbered], room: Room, night: Int, value: Value) -> Bool {
@@ -357,11 +355,12 @@ fn State.mark(edit self, partner: Text, range: Numbered) {
   spec change = range.offer.change
   claim @keeps_schedule(old self)
   claim @is_same_elsewhere(old self, partner, room)
-  claim backlog.is_written(@pending(partner, room), (old self).pending(partner, room), Entry {
-    nights: change.nights,
-    value: change.value,
-    status: :sent(range.number),
-  })
+  claim backlog.is_written(
+    @pending(partner, room),
+    (old self).pending(partner, room),
+    change,
+    :sent(range.number),
+  )
 
   claim every night: Int {
     if change.nights.has(night) {

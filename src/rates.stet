@@ -62,6 +62,11 @@ pub spec fn Change.sets(self, night: Int, value: Value) -> Bool {
   @nights.has(night) and @value == value
 }
 
+// Whether the change replaces this value, if the night has it.
+pub spec fn Change.overwrites(self, night: Int, value: Value) -> Bool {
+  @nights.has(night) and @value.field() == value.field()
+}
+
 pub spec fn is_set(change: Change?, night: Int, value: Value) -> Bool {
   change is some(it) and it.sets(night, value)
 }

@@ -296,8 +296,7 @@ fn State.put_backlog(edit self, partner: Str, room: Room, take pending: Backlog)
 // Whether a change has been written into its room's calendar and that room's backlog for every
 // partner that sells it, and nowhere else.
 pub spec fn State.is_updated(self, before: State, room: Room, change: Change) -> Bool {
-  entry = Entry { nights: change.nights, value: change.value }
-  backlog.is_written(@calendar(room), before.calendar(room), entry)
+  backlog.is_written(@calendar(room), before.calendar(room), change, :waiting)
     and (every other: Room {
       other == room or identical(@calendars.row(other), before.calendars.row(other))
     })
@@ -309,7 +308,7 @@ pub spec fn State.is_updated(self, before: State, room: Room, change: Change) ->
     })
     and every partner: Text, other: Room {
       if other == room and @has_partner(partner) and @sells(partner, room) {
-        backlog.is_written(@pending(partner, room), before.pending(partner, room), entry)
+        backlog.is_written(@pending(partner, room), before.pending(partner, room), change, :waiting)
       } else {
         identical(@backlogs.row((partner, other)), before.backlogs.row((partner, other)))
       }
@@ -318,8 +317,7 @@ pub spec fn State.is_updated(self, before: State, room: Room, change: Change) ->
 
 // Whether writing a change into its room's calendar would take the calendars over a quota.
 pub spec fn State.would_overflow(self, room: Room, change: Change) -> Bool {
-  entry = Entry { nights: change.nights, value: change.value }
-  size = backlog.written_over(@calendar(room), entry).size
+  size = backlog.written_over(@calendar(room), change, :waiting).size
   @calendars.size() + (if @has_room(room) { 0 } else { 1 }) > max_rooms
     or @range_count + size - @calendar(room).size > max_ranges
     or size > max_ranges_per_room
@@ -357,10 +355,7 @@ pub fn State.set(edit self, room: Room, change: Change) {
     invariant identical(self, State { ..before, backlogs: @backlogs }) and @keeps_schedule(before)
     invariant every name: Text, other: Room {
       if other == room and partners[..done].has(name) {
-        backlog.is_written(@pending(name, room), before.pending(name, room), Entry {
-          nights: change.nights,
-          value: change.value,
-        })
+        backlog.is_written(@pending(name, room), before.pending(name, room), change, :waiting)
       } else {
         identical(@backlogs.row((name, other)), before.backlogs.row((name, other)))
       }
@@ -371,8 +366,12 @@ pub fn State.set(edit self, room: Room, change: Change) {
 }
 
 fn State.queue(edit self, partner: Text, room: Room, change: Change) {
-  spec entry = Entry { nights: change.nights, value: change.value }
-  claim backlog.is_written(@pending(partner, room), (old self).pending(partner, room), entry)
+  claim backlog.is_written(
+    @pending(partner, room),
+    (old self).pending(partner, room),
+    change,
+    :waiting,
+  )
   claim @is_same_elsewhere(old self, partner, room) and @keeps_schedule(old self)
 
   @edit_backlog(partner, room, pending => pending.set(change))
