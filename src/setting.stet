@@ -1,0 +1,86 @@
+// Takes the team's SET.
+part of state
+
+// Whether a change has been written into its room's calendar and that room's backlog for every
+// partner that sells it, and nowhere else.
+pub spec fn State.is_updated(self, before: State, room: Room, change: Change) -> Bool {
+  backlog.is_written(@calendar(room), before.calendar(room), change, :waiting)
+    and (every other: Room {
+      other == room or identical(@calendars.row(other), before.calendars.row(other))
+    })
+    and identical(self, State {
+      ..before,
+      calendars: @calendars,
+      range_count: @range_count,
+      backlogs: @backlogs,
+    })
+    and every partner: Text, other: Room {
+      if other == room and @has_partner(partner) and @sells(partner, room) {
+        backlog.is_written(@pending(partner, room), before.pending(partner, room), change, :waiting)
+      } else {
+        identical(@backlogs.row((partner, other)), before.backlogs.row((partner, other)))
+      }
+    }
+}
+
+// Whether writing a change into its room's calendar would take the calendars over a quota.
+pub spec fn State.would_overflow(self, room: Room, change: Change) -> Bool {
+  size = backlog.written_over(@calendar(room), change, :waiting).size
+  @calendars.size() + (if @has_room(room) { 0 } else { 1 }) > max_rooms
+    or @range_count + size - @calendar(room).size > max_ranges
+    or size > max_ranges_per_room
+}
+
+// Records a change from the team, and queues it for every partner that sells its hotel.
+pub fn State.set(edit self, room: Room, change: Change) {
+  claim if succeeds {
+    @is_updated(old self, room, change)
+      and @keeps_schedule(old self)
+      and @range_count - old @range_count == @calendar(room).size - (old self).calendar(room).size
+  } else {
+    identical(self, old self)
+  }
+
+  // It's refused only if it would go over a quota.
+  claim fails == (old self).would_overflow(room, change)
+
+  var calendar = @calendars.get(room) else Backlog()
+  size_before = calendar.entries.size
+  calendar.set(change)
+  room_count = @calendars.size() + if @calendars.has(room) { 0 } else { 1 }
+  range_count = @range_count + calendar.entries.size - size_before
+  if room_count > max_rooms
+      or range_count > max_ranges
+      or calendar.entries.size > max_ranges_per_room {
+    fail Refusal.full
+  }
+
+  @calendars.put(room, calendar)
+  @range_count = range_count
+  spec before = self
+  partners = @partner_names().filter(partner => @is_seller(partner, room))
+  for done, partner in partners {
+    invariant identical(self, State { ..before, backlogs: @backlogs }) and @keeps_schedule(before)
+    invariant every name: Text, other: Room {
+      if other == room and partners[..done].has(name) {
+        backlog.is_written(@pending(name, room), before.pending(name, room), change, :waiting)
+      } else {
+        identical(@backlogs.row((name, other)), before.backlogs.row((name, other)))
+      }
+    }
+
+    @queue(partner, room, change)
+  }
+}
+
+fn State.queue(edit self, partner: Text, room: Room, change: Change) {
+  claim backlog.is_written(
+    @pending(partner, room),
+    (old self).pending(partner, room),
+    change,
+    :waiting,
+  )
+  claim @is_same_elsewhere(old self, partner, room) and @keeps_schedule(old self)
+
+  @edit_backlog(partner, room, pending => pending.set(change))
+}
