@@ -62,7 +62,7 @@ pub fn run(edit state: State, caller: Caller, command: Command, now: Moment) -> 
   // A request is refused only for a quota, for a night that isn't past, for a range that wasn't
   // sent, for a partner who has no token, or for its caller's role.
   claim match (caller, command) {
-    (:team, :set(room, change)) => fails == (old state).would_overflow(room, change)
+    (:team, :set(room, change)) => fails == (old state).would_overflow_spec(room, change)
     (:team, :forget(date)) => succeeds == batch.is_past(date - 1, now)
     (:team, :contract(name, hotel, _)) =>
       succeeds == ((old state).has_partner(name) and not (old state).is_list_full(name, hotel))
