@@ -25,7 +25,8 @@ fn Partner.timing(self, number: Int, room: Room) -> Timing? {
 
 // A range of the latest batch can be answered even if its room has been forgotten or withdrawn.
 pub spec fn State.expects_answer(self, partner: Text, number: Int, room: Room) -> Bool {
-  @is_current(partner, number, room) or (@is_old(partner, number) and @shows_room(partner, room))
+  @is_current(partner, number, room)
+    or (@is_old(partner, number) and @has_anything_for_spec(partner, room))
 }
 
 fn State.timing(self, partner: Str, number: Int, room: Room) -> Timing {
@@ -36,7 +37,7 @@ fn State.timing(self, partner: Str, number: Int, room: Room) -> Timing {
   }
 
   timing = @partners.read(partner, latest => latest.timing(number, room)) else not_enrolled()
-  if timing == :late and not @is_shown(partner, room) { fail Refusal.missing }
+  if timing == :late and not @has_anything_for(partner, room) { fail Refusal.missing }
   timing else fail Refusal.missing
 }
 
@@ -101,7 +102,8 @@ pub spec fn State.is_rejected(
 
 pub spec fn State.may_reject(self, partner: Text, number: Int, room: Room) -> Bool {
   @is_old(partner, number)
-    or (@own_total(partner) <= max_backlog and @pending(partner, room).size <= max_backlog_per_room)
+    or (@backlog_size_spec(partner) <= max_backlog
+      and @pending(partner, room).size <= max_backlog_per_room)
 }
 
 pub fn State.reject(edit self, partner: Str, number: Int, room: Room, until: Moment) -> Timing {

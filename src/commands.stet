@@ -145,13 +145,13 @@ pub fn show(state: State, caller: Caller, room: Room, span: Span) -> Text {
 
 // To a partner, a room of a hotel that it doesn't sell is like one that doesn't exist.
 pub fn visible_rates(state: State, caller: Caller, room: Room, span: Span) -> List<NightRates> {
-  claim if caller is :partner(name) and not state.sells(name, room) {
+  claim if caller is :partner(name) and not state.sells_spec(name, room) {
     result.is_empty()
   } else {
     lookup.is_listing(result, state.calendar(room), span)
   }
 
-  if caller is :partner(name) and not state.is_seller(name, room) { return [] }
+  if caller is :partner(name) and not state.sells(name, room) { return [] }
   state.latest_rates(room, span)
 }
 

@@ -142,7 +142,7 @@ proof fn queuing_keeps_values(
   require cell.has_values(before, earlier) and outside.latest == earlier.latest
   require after.calendar(cell.room) == before.calendar(cell.room)
   require after.has_partner(cell.partner) and after.is_queued(cell.partner, cell.room)
-  require after.sells(cell.partner, cell.room) == outside.terms.sells()
+  require after.sells_spec(cell.partner, cell.room) == outside.terms.sells()
   require after.was_closed(cell.partner, cell.room, cell.night) == outside.terms.was_closed
   claim cell.has_values(after, outside)
 
@@ -309,8 +309,8 @@ fn Delivery.set_contract(
   if partner != @cell.partner { return }
   @outside.terms = @cell.agreed(@outside.terms, hotel, contract)
 
-  prove @state.sells(partner, @cell.room) == @outside.terms.sells()
-  prove before.sells(partner, @cell.room) == outside.terms.sells()
+  prove @state.sells_spec(partner, @cell.room) == @outside.terms.sells()
+  prove before.sells_spec(partner, @cell.room) == outside.terms.sells()
   prove if @state.has_room(@cell.room) and @outside.terms.sells() != outside.terms.sells() {
     @cell.has_values(@state, @outside)
   } by {
@@ -495,11 +495,13 @@ fn Delivery.confirm(edit self, caller: Caller, number: Int, room: Room, now: Mom
       and before.is_old(@cell.partner, number) {
     @cell.has_values(@state, @outside)
   } by {
-    prove if before.shows_room(@cell.partner, room) { @cell.has_values(@state, @outside) } by {
+    prove if before.has_anything_for_spec(@cell.partner, room) {
+      @cell.has_values(@state, @outside)
+    } by {
       queuing_keeps_values(@cell, @state, before, @outside, outside)
     }
 
-    prove before.shows_room(@cell.partner, room) or @cell.due(@outside) is none
+    prove before.has_anything_for_spec(@cell.partner, room) or @cell.due(@outside) is none
   }
 }
 

@@ -21,12 +21,12 @@ fn outcome(edit state: State, partner: Text, command: Command, now: Moment) -> O
 // total follows from the rows, but the store doesn't promise that in terms that a proof can use.
 spec fn look_alike(one: State, other: State, partner: Text) -> Bool {
   (every room: Room {
-    one.sells(partner, room) == other.sells(partner, room)
-      and (if one.sells(partner, room) { one.has_room(room) == other.has_room(room) })
+    one.sells_spec(partner, room) == other.sells_spec(partner, room)
+      and (if one.sells_spec(partner, room) { one.has_room(room) == other.has_room(room) })
       and one.has_closed_room(partner, room) == other.has_closed_room(partner, room)
       and one.pending(partner, room) == other.pending(partner, room)
   })
-    and one.own_total(partner) == other.own_total(partner)
+    and one.backlog_size_spec(partner) == other.backlog_size_spec(partner)
     and every number: Int, room: Room {
       one.is_old(partner, number) == other.is_old(partner, number)
         and one.is_current(partner, number, room) == other.is_current(partner, number, room)

@@ -8,7 +8,7 @@ pub spec fn State.contract_of(self, partner: Text, hotel: Text) -> Contract? {
   @contracts.row((partner, hotel))
 }
 
-pub spec fn State.sells(self, partner: Text, room: Room) -> Bool {
+pub spec fn State.sells_spec(self, partner: Text, room: Room) -> Bool {
   match (@contract_of(partner, hotels.of(room)), @contract_of(partner, hotels.others)) {
     (some(named), _) => named is :granted
     (none, some(others)) => others is :granted
@@ -20,8 +20,8 @@ fn State.contract(self, partner: Text, hotel: Text) -> Contract {
   @contracts.get((partner, hotel)) else @contracts.get((partner, hotels.others)) else :granted
 }
 
-pub fn State.is_seller(self, partner: Text, room: Room) -> Bool {
-  claim result == @sells(partner, room)
+pub fn State.sells(self, partner: Text, room: Room) -> Bool {
+  claim result == @sells_spec(partner, room)
 
   @contract(partner, hotels.of(room)) is :granted
 }
@@ -69,7 +69,7 @@ pub spec fn State.may_reopen(self, partner: Text, room: Room, night: Int) -> Boo
 // Whether the partner's backlog for this room is all that it should have of it, and nothing else.
 pub spec fn State.is_queued(self, partner: Text, room: Room) -> Bool {
   pending = @pending(partner, room)
-  if not @sells(partner, room) {
+  if not @sells_spec(partner, room) {
     every night: Int, value: Value, status: Status {
       holds(pending, night, value, status)
         == (value is :closed and status is :waiting and @was_closed(partner, room, night))
@@ -92,7 +92,7 @@ fn State.queue_room(edit self, partner: Text, room: Room) {
 
   closed = @closed_nights.get((partner, room)) else []
   var whole = Backlog()
-  if @is_seller(partner, room) {
+  if @sells(partner, room) {
     whole = @calendars.get(room) else panic("the caller found the room")
     whole.fill(closed, :open)
   } else {
@@ -102,15 +102,15 @@ fn State.queue_room(edit self, partner: Text, room: Room) {
   @put_backlog(partner, room, whole)
 }
 
-// Whether there's anything of this room for the partner to have.
-pub spec fn State.shows_room(self, partner: Text, room: Room) -> Bool {
-  if @sells(partner, room) { @has_room(room) } else { @has_closed_room(partner, room) }
+// Whether this room has anything for the partner: rates if it sells the hotel, or else closures.
+pub spec fn State.has_anything_for_spec(self, partner: Text, room: Room) -> Bool {
+  if @sells_spec(partner, room) { @has_room(room) } else { @has_closed_room(partner, room) }
 }
 
-fn State.is_shown(self, partner: Text, room: Room) -> Bool {
-  claim result == @shows_room(partner, room)
+fn State.has_anything_for(self, partner: Text, room: Room) -> Bool {
+  claim result == @has_anything_for_spec(partner, room)
 
-  if @is_seller(partner, room) { @calendars.has(room) } else { @closed_nights.has((partner, room)) }
+  if @sells(partner, room) { @calendars.has(room) } else { @closed_nights.has((partner, room)) }
 }
 
 // ## GRANT and WITHDRAW
@@ -133,7 +133,7 @@ pub spec fn State.has_listed(
 // been sent a range, that's by closures for just the nights that have a value.
 pub spec fn State.has_switched_room(self, before: State, partner: Text, room: Room) -> Bool {
   @is_queued(partner, room)
-    and if not @sells(partner, room) and @was_sent_any(partner) {
+    and if not @sells_spec(partner, room) and @was_sent_any(partner) {
       every night: Int {
         @was_closed(partner, room, night) == backlog.has_night(@calendar(room), night)
       }
@@ -156,7 +156,9 @@ pub spec fn State.has_switched(self, before: State, partner: Text) -> Bool {
     backlogs: @backlogs,
   })
     and every name: Text, room: Room {
-      if name == partner and @has_room(room) and @sells(name, room) != before.sells(name, room) {
+      if name == partner
+          and @has_room(room)
+          and @sells_spec(name, room) != before.sells_spec(name, room) {
         @has_switched_room(before, name, room)
       } else {
         @has_same_rows(before, name, room)
@@ -208,7 +210,7 @@ fn State.switch_room(edit self, partner: Text, room: Room) {
   }
 
   // Nights that an earlier withdrawal closed still have their values, so they're among these.
-  if not @is_seller(partner, room) and @has_collected(partner) {
+  if not @sells(partner, room) and @has_collected(partner) {
     closed =
       @calendars.read(room, calendar => calendar.nights()) else panic("the caller found the room")
     @closed_nights.put((partner, room), closed)

@@ -15,7 +15,7 @@ pub spec fn State.is_updated(self, before: State, room: Room, change: Change) ->
       backlogs: @backlogs,
     })
     and every partner: Text, other: Room {
-      if other == room and @has_partner(partner) and @sells(partner, room) {
+      if other == room and @has_partner(partner) and @sells_spec(partner, room) {
         backlog.is_written(@pending(partner, room), before.pending(partner, room), change, :waiting)
       } else {
         identical(@backlogs.row((partner, other)), before.backlogs.row((partner, other)))
@@ -82,14 +82,14 @@ fn State.write_calendar(edit self, room: Room, change: Change) {
 fn State.queue_for_sellers(edit self, room: Room, change: Change) {
   claim identical(self, State { ..old self, backlogs: @backlogs }) and @keeps_schedule(old self)
   claim every name: Text, other: Room {
-    if other == room and @has_partner(name) and @sells(name, room) {
+    if other == room and @has_partner(name) and @sells_spec(name, room) {
       backlog.is_written(@pending(name, room), (old self).pending(name, room), change, :waiting)
     } else {
       identical(@backlogs.row((name, other)), (old self).backlogs.row((name, other)))
     }
   }
 
-  partners = @partner_names().filter(partner => @is_seller(partner, room))
+  partners = @partner_names().filter(partner => @sells(partner, room))
   for done, partner in partners {
     invariant identical(self, State { ..old self, backlogs: @backlogs })
       and @keeps_schedule(old self)

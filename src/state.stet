@@ -1,5 +1,8 @@
 // The saved tables, and the terms that claims use for them. Each request that changes them has a
 // part of its own.
+//
+// A spec function named `f_spec` says what `f` has to find. Claims use it and never `f`, so that
+// they notice a slip in `f`. Keep the two apart, however alike they look.
 part answering, fetching, forgetting, partners, selling, setting
 
 import server/saved_state
@@ -77,12 +80,6 @@ pub spec fn State.calendar(self, room: Room) -> [Entry] {
 
 pub spec fn State.pending(self, partner: Text, room: Room) -> [Entry] {
   if @backlogs.row((partner, room)) is some(row) { row.backlog.entries } else { [] }
-}
-
-// The total of ranges that the store's index keeps under this partner's name. Claims use this and
-// never `backlog_size`, so that they notice if that counts anything else.
-pub spec fn State.own_total(self, partner: Text) -> Int {
-  @backlogs.sum_by(it => it.range_count, partner)
 }
 
 // Whether only this partner's rows have changed. It covers every field, so that one which is added
@@ -164,9 +161,14 @@ pub fn State.counts(self, partner: Str) -> Counts {
   counts
 }
 
+// The total of ranges that the store's index keeps under this partner's name.
+pub spec fn State.backlog_size_spec(self, partner: Text) -> Int {
+  @backlogs.sum_by(it => it.range_count, partner)
+}
+
 // The number of ranges in all of the partner's rooms together.
 fn State.backlog_size(self, partner: Text) -> Size {
-  claim result == @own_total(partner)
+  claim result == @backlog_size_spec(partner)
 
   @backlogs.sum_by(it => it.range_count, partner)
 }
