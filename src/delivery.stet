@@ -48,7 +48,7 @@ pub type Delivery { cell: Cell, state: State, outside: Outside }
   claim @cell.has_terms(@state, @outside.terms)
   claim @cell.has_numbers(@state, @outside)
   claim @state.is_on_schedule(@cell.partner)
-  claim not @state.has_shared_numbers()
+  claim not @state.has_shared_numbers_spec()
 
   // **Rule 1.** Once its backlog is empty, a partner that sells the hotel has the latest value.
   claim if @cell.is_settled(@state, @outside)
@@ -155,7 +155,7 @@ spec fn Cell.has_terms(self, state: State, terms: Terms) -> Bool {
   state.contract_of(@partner, hotels.of(@room)) == terms.for_hotel
     and (state.contract_of(@partner, hotels.others) else :granted) == terms.for_others
     and state.next_number(@partner) >= 1
-    and state.was_sent_any(@partner) == terms.was_sent_any
+    and state.may_have_collected_spec(@partner) == terms.was_sent_any
     and backlog.has_night(state.calendar(@room), @night) == terms.has_value
     and state.was_closed(@partner, @room, @night) == terms.was_closed
     and (if terms.was_closed { terms.has_value and terms.was_sent_any })

@@ -23,14 +23,6 @@ pub spec fn State.first_number(self, partner: Text) -> Int {
   @partners.row(partner)?.first_number else @next_number(partner)
 }
 
-// Whether any range was sent while partners shared a counter. Nothing says to whom.
-pub spec fn State.has_shared_numbers(self) -> Bool { @starting_number > 1 }
-
-// Whether the partner may ever have been sent a range.
-pub spec fn State.was_sent_any(self, partner: Text) -> Bool {
-  @has_shared_numbers() or @next_number(partner) > 1
-}
-
 // ## Partners who come and go
 
 pub fn State.partner_names(self) -> List<Text> { @partners.all().keys() }
@@ -38,7 +30,7 @@ pub fn State.partner_names(self) -> List<Text> { @partners.all().keys() }
 // This runs at startup, for each partner that has a token.
 pub fn State.enroll(edit self, partner: Text) {
   @add_partner(partner)
-  @finish_withdrawals(partner)
+  @close_missed_withdrawals(partner)
 }
 
 // A new partner's backlog has all that it should have of every room. A known one is left alone.
@@ -83,13 +75,6 @@ pub fn State.remove_partner(edit self, partner: Str) {
   if @partners.get(partner) is some(latest) { @former_partners.put(partner, latest.next_number()) }
   @partners.remove(partner)
   _ = @backlogs.remove_range(:under(partner))
-}
-
-fn State.has_collected(self, partner: Text) -> Bool {
-  claim result == @was_sent_any(partner)
-
-  next_number = @partners.read(partner, latest => latest.next_number()) else not_enrolled()
-  @starting_number > 1 or next_number > 1
 }
 
 fn not_enrolled() -> never {

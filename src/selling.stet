@@ -129,11 +129,11 @@ pub spec fn State.has_listed(
   }
 }
 
-// Whether the room's backlog has been replaced. If the partner has stopped selling it and has ever
-// been sent a range, that's by closures for just the nights that have a value.
+// Whether the room's backlog has been replaced. If the partner has stopped selling it and may ever
+// have been sent a range, that's by closures for just the nights that have a value.
 pub spec fn State.has_switched_room(self, before: State, partner: Text, room: Room) -> Bool {
   @is_queued(partner, room)
-    and if not @sells_spec(partner, room) and @was_sent_any(partner) {
+    and if not @sells_spec(partner, room) and @may_have_collected_spec(partner) {
       every night: Int {
         @was_closed(partner, room, night) == backlog.has_night(@calendar(room), night)
       }
@@ -210,30 +210,13 @@ fn State.switch_room(edit self, partner: Text, room: Room) {
   }
 
   // Nights that an earlier withdrawal closed still have their values, so they're among these.
-  if not @sells(partner, room) and @has_collected(partner) {
+  if not @sells(partner, room) and @may_have_collected(partner) {
     closed =
       @calendars.read(room, calendar => calendar.nights()) else panic("the caller found the room")
     @closed_nights.put((partner, room), closed)
   }
 
   @queue_room(partner, room)
-}
-
-// An earlier build closed nothing for a partner that it had added and not yet sent a range, though
-// the first release might have. A line of the list that has closed any room wasn't missed.
-fn State.finish_withdrawals(edit self, partner: Text) {
-  claim @has_shared_numbers()
-    or identical(self, State { ..old self, unchecked_partners: @unchecked_partners })
-  claim @has_shared_numbers() == (old self).has_shared_numbers()
-
-  if not @unchecked_partners.has(partner) { return }
-  @unchecked_partners.remove(partner)
-  if @starting_number <= 1 { return }
-  for ((_, hotel), contract) in @contracts.all().under(partner).to_list() {
-    if contract is :granted { continue }
-    rooms = @rooms_under(partner, hotel)
-    if not rooms.any(room => @closed_nights.has((partner, room))) { @switch_rooms(partner, rooms) }
-  }
 }
 
 // Returns the rooms that this line of the partner's list decides.

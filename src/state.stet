@@ -3,7 +3,7 @@
 //
 // A spec function named `f_spec` says what `f` has to find. Claims use it and never `f`, so that
 // they notice a slip in `f`. Keep the two apart, however alike they look.
-part answering, fetching, forgetting, partners, selling, setting
+part answering, fetching, forgetting, partners, selling, setting, shared_counter
 
 import server/saved_state
 import server/store
@@ -46,15 +46,12 @@ pub type State {
   // The next number of each partner who was removed, so that its numbers still rise if it's back.
   former_partners: store.Table<Text, Int> = store.Table(),
 
-  // A new partner's first number, which never changes. It's over 1 only in data from when partners
-  // shared a counter. That's where the counter stopped, since anyone may have had a lower number.
-  starting_number: Int = 1,
-
-  // The partners for whom an earlier build may have withdrawn a hotel without closing it, until
-  // `finish_withdrawals` has checked them. Only the keys matter, and nothing adds one.
+  // These two matter only in older data, which shared_counter.stet explains.
+  starting_number: Int = 1,  // A new partner's first number.
   unchecked_partners: store.Table<Text, Int> = store.Table(),
 }
 
+// The store finds a field by its name, so these keep the names that they were first saved under.
 pub State is store.Tables {
   starting_number as "next_number"
   unchecked_partners as "initial_numbers"

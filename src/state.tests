@@ -113,26 +113,6 @@ fn World.join(edit self, name: Str) {
   for room in room_names { @queue_room(name, room) }
 }
 
-// Leaves just what the first release would have saved, and starts on that. It had one counter for
-// all partners, and kept nothing of one who was removed.
-fn World.upgrade(edit self) {
-  @shared_count = @partners.values().sum(partner => partner.highest_number)
-  away = @partners.keys().filter(_ => Sim.below(2) == 0)
-  for name in away { @state.remove_partner(name) }
-  @state = State {
-    partners: copy @state.partners,
-    calendars: copy @state.calendars,
-    range_count: @state.range_count,
-    backlogs: copy @state.backlogs,
-    starting_number: @shared_count + 1,
-  }
-
-  for name in away {
-    @partners[name].highest_number = @shared_count
-    @join(name)
-  }
-}
-
 fn World.set_contract(edit self, name: Str, hotel: Hotel, is_granted: Bool) {
   @state.set_contract(name, hotel, if is_granted { :granted } else { :withdrawn })
   sold = room_names.filter(room => @partners[name].sells(room))
@@ -369,124 +349,13 @@ test "every batch is what the model allows, and an empty backlog means the lates
   })
 }
 
-test "the same holds in data that the first release began, whoever it had removed" {
-  simulate(() => {
-    var world = World {}
-    world.join("sun")
-    for _ in 0..Sim.below(60) { world.step(has_contracts: false) }
-    world.upgrade()
-    for _ in 0..Sim.below(30) { world.step() }
-    world.settle()
-  })
-}
-
-test "in data from when partners shared a counter, nobody's numbers fall" {
-  var state = State { starting_number: 9 }
-  state.partners.put("sun", Partner { first_number: 4, rooms: ["a", "a"] })
-  state.add_partner("sky")
-  state.set("a", change(0, 30, :price(1)))
-  limits = Limits { ranges: 1, days: 99 }
-  expect state.fetch("sun", limits, Moment.epoch())[0].number == 6
-  expect state.fetch("sky", limits, Moment.epoch())[0].number == 9
-}
-
-test "in that data, a withdrawal closes rooms for every partner, whenever it was added" {
-  var state = State { starting_number: 9 }
-  state.partners.put("last", Partner { first_number: 7, rooms: ["a", "a"] })
-  state.partners.put("idle", Partner { first_number: 1 })
-  state.add_partner("new")
-  state.set("a", change(0, 30, :price(1)))
-  is_back = each(false, true)
-  for name in ["last", "idle", "new"] {
-    if is_back {
-      state.remove_partner(name)
-      state.add_partner(name)
-    }
-
-    state.set_contract(name, "a", :withdrawn)
-    expect state.counts(name).waiting == 1
-  }
-}
-
-// The first release has sent sun March's price and its reopening, as 1 and 2. Removing sun has then
-// left no trace of it.
-fn first_release_data() -> State {
-  var state = State { starting_number: 3 }
-  state.partners.put("sea", Partner { first_number: 1 })
-  for value in ["price 9000", "open"] { state.run_line("SET a/d {march} {value}") }
-  state
-}
-
-fn State.next_batch(edit self, partner: Str) -> List<Text> {
-  sent = @fetch(partner, Limits { ranges: 10, days: 999 }, Moment.epoch())
-  sent.map(range => protocol.range_line(range.number, range.offer))
-}
-
-test "a withdrawal closes the nights that the first release sent to a partner that it then removed" {
-  var state = first_release_data()
-  for name in ["sun", "sky"] {
-    state.add_partner(name)
-    state.run_line("WITHDRAW {name} a")
-    expect state.next_batch(name) == ["3 a/d {march} closed"]
-  }
-}
-
-// The build before this one then added sun, and its withdrawal closed nothing.
-fn missed_withdrawal(hotel: Hotel) -> State {
-  var state = first_release_data()
-  state.partners.put("sun", Partner { first_number: 3 })
-  state.unchecked_partners.put("sun", 3)
-  state.contracts.put(("sun", hotel), :withdrawn)
-  state
-}
-
-test "a withdrawal that an earlier build left without closures gets them at startup, just once" {
-  var state = missed_withdrawal(each("a", "*"))
-  if each(false, true) { state.remove_partner("sun") }
-  state.enroll("sun")
-  expect state.next_batch("sun") == ["3 a/d {march} closed"]
-  expect state.confirm("sun", 3, "a/d") is :in_time
-
-  state.run_line("SET a/new 2030-04-01 2030-04-30 MTWTFSS price 1")
-  state.enroll("sun")
-  expect state.next_batch("sun") == []
-}
-
-test "whatever such a partner's list says, just the rooms that it doesn't sell are closed" {
-  var state = State { starting_number: 3 }, model = ModelPartner {}
-  for room in room_names { state.set(room, change(0, 30, :price(1))) }
-  state.former_partners.put("sun", 3)
-  state.unchecked_partners.put("sun", 3)
-  for hotel in hotel_names {
-    contract = each<Contract?>(none, :granted, :withdrawn) else continue
-    state.contracts.put(("sun", hotel), contract)
-    model.hotels[hotel] = contract is :granted
-  }
-
-  state.enroll("sun")
-  for room in room_names {
-    expect state.backlog("sun", room).entries.map(entry => entry.value)
-      == [if model.sells(room) { :price(1) } else { :closed }]
-  }
-}
-
-test "no other withdrawal closes the rooms that were added after it" {
-  hotel = each<Hotel>("a", "*")
-  (starting_number, has_fetched) = each((1, false), (1, true), (3, true))
-  var state = State { starting_number }
-  state.enroll("sun")
-  state.unchecked_partners.put("sun", starting_number)
-  state.run_line("SET a/d {march} open")
-  if has_fetched { expect state.next_batch("sun").size == 1 }
-  state.run_line("WITHDRAW sun {hotel}")
-  state.run_line("SET a/new 2030-04-01 2030-04-30 MTWTFSS price 1")
-
-  counts = state.counts("sun")
-  state.enroll("sun")
-  expect state.counts("sun") == counts
-}
-
 // ## Quotas
+
+// Runs one of the team's lines in the year 2000.
+fn State.run_line(edit self, line: Str) {
+  :command(command) = protocol.parse(line) else panic("it isn't a command")
+  _ = commands.run(edit self, :team, command, Moment.epoch() + 24h * 11_000)
+}
 
 test "the calendars' ranges are counted, and an update that adds one too many is refused" {
   var state = State {}
@@ -563,12 +432,6 @@ test "a rival whose backlog is over its quota doesn't get a partner's REJECT ref
 
   expect state.fetch("sun", limits, Moment.epoch()).size == 1
   expect state.reject("sun", 1, "a", Moment.epoch() + 1m) is :in_time
-}
-
-// Runs one of the team's lines in the year 2000.
-fn State.run_line(edit self, line: Str) {
-  :command(command) = protocol.parse(line) else panic("it isn't a command")
-  _ = commands.run(edit self, :team, command, Moment.epoch() + 24h * 11_000)
 }
 
 test "whichever quota past nights have filled, forgetting them makes room" {
