@@ -1,41 +1,21 @@
 // Has the built server FORGET while its quotas on rooms and ranges are full, and every partner has
 // yet to collect all of it. This needs a few minutes. Run it in an empty folder.
-import tasks
-import time
-import server/listener
-import ../test/driver { as_client, check, check_backlog, fetch, past_night, with_server }
+import ../test/driver { as_client, check, check_backlog, fetch, past_night, tell, with_server }
+import ../test/quotas { fill_rooms, max_rooms, weeks }
 
-const max_rooms = 50_000
-const weeks = 1_000_000 / max_rooms
-const writers = 50
 const closure = "SET new 2100-01-01 2100-01-01 MTWTFSS closed"
 
-fn fill_rooms(edit team: listener.Connection, writer: Int) {
-  for room in writer..max_rooms by writers {
-    for week in 0..weeks {
-      dates = "{past_night(7 * week)} {past_night(7 * week + 6)}"
-      check(edit team, "SET room-{room} {dates} MTWTFSS price {week}", "OK")
-    }
-  }
-}
-
-fn forget(edit team: listener.Connection, date: time.Date) {
-  began = Clock.monotonic()
-  check(edit team, "FORGET {date}", "OK")
-  Console.print("FORGET {date} took {Clock.monotonic() - began}")
+fn set_week(room: Int, week: Int) -> Text {
+  "SET room-{room} {past_night(7 * week)} {past_night(7 * week + 6)} MTWTFSS price {week}"
 }
 
 fn main() {
-  with_server(["sky"], () => {
-    _ = tasks.map_index(writers, writer => {
-      as_client("team", "ann", team => fill_rooms(edit team, writer))
-    })
-  })
+  with_server(["sky"], () => fill_rooms(:many_writers, set_week))
 
   // The most work is a date that drops a little from every room, so that each is written again.
   with_server(["sea", "sky", "sun"], () => as_client("team", "ann", team => {
     check(edit team, closure, "ERR full")
-    forget(edit team, past_night(10))
+    tell("FORGET {past_night(10)}")
   }))
 
   with_server(["sand", "sea", "sky", "sun"], () => {
@@ -49,7 +29,7 @@ fn main() {
 
     as_client("team", "ann", team => {
       check(edit team, closure, "ERR full")
-      forget(edit team, past_night(7 * weeks))
+      tell("FORGET {past_night(7 * weeks)}")
       check(edit team, closure, "OK")
     })
 

@@ -1,10 +1,7 @@
 // Takes the built server to its other quotas, which needs a few minutes. Run it in an empty folder.
 import server/listener
-import ../test/driver { as_client, check, fetch, night, number_and_room, with_server }
-
-const max_rooms = 50_000
-const max_ranges = 1_000_000
-const max_backlog_per_room = 10_000
+import ../test/driver { as_client, check, fetch, night, number_and_room, tell, with_server }
+import ../test/quotas { fill_rooms, max_backlog_per_room, max_rooms, weeks }
 
 // Rejects the widest range a night at a time, each for a different time, until the quota stops it.
 fn splinter(edit partner: listener.Connection) {
@@ -23,17 +20,16 @@ fn set_week(room: Int, week: Int) -> Text {
   "SET room-{room} {night(7 * week)} {night(7 * week + 6)} MTWTFSS price {week}"
 }
 
-// room-0 already has one range, so it gets one fewer.
-fn fill_calendars(edit team: listener.Connection) {
-  weeks = max_ranges / max_rooms
-  for room in 0..max_rooms {
-    for week in 0..(if room == 0 { weeks - 1 } else { weeks }) {
-      check(edit team, set_week(room, week), "OK")
-    }
-  }
-
-  check(edit team, set_week(1, weeks), "ERR full")
-  check(edit team, set_week(max_rooms, 0), "ERR full")
+// room-0 already has one range, so it sets its first week twice in place of its last.
+fn fill_calendars() {
+  fill_rooms(
+    :one_by_one,
+    (room, week) => set_week(room, if room == 0 { week % (weeks - 1) } else { week }),
+  )
+  as_client("team", "ann", team => {
+    check(edit team, set_week(1, weeks), "ERR full")
+    check(edit team, set_week(max_rooms, 0), "ERR full")
+  })
 }
 
 fn collect(edit partner: listener.Connection) {
@@ -50,10 +46,9 @@ fn collect(edit partner: listener.Connection) {
 
 fn main() {
   with_server(["sky"], () => {
-    widest = "SET room-0 0000-01-01 9999-12-31 MTWTFSS closed"
-    as_client("team", "ann", team => check(edit team, widest, "OK"))
+    tell("SET room-0 0000-01-01 9999-12-31 MTWTFSS closed")
     as_client("partner", "sky", partner => splinter(edit partner))
-    as_client("team", "ann", team => fill_calendars(edit team))
+    fill_calendars()
     as_client("partner", "sky", partner => collect(edit partner))
   })
 

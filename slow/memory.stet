@@ -2,9 +2,8 @@
 // that costs the most. This needs a few minutes. Run it in an empty folder.
 import server/listener
 import ../test/allowance
-import ../test/driver { as_client, check, fetch, load, past_night, with_server }
-
-const max_hotels = 50_000
+import ../test/driver { as_client, check, fetch, load, past_night, tell, with_server }
+import ../test/quotas { max_hotels }
 
 // Names have 128 characters at most, and a partner's 255. A list that has just outgrown a power of
 // two wastes the most room.
@@ -47,10 +46,6 @@ fn fetch_all(partners: [Text]) {
       if fetch(edit partner, "1000").is_empty() { panic("the batch is empty") }
     })
   }
-}
-
-fn tell(request: Str) {
-  as_client("team", "ann", team => check(edit team, request, "OK"))
 }
 
 fn run(shape: Shape) {

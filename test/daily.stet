@@ -5,7 +5,7 @@ import io
 import random
 import time
 import server/listener
-import ./driver { as_client, check, check_backlog, load, start_server, with_server }
+import ./driver { as_client, check, check_backlog, check_line, load, start_server, with_server }
 
 const rooms = 100
 const nights = 730
@@ -64,7 +64,7 @@ fn main() {
 
     as_client("team", "ann", team => {
       check(edit team, "SHOW h19/r99 2029-01-30 2029-01-31", "OK 1")
-      if team.read_line(1_024) != "2029-01-30 price 19729" { panic("the last price is wrong") }
+      check_line(edit team, "2029-01-30 price 19729")
     })
   })
 }

@@ -44,6 +44,12 @@ pub fn check(edit client: listener.Connection, request: Str, expected: Str) {
   if reply != expected { panic("{request} got {reply}, and not {expected}") }
 }
 
+// Reads the next line of a listing.
+pub fn check_line(edit client: listener.Connection, expected: Str) {
+  line = read_reply(edit client)
+  if line != expected { panic("the server listed {line}, and not {expected}") }
+}
+
 // Sends them all without waiting for a reply, and expects `OK` for each.
 pub fn load(edit team: listener.Connection, requests: [Text]) {
   team.send_while_reading("{requests.join("\n")}\n", 16 << 20)
@@ -63,8 +69,7 @@ pub fn fetch(edit client: listener.Connection, limits: Str) -> List<Text> {
 
 pub fn check_backlog(edit partner: listener.Connection, name: Str, waiting: Int) {
   check(edit partner, "STATUS", "OK 1")
-  counts = read_reply(edit partner)
-  if counts != "{name} {waiting} 0 0" { panic("STATUS listed {counts}") }
+  check_line(edit partner, "{name} {waiting} 0 0")
 }
 
 // An answer repeats a range's first two words.
@@ -75,6 +80,15 @@ pub fn as_client<E>(role: Str, name: Str, talk: fn(edit listener.Connection) fai
   var client = listener.wrap_outgoing(socket.id(), 60s)
   check(edit client, "AUTH {role} {name}-0123456789abcdef", "OK")
   talk(edit client)
+}
+
+// Sends one request as the team, expects `OK`, and prints how long it took.
+pub fn tell(request: Str) {
+  as_client("team", "ann", team => {
+    began = Clock.monotonic()
+    check(edit team, request, "OK")
+    Console.print("{request.first_bytes(40)} took {Clock.monotonic() - began}")
+  })
 }
 
 pub fn night(index: Int) -> time.Date {

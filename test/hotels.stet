@@ -2,10 +2,9 @@
 // Then it withdraws and grants a hotel with a room that's at its quota.
 import tasks
 import server/listener
-import ./driver { as_client, check, check_backlog, fetch, night, with_server }
+import ./driver { as_client, check, check_backlog, check_line, fetch, night, with_server }
+import ./quotas { max_hotels, max_ranges_per_room }
 
-const max_hotels = 50_000
-const max_ranges_per_room = 5_000
 const writers = 50
 
 fn longest_name(index: Int) -> Text { index.zero_pad(128) }
@@ -19,10 +18,8 @@ fn name_hotels(edit team: listener.Connection, writer: Int) {
 fn read_list(edit team: listener.Connection) {
   check(edit team, "GRANT sun another", "ERR full")
   check(edit team, "HOTELS sun", "OK {max_hotels + 1}")
-  if team.read_line(1_024) != "* granted" { panic("the list doesn't begin with *") }
-  for index in 0..max_hotels {
-    if team.read_line(1_024) != "{longest_name(index)} withdrawn" { panic("line {index} is wrong") }
-  }
+  check_line(edit team, "* granted")
+  for index in 0..max_hotels { check_line(edit team, "{longest_name(index)} withdrawn") }
 }
 
 // One price covers every Saturday. The other ranges are whole weeks, with two weeks between them.

@@ -1,23 +1,19 @@
 // Has the built server FETCH and FORGET in the memory that README.md says to allow, while the
 // latest values are at their quotas. slow/memory.stet tries data of other shapes.
-import server/listener
 import ./allowance
-import ./driver { as_client, check, fetch, load, past_night, with_server }
+import ./driver { as_client, check, fetch, past_night, with_server }
+import ./quotas { fill_rooms, max_ranges }
 
-const max_rooms = 50_000
-const max_ranges = 1_000_000
 const closure = "SET h0/r0 2100-01-01 2100-01-01 MTWTFSS closed"
 
-fn fill_rooms(edit team: listener.Connection) {
-  for week in 0..max_ranges / max_rooms {
-    rest = "{past_night(7 * week)} {past_night(7 * week + 6)} MTWTFSS price {9_000 + week}"
-    load(edit team, List.filled_by(max_rooms, room => "SET h{room / 5}/r{room} {rest}"))
-  }
+fn set_week(room: Int, week: Int) -> Text {
+  dates = "{past_night(7 * week)} {past_night(7 * week + 6)}"
+  "SET h{room / 5}/r{room} {dates} MTWTFSS price {9_000 + week}"
 }
 
 fn fetch_and_forget(partners: [Str]) {
   folder = "data-{partners.size}"
-  with_server([], folder, use: () => as_client("team", "ann", team => fill_rooms(edit team)))
+  with_server([], folder, use: () => fill_rooms(:pipelined, set_week))
 
   // This leaves out what the rooms count for, so it's less than README.md allows.
   memory_mb = allowance.allowed_mb(partners.size, max_ranges * (1 + partners.size))

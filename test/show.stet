@@ -1,10 +1,10 @@
 // Looks up the longest span of a room that's at its quota, in the built server, with the longest
 // values and a range for each of them.
 import server/listener
-import ./driver { as_client, check, night, with_server }
+import ./driver { as_client, check, check_line, night, with_server }
+import ./quotas { max_ranges_per_room }
 
 const max_shown_nights = 1_000
-const max_ranges_per_room = 5_000
 
 // Neighbors differ, so that none of them are joined.
 fn values(index: Int) -> List<Text> {
@@ -31,8 +31,7 @@ fn look_up(edit client: listener.Connection) {
   check(edit client, "SHOW a {night(0)} {night(max_shown_nights)}", "ERR bad")
   check(edit client, "SHOW a {night(0)} {night(max_shown_nights - 1)}", "OK {max_shown_nights}")
   for index in 0..max_shown_nights {
-    expected = "{night(index)} {values(index).join(" ")}"
-    if client.read_line(1_024) != expected { panic("line {index} is wrong") }
+    check_line(edit client, "{night(index)} {values(index).join(" ")}")
   }
 }
 

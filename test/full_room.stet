@@ -3,8 +3,7 @@
 import time
 import server/listener
 import ./driver { as_client, check, fetch, night, number_and_room, with_server }
-
-const max_ranges_per_room = 5_000
+import ./quotas { max_ranges_per_room }
 
 fn set_price(index: Int) -> Text { "SET a {night(index)} {night(index)} MTWTFSS price {index}" }
 
