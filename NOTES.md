@@ -25,9 +25,9 @@
     that it asks about.
 12. Equal waiting nights that one range would hold, such as a month's weekends, are one range in
     whatever order they were set, if no others of that value are within seven days. The limit on days,
-    past nights and held reopenings still split what's sent, and but for the first two, no two ranges
-    of a batch could be sent as one. Nights that were stored in pieces before this rule may stay so
-    until nights of their value change in that room.
+    past nights and held reopenings still split what's sent. No two ranges of a batch could be sent as
+    one, unless that would be over the limit on days or mix past nights with others. Nights that were
+    stored in pieces before this rule may stay so until nights of their value change in that room.
 
 ## Other rules
 
@@ -49,13 +49,8 @@
 - SETs that arrive together are saved together, up to the first line that isn't an accepted SET. If they
   can't be saved, the first gets `ERR down` and the rest get no reply.
 - A SHOW with a bad room gets `ERR bad` even if its dates are also the wrong way round.
-- A SET gets `ERR full` if the latest values would take over 50,000 rooms, 5,000 ranges in one room or
-  1,000,000 in all.
-- A REJECT gets `ERR full` if the partner's backlog has over 10,000 ranges in that room, or 2,000,000
-  in all. The range is then sent again like any that wasn't answered.
 
 ### Batches and answers
-- A batch has 1,000 ranges at most, whatever a partner asks for.
 - Ranges that tie go in the order of their rooms' names, and then availability, price, minimum stay.
 - A range is sent with its dates trimmed to its own nights, and only the weekdays that occur in it.
 - Each partner's ranges are numbered 1, 2, 3 and so on, and one who is removed and comes back goes on
@@ -74,7 +69,6 @@
 - Naming a hotel takes it out from under `*` for good, even if that changes nothing at the time. `*`
   isn't one of a partner's 50,000 hotels, and a hotel that's already named never gets `ERR full`.
 - A room whose name begins with `/`, or whose hotel is `*`, always goes by `*`.
-- A withdrawal closes the nights of all the hotel's rooms, even those that this partner was never sent.
 - A withdrawal's closures and a grant's reopenings count in the partner's backlog, but not toward the
   quotas on the latest values. No quota on ranges refuses a GRANT or a WITHDRAW, so in a crowded room
   one can put the backlog over REJECT's quota until the partner has confirmed some of it.
