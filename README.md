@@ -150,8 +150,8 @@ Send a price before you reopen its nights, on the same connection.
 
 Give a new partner its list before you hand over its token. GRANT its hotels first and then WITHDRAW
 `*`, so that a partner who is already selling them never loses them.
-- **A WITHDRAW runs even behind a refused GRANT.** So wait for each GRANT's `OK` before you withdraw `*`,
-  or a mistyped GRANT will close a hotel that the partner was meant to keep.
+- **A WITHDRAW runs even behind a refused GRANT.** So wait for each GRANT's `OK` before you withdraw
+  `*`, or a mistyped GRANT will close a hotel that the partner was meant to keep.
 - When a partner stops selling a hotel, its backlog for those rooms is replaced by `closed` for every
   night that then has a value. **Those closures can name rooms that it was never sent,** with their
   dates. A partner that has never been sent any range gets no closures, except in
@@ -173,7 +173,8 @@ Fetch a batch, apply it, answer each range, and then fetch again.
   `OK late`, and the whole room is sent again. Your numbers are your own and only rise, so you can
   also skip a range whose number is lower than one that you've applied. Don't confirm one that you skip.
 - You can answer a range of your latest batch even if the team has forgotten its nights since. A late
-  answer gets `ERR missing` if the whole room has been forgotten, and there's then nothing to send again.
+  answer gets `ERR missing` if the whole room has been forgotten, and there's then nothing to send
+  again.
 - If you lose a hotel, you get its closures and nothing more. A late CONFIRM queues them again, and a
   late answer for any other room that you don't sell gets `ERR missing`.
 - If you always reject a range, ask for a long delay. It comes back as urgent as it was, so with a short
@@ -289,8 +290,8 @@ newer one, the first and third of these may fail until it confirms the old range
   that isn't past.
 - A partner who is new or comes back has the latest values and reopenings of the hotels that it sells
   in its backlog, and the closures of the others.
-- A FETCH marks just the nights that it lists, under the partner's own next numbers, and loses no others.
-  After it, every night that's still set aside as rejected is due again within a day.
+- A FETCH marks just the nights that it lists, under the partner's own next numbers, and loses no
+  others. After it, every night that's still set aside as rejected is due again within a day.
 - A CONFIRM clears just the nights that still have its number, and a REJECT sets just those aside. A
   late CONFIRM queues the whole room again, and a late REJECT changes nothing.
 - An answer to a range of the latest batch is accepted, unless it's a REJECT that's over its quota. A
